@@ -1,0 +1,103 @@
+// These tests run the real main on a simulated network and clock, so a wait takes no time and a
+// race can be repeated.
+import tasks
+import server/scenarios { checkpoint, close, send_sigterm, wait, write_bytes }
+
+with scenarios
+
+fn with_relay(scenario: fn()) {
+  scenarios.run(main, settings: ["--listen", "127.0.0.1:8090"], scenario)
+}
+
+// Sends text on the named connection, which stays open, and returns what arrives. That takes 100
+// ms.
+fn send(connection: Str, text: Str) -> Text {
+  write_bytes(connection, text, 100ms).bytes().utf8_lossy()
+}
+
+fn receive(connection: Str) -> Text { send(connection, "") }
+
+// Connects a worker, on a connection that's named after its service.
+fn serve(service: Str, slots: Int = 1) {
+  expect send(service, "serve {service} {slots}\n") == "serving {service}\n"
+}
+
+test "a call reaches a worker, and its answer comes back" {
+  with_relay(() => {
+    serve("rates")
+    wait(5m)
+    expect send("ann", "call t rates :car, 2019\n") == ""
+    expect receive("rates") == "job 1 :car, 2019\n"
+    expect send("rates", "reply 1 :£410\n") == ""
+    expect receive("ann") == "answer t 1 :£410\n"
+  })
+}
+
+test "calls wait in order for a free slot, even before any worker has connected" {
+  with_relay(() => {
+    _ = send("ann", "call a rates :1\ncall b rates :2\ncall c rates :3\n")
+    expect send("rates", "serve rates 2\n") == "serving rates\njob 1 :1\njob 2 :2\n"
+    expect send("rates", "reply 2 :two\n") == "job 3 :3\n"
+    expect receive("ann") == "answer b 2 :two\n"
+  })
+}
+
+test "a worker that leaves fails its jobs, and nobody else is given them" {
+  with_relay(() => {
+    serve("rates")
+    _ = send("ann", "call a rates\ncall b rates\n")
+    close("rates")
+    expect receive("ann") == "failed a 1 worker_left\n"
+    expect send("rates", "serve rates 9\n") == "serving rates\njob 2 :\n"
+  })
+}
+
+test "a caller that leaves takes its waiting calls with it" {
+  with_relay(() => {
+    serve("rates")
+    _ = send("ann", "call a rates\ncall b rates\n")
+    close("ann")
+    _ = send("bob", "call a rates\n")
+    expect send("rates", "reply 1\n") == "job 1 :\njob 3 :\n"
+    expect receive("bob") == ""
+  })
+}
+
+test "a mistake ends the connection, and nobody can answer another worker's job" {
+  with_relay(() => {
+    serve("rates")
+    _ = send("ann", "call a rates\n")
+    (lines, expected) = each(
+      ("hello\n", "bye bad_line\n"),
+      ("reply 1 :forged\n", "bye unknown_job\n"),
+      ("serve a 1\nserve b 1\n", "serving a\nbye already_serving\n"),
+      ("{"x".repeat(70_000)}\n", "bye too_long\n"),
+    )
+    reply = write_bytes("eve", lines, 1s)
+    expect reply.bytes() == expected and reply.is_closed()
+    expect receive("ann") == ""
+  })
+}
+
+test "callers who use the same tag at once each get their own answer" {
+  with_relay(() => {
+    serve("echo", slots: 3)
+    simulate(only: [], () => {
+      _ = tasks.map_index(3, i => send("caller-{i}", "call t echo :from {i}\n"))
+      _ = send("echo", receive("echo").replace("job", "reply"))
+    })
+
+    for i in 0..3 { expect receive("caller-{i}").cut(':').1 == "from {i}\n" }
+  })
+}
+
+test "a shutdown doesn't wait for an idle worker" {
+  with_relay(() => {
+    serve("rates")
+    since = checkpoint()
+    send_sigterm()
+    expect since.exit_codes() == [0]
+    expect checkpoint().at - since.at < 1000
+    expect receive("rates") == "bye stopping\n"
+  })
+}

@@ -1,0 +1,196 @@
+// Routes calls to workers, and their answers back. Nothing here waits: what a peer has to be told
+// goes in its outbox, which its own connection sends.
+import shared_state { KeyQueue, Queue, SharedState, Table, Tx, Visitor }
+import tasks
+import ./wire { Body, CallId, Command, Failure, Message, Misuse, Name, Order, Slots }
+
+const max_batch_size = 256 << 10  // about how much of an outbox is sent at a time
+const output_added = tasks.Notify.new()
+
+pub shared port Shared = SharedState<Relay>
+
+pub type PeerId = distinct Int
+
+// One connection. Any peer may make calls, and one that has a post is a worker too.
+data Peer {
+  outbox: Queue<Text> = Queue(),
+  calls: KeyQueue<CallId> = KeyQueue(),  // those whose answers it's waiting for
+  post: Post? = none,
+  jobs: KeyQueue<CallId> = KeyQueue(),
+}
+
+data Post { service: Name, slots: Slots }
+
+// Between changes, at least one of the two queues is empty.
+data Service { waiting: KeyQueue<CallId> = KeyQueue(), free_workers: KeyQueue<PeerId> = KeyQueue() }
+
+// A call that hasn't ended. It has its body until a worker takes it.
+data Call { service: Name, caller: Caller, body: Body? }
+
+data Caller { peer: PeerId, tag: Name }
+
+// A call that a worker holds. It takes a slot until the worker replies, even if the call has ended.
+data Job { worker: PeerId }
+
+type Ending = answered(Body) | failed(Failure)
+
+pub type Relay {
+  peers: Table<PeerId, Peer> = Table(),
+  services: Table<Text, Service> = Table(),
+  calls: Table<CallId, Call> = Table(),
+  jobs: Table<CallId, Job> = Table(),
+  peer_count: Int = 0,
+  call_count: Int = 0,
+}
+
+pub fn new() -> SharedState<Relay> { shared_state.new(Relay {}, Relay.visit_tables) }
+
+fn Relay.visit_tables(edit self, edit visitor: Visitor) {
+  @peers.visit_with_rows(edit visitor, Peer.visit_tables)
+  @services.visit_with_rows(edit visitor, Service.visit_tables)
+  @calls.visit(edit visitor)
+  @jobs.visit(edit visitor)
+}
+
+fn Peer.visit_tables(edit self, edit visitor: Visitor) {
+  @outbox.visit(edit visitor)
+  @calls.visit(edit visitor)
+  @jobs.visit(edit visitor)
+}
+
+fn Service.visit_tables(edit self, edit visitor: Visitor) {
+  @waiting.visit(edit visitor)
+  @free_workers.visit(edit visitor)
+}
+
+pub fn Relay.join(edit self) -> PeerId {
+  @peer_count += 1
+  @peers.put(PeerId(@peer_count), Peer {})
+  PeerId(@peer_count)
+}
+
+// Ends the calls that the peer was waiting for or working on. A job isn't given to another worker,
+// since this one may have done it. Leaving twice is harmless.
+pub fn Relay.leave(edit self, edit tx: Tx, id: PeerId) {
+  peer = @peers.get(id) else return
+  (calls, jobs, post) = (peer.calls.keys(), peer.jobs.keys(), peer.post)
+  for call in calls { @end_call(edit tx, call, :failed(:caller_left)) }
+  for job in jobs {
+    @jobs.remove(job)
+    @end_call(edit tx, job, :failed(:worker_left))
+  }
+
+  if post is some(Post { service, .. }) and @services.has(service) {
+    @services.at_to_edit(service).free_workers.remove(id)
+    @dispatch(edit tx, service)
+  }
+
+  @peers.remove(id)
+}
+
+pub fn Relay.apply(edit self, edit tx: Tx, peer: PeerId, command: Command) fails Misuse {
+  match command {
+    :serve(service, slots) => @serve(edit tx, peer, Post { service, slots })
+    :call(order) => @call(edit tx, peer, order)
+    :reply(job, body) => @reply(edit tx, peer, job, body)
+  }
+}
+
+fn Relay.serve(edit self, edit tx: Tx, worker: PeerId, post: Post) {
+  edit peer = @peers.at_to_edit(worker)
+  if peer.post is not none { fail Misuse.already_serving }
+  peer.post = post
+  @tell(edit tx, worker, :serving(post.service))
+  @offer_slot(edit tx, worker)
+}
+
+fn Relay.call(edit self, edit tx: Tx, peer: PeerId, order: Order) {
+  @call_count += 1
+  id = CallId(@call_count)
+  caller = Caller { peer, tag: order.tag }
+  @calls.put(id, Call { service: order.service, caller, body: order.body })
+  @peers.at_to_edit(peer).calls.push_back(id)
+  @services.get_or_insert(order.service, Service {}).waiting.push_back(id)
+  @dispatch(edit tx, order.service)
+}
+
+fn Relay.reply(edit self, edit tx: Tx, worker: PeerId, job: CallId, body: Body) {
+  if not @holds(worker, job) { fail Misuse.unknown_job }
+  @jobs.remove(job)
+  @peers.at_to_edit(worker).jobs.remove(job)
+  @end_call(edit tx, job, :answered(body))
+  @offer_slot(edit tx, worker)
+}
+
+fn Relay.holds(self, worker: PeerId, job: CallId) -> Bool { @jobs.get(job)?.worker == worker }
+
+fn Relay.offer_slot(edit self, edit tx: Tx, worker: PeerId) {
+  post = @peers.at(worker).post else panic("only a worker has slots")
+  @services.get_or_insert(post.service, Service {}).free_workers.push_back(worker)
+  @dispatch(edit tx, post.service)
+}
+
+// Gives the service's waiting calls to its free workers in turn, oldest call first. A service with
+// neither is forgotten, or every name that was ever sent would stay in memory.
+fn Relay.dispatch(edit self, edit tx: Tx, name: Str) {
+  loop {
+    edit service = @services.at_to_edit(name)
+    match (service.waiting.first(), service.free_workers.first()) {
+      (some(call), some(worker)) => {
+        service.waiting.remove(call)
+        service.free_workers.remove(worker)
+        @start_job(edit tx, call, worker)
+      }
+      (none, none) => return @services.remove(name)
+      else => return
+    }
+  }
+}
+
+fn Relay.start_job(edit self, edit tx: Tx, id: CallId, worker: PeerId) {
+  body = @calls.at_to_edit(id).body.take() else panic("a waiting call has its body")
+  @jobs.put(id, Job { worker })
+  edit peer = @peers.at_to_edit(worker)
+  peer.jobs.push_back(id)
+  post = peer.post else panic("only a worker has slots")
+  if peer.jobs.size() < post.slots {
+    @services.at_to_edit(post.service).free_workers.push_back(worker)
+  }
+
+  @tell(edit tx, worker, :job(id, body))
+}
+
+// Every call ends here, and only its first ending counts. That's why it has exactly one outcome.
+fn Relay.end_call(edit self, edit tx: Tx, id: CallId, ending: Ending) {
+  call = copy (@calls.get(id) else return)
+  @calls.remove(id)
+  if call.body is not none {
+    @services.at_to_edit(call.service).waiting.remove(id)
+    @dispatch(edit tx, call.service)
+  }
+
+  Caller { peer, tag } = call.caller
+  @peers.at_to_edit(peer).calls.remove(id)
+  @tell(edit tx, peer, match ending {
+    :answered(body) => :answer(tag, id, body)
+    :failed(reason) => :failed(tag, id, reason)
+  })
+}
+
+fn Relay.tell(edit self, edit tx: Tx, peer: PeerId, message: Message) {
+  @peers.at_to_edit(peer).outbox.push_back(message.line())
+  tx.wake_all(output_for(peer))
+}
+
+// Is woken when there's something new in the peer's outbox.
+pub fn output_for(peer: PeerId) -> tasks.Notify { output_added.derive(Int(peer)) }
+
+pub fn Relay.has_output(self, peer: PeerId) -> Bool { not @peers.at(peer).outbox.is_empty() }
+
+// Removes some whole lines from the front of the peer's outbox, and returns them.
+pub fn Relay.take_output(edit self, id: PeerId) -> Text {
+  edit peer = @peers.at_to_edit(id)
+  var batch = ""
+  while batch.size < max_batch_size and peer.outbox.pop_front() is some(line) { batch.add(line) }
+  batch
+}

@@ -1,0 +1,69 @@
+// Handles one service's connection: it applies each line to the relay, and sends the outbox.
+import net
+import shared_state
+import tasks
+import server/listener
+import ./relay { PeerId, Shared }
+import ./wire { Misuse }
+
+// A peer may send this much while the relay is waiting for it to read. That's more than a worker's
+// replies to all of its jobs, so one that writes before it reads can't deadlock with the relay.
+const max_unread_input = 32 << 20
+
+pub const options: listener.Options = listener.Options {
+  shutdown_timeout: 4s,
+  read_timeout: 30s,
+  write_timeout: 30s,
+  files_per_connection: 0,
+  memory_per_connection: 512 << 10,
+  limits: tasks.Limits { cpu: :per_slice(10s) },
+}
+
+// However the connection ends, even in a panic, its Member is dropped, and that runs the cleanup.
+unique type Member { peer: PeerId } cleanup leave(peer)
+
+fn leave(peer: PeerId) {
+  shared_state.change(Shared, (state, tx) => state.leave(edit tx, peer))
+}
+
+pub fn handle_connection(edit connection: listener.Connection) {
+  member = Member { peer: shared_state.change(Shared, (state, _) => state.join()) }
+  loop {
+    peer = member.peer
+    while has_output(peer) {
+      batch = shared_state.change(Shared, (state, _) => state.take_output(peer))
+      connection.send_while_reading(batch, max_unread_input)
+    }
+
+    connection.mark_idle()
+    line = connection.read_line_or(
+      wire.max_line_size,
+      relay.output_for(peer),
+      () => has_output(peer),
+    ) else continue
+    apply_line(peer, line) catch misuse { return connection.send("bye {misuse.name}\n") }
+
+    // A worker may go hours without a job. TCP keepalive drops one that's dead.
+    connection.idle_timeout = forever
+  }
+}
+
+fn has_output(peer: PeerId) -> Bool { shared_state.read(Shared, state => state.has_output(peer)) }
+
+fn apply_line(peer: PeerId, line: [u8]) fails Misuse {
+  command = wire.parse_command(line) else fail Misuse.bad_line
+  shared_state.change(Shared, (state, tx) => state.apply(edit tx, peer, command))
+}
+
+// The listener calls this whenever a connection ends, unless its handler returned normally.
+pub fn send_goodbye(socket: net.Conn, reason: listener.EndReason) {
+  word = match reason {
+    :full => "full"
+    :draining => "stopping"
+    :idle => "idle"
+    :too_long => "too_long"
+    :stopped(_) | :closed | :aborted => return
+  }
+
+  _ = Net.write(socket, "bye {word}\n")
+}

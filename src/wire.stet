@@ -1,0 +1,63 @@
+// The lines that services and the relay send each other. A line is a few words, and may end with a
+// colon and a body, which the relay passes on without looking at it.
+
+pub const max_body_size = 64 << 10
+pub const max_line_size = max_body_size + 256
+const max_slots = 256
+
+// Calls are numbered in order of arrival. A worker knows a call's number as its job's.
+pub type CallId = distinct Int
+
+// A service's name, or the tag by which a caller tells its calls apart.
+pub type Name = Text where 1 <= it.size <= 64 and it.bytes.all(is_name_byte)
+
+// Some clients end a line at a control character such as CR, so with one a body could pass for a
+// message from the relay.
+pub type Body = Text where it.size <= max_body_size and it.bytes.all(b => b >= ' ' or b == '\t')
+
+// How many jobs a worker takes at once.
+pub type Slots = Int where 1 <= it <= max_slots
+
+fn is_name_byte(byte: u8) -> Bool { byte is 'a'..='z' | 'A'..='Z' | '0'..='9' | '_' | '-' | '.' }
+
+pub data Order { tag: Name, service: Name, body: Body }
+
+pub type Command = serve(service: Name, slots: Slots) | call(Order) | reply(job: CallId, body: Body)
+
+pub fn parse_command(line: [u8]) -> Command? {
+  (head, rest) = (try line.utf8()).cut(':')
+  body = try Body.of(rest else "")
+  match head.words().list() {
+    ["serve", service, slots] if rest is none =>
+      :serve(try Name.of(service), try Slots.of(try parse_number(slots)))
+    ["call", tag, service] =>
+      :call(Order { tag: try Name.of(tag), service: try Name.of(service), body })
+    ["reply", job] => :reply(try parse_id(job), body)
+    else => none
+  }
+}
+
+pub fn parse_number(word: Str) -> Int? { Int.of(try word.parse_digits(10)) }
+
+pub fn parse_id(word: Str) -> CallId? { CallId(try parse_number(word)) }
+
+// Why a call that the relay took got no answer.
+pub type Failure = worker_left | caller_left
+
+pub type Message =
+  | serving(service: Name)
+  | job(id: CallId, body: Body)
+  | answer(tag: Name, request: CallId, body: Body)
+  | failed(tag: Name, request: CallId, reason: Failure)
+
+pub fn Message.line(self) -> Text {
+  match self {
+    :serving(service) => "serving {service}\n"
+    :job(id, body) => "job {Int(id)} :{body}\n"
+    :answer(tag, request, body) => "answer {tag} {Int(request)} :{body}\n"
+    :failed(tag, request, reason) => "failed {tag} {Int(request)} {reason.name}\n"
+  }
+}
+
+// A mistake that ends the connection.
+pub type Misuse = bad_line | already_serving | unknown_job
