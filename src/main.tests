@@ -63,6 +63,24 @@ test "a caller that leaves takes its waiting calls with it" {
   })
 }
 
+test "a call times out whether it's waiting or running, and a late reply only frees the slot" {
+  with_relay(() => {
+    serve("rates")
+    _ = send("ann", "call a rates\ncall b rates timeout=1000\n")
+    wait(700ms)
+    expect receive("ann") == ""
+    wait(100ms)
+    expect receive("ann") == "failed b 2 timed_out\n"
+    wait(28s)
+    expect receive("ann") == ""
+    wait(1s)
+    expect send("ann", "call c rates\n") == "failed a 1 timed_out\n"
+    expect receive("rates") == "job 1 :\n"
+    expect send("rates", "reply 1 :late\n") == "job 3 :\n"
+    expect receive("ann") == ""
+  })
+}
+
 test "a mistake ends the connection, and nobody can answer another worker's job" {
   with_relay(() => {
     serve("rates")

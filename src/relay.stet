@@ -1,11 +1,15 @@
 // Routes calls to workers, and their answers back. Nothing here waits: what a peer has to be told
 // goes in its outbox, which its own connection sends.
-import shared_state { KeyQueue, Queue, SharedState, Table, Tx, Visitor }
+import shared_state { KeyQueue, PriorityQueue, Queue, SharedState, Table, Tx, Visitor }
 import tasks
 import ./wire { Body, CallId, Command, Failure, Message, Misuse, Name, Order, Slots }
 
 const max_batch_size = 256 << 10  // about how much of an outbox is sent at a time
+const max_expired_at_once = 1000
 const output_added = tasks.Notify.new()
+
+// Is woken when there's a deadline that comes before all the others.
+pub const deadline_added = tasks.Notify.new()
 
 pub shared port Shared = SharedState<Relay>
 
@@ -25,7 +29,7 @@ data Post { service: Name, slots: Slots }
 data Service { waiting: KeyQueue<CallId> = KeyQueue(), free_workers: KeyQueue<PeerId> = KeyQueue() }
 
 // A call that hasn't ended. It has its body until a worker takes it.
-data Call { service: Name, caller: Caller, body: Body? }
+data Call { service: Name, caller: Caller, deadline: MonotonicTime, body: Body? }
 
 data Caller { peer: PeerId, tag: Name }
 
@@ -39,6 +43,7 @@ pub type Relay {
   services: Table<Text, Service> = Table(),
   calls: Table<CallId, Call> = Table(),
   jobs: Table<CallId, Job> = Table(),
+  deadlines: PriorityQueue<(MonotonicTime, CallId)> = PriorityQueue(),  // some of ended calls too
   peer_count: Int = 0,
   call_count: Int = 0,
 }
@@ -50,6 +55,7 @@ fn Relay.visit_tables(edit self, edit visitor: Visitor) {
   @services.visit_with_rows(edit visitor, Service.visit_tables)
   @calls.visit(edit visitor)
   @jobs.visit(edit visitor)
+  @deadlines.visit(edit visitor)
 }
 
 fn Peer.visit_tables(edit self, edit visitor: Visitor) {
@@ -88,10 +94,11 @@ pub fn Relay.leave(edit self, edit tx: Tx, id: PeerId) {
   @peers.remove(id)
 }
 
-pub fn Relay.apply(edit self, edit tx: Tx, peer: PeerId, command: Command) fails Misuse {
+pub fn Relay.apply(edit self, edit tx: Tx, peer: PeerId, command: Command, now: MonotonicTime)
+    fails Misuse {
   match command {
     :serve(service, slots) => @serve(edit tx, peer, Post { service, slots })
-    :call(order) => @call(edit tx, peer, order)
+    :call(order) => @call(edit tx, peer, order, now)
     :reply(job, body) => @reply(edit tx, peer, job, body)
   }
 }
@@ -104,11 +111,13 @@ fn Relay.serve(edit self, edit tx: Tx, worker: PeerId, post: Post) {
   @offer_slot(edit tx, worker)
 }
 
-fn Relay.call(edit self, edit tx: Tx, peer: PeerId, order: Order) {
+fn Relay.call(edit self, edit tx: Tx, peer: PeerId, order: Order, now: MonotonicTime) {
   @call_count += 1
   id = CallId(@call_count)
   caller = Caller { peer, tag: order.tag }
-  @calls.put(id, Call { service: order.service, caller, body: order.body })
+  deadline = now + order.timeout
+  @add_deadline(edit tx, deadline, id)
+  @calls.put(id, Call { service: order.service, caller, deadline, body: order.body })
   @peers.at_to_edit(peer).calls.push_back(id)
   @services.get_or_insert(order.service, Service {}).waiting.push_back(id)
   @dispatch(edit tx, order.service)
@@ -123,6 +132,31 @@ fn Relay.reply(edit self, edit tx: Tx, worker: PeerId, job: CallId, body: Body) 
 }
 
 fn Relay.holds(self, worker: PeerId, job: CallId) -> Bool { @jobs.get(job)?.worker == worker }
+
+fn Relay.add_deadline(edit self, edit tx: Tx, deadline: MonotonicTime, id: CallId) {
+  // Most calls end long before their deadlines, which are dropped once they're the majority.
+  if @deadlines.size() > 2 * @calls.size() + 1000 {
+    var open = PriorityQueue<(MonotonicTime, CallId)>()
+    @calls.each((open_id, call) => open.push((call.deadline, open_id)))
+    @deadlines = open
+  }
+
+  if deadline < @next_deadline() { tx.wake_all(deadline_added) }
+  @deadlines.push((deadline, id))
+}
+
+pub fn Relay.next_deadline(self) -> MonotonicTime {
+  if @deadlines.first() is some((deadline, _)) { deadline } else { MonotonicTime.distant_future() }
+}
+
+// Ends some of the calls whose deadlines have passed, oldest deadline first.
+pub fn Relay.expire_calls(edit self, edit tx: Tx, now: MonotonicTime) {
+  for _ in 0..max_expired_at_once {
+    if @next_deadline() > now { return }
+    (_, id) = @deadlines.pop() else panic("a deadline is due")
+    @end_call(edit tx, id, :failed(:timed_out))
+  }
+}
 
 fn Relay.offer_slot(edit self, edit tx: Tx, worker: PeerId) {
   post = @peers.at(worker).post else panic("only a worker has slots")

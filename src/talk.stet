@@ -52,8 +52,22 @@ fn has_output(peer: PeerId) -> Bool { shared_state.read(Shared, state => state.h
 
 fn apply_line(peer: PeerId, line: [u8]) fails Misuse {
   command = wire.parse_command(line) else fail Misuse.bad_line
-  shared_state.change(Shared, (state, tx) => state.apply(edit tx, peer, command))
+  shared_state.change(Shared, (state, tx) => state.apply(edit tx, peer, command, Clock.monotonic()))
 }
+
+// Fails each call that's still open at its deadline. It runs until it's canceled.
+pub fn enforce_timeouts() {
+  while tasks.yield_now() {
+    deadline = next_deadline()
+    _ = relay.deadline_added.wait_until(
+      deadline - Clock.monotonic(),
+      () => next_deadline() < deadline,
+    )
+    shared_state.change(Shared, (state, tx) => state.expire_calls(edit tx, Clock.monotonic()))
+  }
+}
+
+fn next_deadline() -> MonotonicTime { shared_state.read(Shared, state => state.next_deadline()) }
 
 // The listener calls this whenever a connection ends, unless its handler returned normally.
 pub fn send_goodbye(socket: net.Conn, reason: listener.EndReason) {

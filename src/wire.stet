@@ -4,6 +4,8 @@
 pub const max_body_size = 64 << 10
 pub const max_line_size = max_body_size + 256
 const max_slots = 256
+const default_timeout = 30s
+const max_timeout = 1h
 
 // Calls are numbered in order of arrival. A worker knows a call's number as its job's.
 pub type CallId = distinct Int
@@ -20,21 +22,45 @@ pub type Slots = Int where 1 <= it <= max_slots
 
 fn is_name_byte(byte: u8) -> Bool { byte is 'a'..='z' | 'A'..='Z' | '0'..='9' | '_' | '-' | '.' }
 
-pub data Order { tag: Name, service: Name, body: Body }
+pub data Order { tag: Name, service: Name, timeout: Duration, body: Body }
 
 pub type Command = serve(service: Name, slots: Slots) | call(Order) | reply(job: CallId, body: Body)
 
 pub fn parse_command(line: [u8]) -> Command? {
   (head, rest) = (try line.utf8()).cut(':')
   body = try Body.of(rest else "")
-  match head.words().list() {
+  words = head.words().list()
+  match words {
     ["serve", service, slots] if rest is none =>
       :serve(try Name.of(service), try Slots.of(try parse_number(slots)))
-    ["call", tag, service] =>
-      :call(Order { tag: try Name.of(tag), service: try Name.of(service), body })
+    ["call", _, _, ..] => :call(try parse_order(words[1..], body))
     ["reply", job] => :reply(try parse_id(job), body)
     else => none
   }
+}
+
+// Reads `TAG SERVICE [timeout=MS]`.
+fn parse_order(words: [Str], body: Body) -> Order? {
+  [tag, service, ..] = words else return none
+  var timeout: Duration? = none
+  for option in words[2..] {
+    match option.cut('=') {
+      ("timeout", some(value)) if timeout is none => timeout = try parse_timeout(value)
+      else => return none
+    }
+  }
+
+  Order {
+    tag: try Name.of(tag),
+    service: try Name.of(service),
+    timeout: timeout else default_timeout,
+    body,
+  }
+}
+
+fn parse_timeout(word: Str) -> Duration? {
+  timeout = Duration.from_ms(try parse_number(word))
+  if 0s < timeout <= max_timeout { timeout } else { none }
 }
 
 pub fn parse_number(word: Str) -> Int? { Int.of(try word.parse_digits(10)) }
@@ -42,7 +68,7 @@ pub fn parse_number(word: Str) -> Int? { Int.of(try word.parse_digits(10)) }
 pub fn parse_id(word: Str) -> CallId? { CallId(try parse_number(word)) }
 
 // Why a call that the relay took got no answer.
-pub type Failure = worker_left | caller_left
+pub type Failure = timed_out | worker_left | caller_left
 
 pub type Message =
   | serving(service: Name)

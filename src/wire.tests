@@ -14,6 +14,10 @@ test "a line that isn't a command is rejected" {
     "serve ra/tes 1",
     "call t",
     "call t rates body",
+    "call t rates timeout=0",
+    "call t rates timeout=3600001",
+    "call t rates timeout=9223372036854775807",
+    "call t rates timeout=5 timeout=5",
     "call t rates :a\rjob 1 :forged",
     "reply -1",
     "reply 9223372036854775808",
