@@ -81,6 +81,41 @@ test "a call times out whether it's waiting or running, and a late reply only fr
   })
 }
 
+test "a call can be made for a job, but only by the worker that holds it" {
+  with_relay(() => {
+    serve("quote")
+    serve("rates")
+    _ = send("ann", "call q quote\n")
+    expect send("rates", "call x quote for=1\n") == "refused x unknown_job\n"
+    expect send("quote", "call r rates for=1\n") == "job 1 :\n"
+    expect send("rates", "reply 2 :410\n") == "job 2 :\n"
+    expect send("quote", "reply 1\ncall late rates for=1\n")
+      == "answer r 1 :410\nrefused late unknown_job\n"
+  })
+}
+
+test "a cast is delivered even if its sender leaves, and nobody gets its answer" {
+  with_relay(() => {
+    expect send("ann", "cast a audit :hello\n") == "accepted a\n"
+    expect send("bob", "cast b audit\n") == "accepted b\n"
+    close("ann")
+    expect send("audit", "serve audit 2\n") == "serving audit\njob 1 :hello\njob 2 :\n"
+    expect send("audit", "reply 1\nreply 2\n") == ""
+    expect receive("bob") == ""
+  })
+}
+
+test "a canceled call leaves the queue, and only the job that made it can cancel it" {
+  with_relay(() => {
+    serve("quote")
+    _ = send("ann", "call q quote\n")
+    _ = send("quote", "call a rates for=1\ncall b rates for=1\n")
+    _ = send("eve", "cancel 1 b\n")
+    expect send("quote", "cancel 1 a\ncancel 1 a\ncancel 1 z\n") == "failed a 1 canceled\n"
+    expect send("rates", "serve rates 2\n") == "serving rates\njob 3 :\n"
+  })
+}
+
 test "a mistake ends the connection, and nobody can answer another worker's job" {
   with_relay(() => {
     serve("rates")

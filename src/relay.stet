@@ -2,7 +2,7 @@
 // goes in its outbox, which its own connection sends.
 import shared_state { KeyQueue, PriorityQueue, Queue, SharedState, Table, Tx, Visitor }
 import tasks
-import ./wire { Body, CallId, Command, Failure, Message, Misuse, Name, Order, Slots }
+import ./wire { Body, CallId, Command, Failure, Message, Misuse, Name, Order, Refusal, Slots }
 
 const max_batch_size = 256 << 10  // about how much of an outbox is sent at a time
 const max_expired_at_once = 1000
@@ -29,12 +29,22 @@ data Post { service: Name, slots: Slots }
 data Service { waiting: KeyQueue<CallId> = KeyQueue(), free_workers: KeyQueue<PeerId> = KeyQueue() }
 
 // A call that hasn't ended. It has its body until a worker takes it.
-data Call { service: Name, caller: Caller, deadline: MonotonicTime, body: Body? }
+data Call {
+  request: CallId,  // the outermost call of those that led to this one
+  service: Name,
+  caller: Caller?,  // none for a cast
+  deadline: MonotonicTime,
+  body: Body?,
+}
 
 data Caller { peer: PeerId, tag: Name }
 
 // A call that a worker holds. It takes a slot until the worker replies, even if the call has ended.
-data Job { worker: PeerId }
+data Job {
+  request: CallId,
+  worker: PeerId,
+  calls_made: Table<Name, CallId> = Table(),  // the latest with each tag, so it can be canceled
+}
 
 type Ending = answered(Body) | failed(Failure)
 
@@ -54,9 +64,11 @@ fn Relay.visit_tables(edit self, edit visitor: Visitor) {
   @peers.visit_with_rows(edit visitor, Peer.visit_tables)
   @services.visit_with_rows(edit visitor, Service.visit_tables)
   @calls.visit(edit visitor)
-  @jobs.visit(edit visitor)
+  @jobs.visit_with_rows(edit visitor, Job.visit_tables)
   @deadlines.visit(edit visitor)
 }
+
+fn Job.visit_tables(edit self, edit visitor: Visitor) { @calls_made.visit(edit visitor) }
 
 fn Peer.visit_tables(edit self, edit visitor: Visitor) {
   @outbox.visit(edit visitor)
@@ -100,6 +112,7 @@ pub fn Relay.apply(edit self, edit tx: Tx, peer: PeerId, command: Command, now: 
     :serve(service, slots) => @serve(edit tx, peer, Post { service, slots })
     :call(order) => @call(edit tx, peer, order, now)
     :reply(job, body) => @reply(edit tx, peer, job, body)
+    :cancel(job, tag) => @cancel(edit tx, peer, job, tag)
   }
 }
 
@@ -112,15 +125,31 @@ fn Relay.serve(edit self, edit tx: Tx, worker: PeerId, post: Post) {
 }
 
 fn Relay.call(edit self, edit tx: Tx, peer: PeerId, order: Order, now: MonotonicTime) {
+  if @refusal(peer, order) is some(reason) {
+    return @tell(edit tx, peer, :refused(order.tag, reason))
+  }
+
   @call_count += 1
   id = CallId(@call_count)
-  caller = Caller { peer, tag: order.tag }
+  request = if order.parent is some(job) { @jobs.at(job).request } else { id }
+  caller: Caller? = if order.wants_answer { Caller { peer, tag: order.tag } } else { none }
   deadline = now + order.timeout
   @add_deadline(edit tx, deadline, id)
-  @calls.put(id, Call { service: order.service, caller, deadline, body: order.body })
-  @peers.at_to_edit(peer).calls.push_back(id)
+  @calls.put(id, Call { request, service: order.service, caller, deadline, body: order.body })
+  if order.wants_answer {
+    @peers.at_to_edit(peer).calls.push_back(id)
+    if order.parent is some(job) { @jobs.at_to_edit(job).calls_made.put(order.tag, id) }
+  } else {
+    @tell(edit tx, peer, :accepted(order.tag))
+  }
+
   @services.get_or_insert(order.service, Service {}).waiting.push_back(id)
   @dispatch(edit tx, order.service)
+}
+
+fn Relay.refusal(self, peer: PeerId, order: Order) -> Refusal? {
+  if order.parent is some(job) and not @holds(peer, job) { return :unknown_job }
+  none
 }
 
 fn Relay.reply(edit self, edit tx: Tx, worker: PeerId, job: CallId, body: Body) {
@@ -129,6 +158,15 @@ fn Relay.reply(edit self, edit tx: Tx, worker: PeerId, job: CallId, body: Body) 
   @peers.at_to_edit(worker).jobs.remove(job)
   @end_call(edit tx, job, :answered(body))
   @offer_slot(edit tx, worker)
+}
+
+// Says that a job has no use for a call that it made. It does nothing if there's no such call,
+// since that may have been refused.
+fn Relay.cancel(edit self, edit tx: Tx, worker: PeerId, job: CallId, tag: Name) {
+  if not @holds(worker, job) { return }
+  id = copy (@jobs.at(job).calls_made.get(tag) else return)
+  @jobs.at_to_edit(job).calls_made.remove(tag)
+  @end_call(edit tx, id, :failed(:canceled))
 }
 
 fn Relay.holds(self, worker: PeerId, job: CallId) -> Bool { @jobs.get(job)?.worker == worker }
@@ -183,7 +221,7 @@ fn Relay.dispatch(edit self, edit tx: Tx, name: Str) {
 
 fn Relay.start_job(edit self, edit tx: Tx, id: CallId, worker: PeerId) {
   body = @calls.at_to_edit(id).body.take() else panic("a waiting call has its body")
-  @jobs.put(id, Job { worker })
+  @jobs.put(id, Job { request: @calls.at(id).request, worker })
   edit peer = @peers.at_to_edit(worker)
   peer.jobs.push_back(id)
   post = peer.post else panic("only a worker has slots")
@@ -203,11 +241,11 @@ fn Relay.end_call(edit self, edit tx: Tx, id: CallId, ending: Ending) {
     @dispatch(edit tx, call.service)
   }
 
-  Caller { peer, tag } = call.caller
+  Caller { peer, tag } = call.caller else return
   @peers.at_to_edit(peer).calls.remove(id)
   @tell(edit tx, peer, match ending {
-    :answered(body) => :answer(tag, id, body)
-    :failed(reason) => :failed(tag, id, reason)
+    :answered(body) => :answer(tag, call.request, body)
+    :failed(reason) => :failed(tag, call.request, reason)
   })
 }
 

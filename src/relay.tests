@@ -7,6 +7,11 @@ fn Bench.send(edit self, peer: PeerId, line: Str) {
   @relay.apply(edit tx, peer, command, @now)
 }
 
+fn Bench.leave(edit self, peer: PeerId) {
+  var tx = Tx.for_test()
+  @relay.leave(edit tx, peer)
+}
+
 fn Bench.wait(edit self, time: Duration) {
   var tx = Tx.for_test()
   @now += time
@@ -33,4 +38,108 @@ test "the deadlines of ended calls don't pile up, and an open call keeps its own
   _ = bench.receive(caller)
   bench.wait(30s)
   expect bench.receive(caller) == "failed slow 1 timed_out\n"
+}
+
+// There are few of everything, so that random steps often meet.
+type Who = Int where 0 <= it < 3
+type Choice = Int where 0 <= it < 4
+type ServiceName = rates | fraud
+
+type Step =
+  | serve(Who, ServiceName, is_double: Bool)
+  | call(Who, ServiceName, job: Choice, is_cast: Bool)
+  | reply(Who, job: Choice)
+  | cancel(Who, job: Choice, call: Choice)
+  | reconnect(Who)
+  | wait(Choice)
+
+// A peer as it sees itself. Each call's body is its tag, and workers echo the bodies.
+data Client {
+  id: PeerId,
+  slots: Int = 0,
+  jobs: List<(Text, Text)> = [],  // numbers and bodies
+  open_tags: List<Text> = [],
+}
+
+fn Client.act(edit self, edit bench: Bench, step: Step, tag: Str) {
+  match step {
+    :serve(_, service, is_double) => if @slots == 0 {
+      @slots = if is_double { 2 } else { 1 }
+      bench.send(@id, "serve {service.name} {@slots}")
+    }
+    :call(_, service, job, is_cast) => {
+      verb = if is_cast { "cast" } else { "call" }
+      parent = if @jobs.get(job) is some((number, _)) { "for={number}" } else { "" }
+      bench.send(@id, "{verb} {tag} {service.name} {parent} timeout=9 :{tag}")
+      @open_tags.push(tag)
+    }
+    :reply(_, job) => if not @jobs.is_empty() {
+      (number, body) = @jobs.remove(job % @jobs.size)
+      bench.send(@id, "reply {number} :{body}")
+    }
+    :cancel(_, job, call) => if @jobs.get(job) is some((number, _)) {
+      bench.send(@id, "cancel {number} {@open_tags.get(call) else "none"}")
+    }
+    :reconnect(_) => {
+      bench.leave(@id)
+      self = Client { id: bench.relay.join() }
+    }
+    :wait(ms) => bench.wait(ms * 1ms)
+  }
+}
+
+fn Client.check_output(edit self, output: Str, edit delivered: Set<Text>) {
+  for line in output.lines() {
+    (head, body) = line.cut(':')
+    match head.words().list() {
+      ["serving", _] => {}
+      ["job", number] => {
+        tag = body else panic("a job has a body")
+        expect delivered.add(tag)
+        @jobs.push((number, tag))
+        expect @jobs.size <= @slots
+      }
+      [outcome, tag, ..] => {
+        expect outcome is "answer" | "failed" | "accepted"
+        if outcome == "answer" { expect body == tag }
+        _ = @open_tags.remove(@open_tags.find(tag) else panic("an outcome for no open call"))
+      }
+      else => panic("an unknown line")
+    }
+  }
+}
+
+test "each call gets one outcome, its own, and nothing is left behind" (steps: List<Step>) {
+  var bench = Bench {}, clients = List<Client>(), delivered = Set<Text>()
+  for _ in 0..3 { clients.push(Client { id: bench.relay.join() }) }
+  for index, step in steps {
+    who = match step {
+      :serve(actor, _, _)
+        | :call(actor, _, _, _)
+        | :reply(actor, _)
+        | :cancel(actor, _, _)
+        | :reconnect(actor) => actor
+      :wait(_) => 0
+    }
+
+    clients[who].act(edit bench, step, "t{index}")
+    for edit client in clients {
+      client.check_output(bench.receive(client.id), edit delivered)
+    }
+
+    // No call waits while a worker could take it.
+    expect not bench.relay.services.any(
+      (_, service) => service.waiting.is_empty() == service.free_workers.is_empty()
+    )
+  }
+
+  bench.wait(9ms)
+  for edit client in clients {
+    client.check_output(bench.receive(client.id), edit delivered)
+    expect client.open_tags.is_empty()
+  }
+
+  for client in clients { bench.leave(client.id) }
+  expect bench.relay.calls.is_empty() and bench.relay.jobs.is_empty()
+  expect bench.relay.services.is_empty() and bench.relay.peers.is_empty()
 }

@@ -22,9 +22,20 @@ pub type Slots = Int where 1 <= it <= max_slots
 
 fn is_name_byte(byte: u8) -> Bool { byte is 'a'..='z' | 'A'..='Z' | '0'..='9' | '_' | '-' | '.' }
 
-pub data Order { tag: Name, service: Name, timeout: Duration, body: Body }
+pub data Order {
+  tag: Name,
+  service: Name,
+  wants_answer: Bool,  // false for a cast
+  parent: CallId?,     // the job that prompted the call, or none if it begins a request
+  timeout: Duration,
+  body: Body,
+}
 
-pub type Command = serve(service: Name, slots: Slots) | call(Order) | reply(job: CallId, body: Body)
+pub type Command =
+  | serve(service: Name, slots: Slots)
+  | call(Order)
+  | reply(job: CallId, body: Body)
+  | cancel(job: CallId, tag: Name)
 
 pub fn parse_command(line: [u8]) -> Command? {
   (head, rest) = (try line.utf8()).cut(':')
@@ -33,18 +44,20 @@ pub fn parse_command(line: [u8]) -> Command? {
   match words {
     ["serve", service, slots] if rest is none =>
       :serve(try Name.of(service), try Slots.of(try parse_number(slots)))
-    ["call", _, _, ..] => :call(try parse_order(words[1..], body))
+    ["call" | "cast", ..] => :call(try parse_order(words, body))
     ["reply", job] => :reply(try parse_id(job), body)
+    ["cancel", job, tag] if rest is none => :cancel(try parse_id(job), try Name.of(tag))
     else => none
   }
 }
 
-// Reads `TAG SERVICE [timeout=MS]`.
+// Reads `call|cast TAG SERVICE [for=JOB] [timeout=MS]`.
 fn parse_order(words: [Str], body: Body) -> Order? {
-  [tag, service, ..] = words else return none
-  var timeout: Duration? = none
-  for option in words[2..] {
+  [verb, tag, service, ..] = words else return none
+  var parent: CallId? = none, timeout: Duration? = none
+  for option in words[3..] {
     match option.cut('=') {
+      ("for", some(value)) if parent is none => parent = try parse_id(value)
       ("timeout", some(value)) if timeout is none => timeout = try parse_timeout(value)
       else => return none
     }
@@ -53,6 +66,8 @@ fn parse_order(words: [Str], body: Body) -> Order? {
   Order {
     tag: try Name.of(tag),
     service: try Name.of(service),
+    wants_answer: verb == "call",
+    parent,
     timeout: timeout else default_timeout,
     body,
   }
@@ -68,10 +83,15 @@ pub fn parse_number(word: Str) -> Int? { Int.of(try word.parse_digits(10)) }
 pub fn parse_id(word: Str) -> CallId? { CallId(try parse_number(word)) }
 
 // Why a call that the relay took got no answer.
-pub type Failure = timed_out | worker_left | caller_left
+pub type Failure = timed_out | worker_left | caller_left | canceled
+
+// Why the relay didn't take a call.
+pub type Refusal = unknown_job
 
 pub type Message =
   | serving(service: Name)
+  | accepted(tag: Name)
+  | refused(tag: Name, reason: Refusal)
   | job(id: CallId, body: Body)
   | answer(tag: Name, request: CallId, body: Body)
   | failed(tag: Name, request: CallId, reason: Failure)
@@ -79,6 +99,8 @@ pub type Message =
 pub fn Message.line(self) -> Text {
   match self {
     :serving(service) => "serving {service}\n"
+    :accepted(tag) => "accepted {tag}\n"
+    :refused(tag, reason) => "refused {tag} {reason.name}\n"
     :job(id, body) => "job {Int(id)} :{body}\n"
     :answer(tag, request, body) => "answer {tag} {Int(request)} :{body}\n"
     :failed(tag, request, reason) => "failed {tag} {Int(request)} {reason.name}\n"

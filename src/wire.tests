@@ -19,6 +19,9 @@ test "a line that isn't a command is rejected" {
     "call t rates timeout=9223372036854775807",
     "call t rates timeout=5 timeout=5",
     "call t rates :a\rjob 1 :forged",
+    "call t rates for=",
+    "cast t rates for=1 for=2",
+    "cancel 1",
     "reply -1",
     "reply 9223372036854775808",
   )
