@@ -1,5 +1,5 @@
 // Ways for tests to make up a request's events.
-import ./trace { Event, Happening, Trace }
+import ./trace { Event, Happening, Outcome, Trace }
 import ./wire { CallId }
 
 // Reads events from a story such as "0 call 1 quote, 2 start 1, 3 cast 2 audit 1, 9 answer 1". Each
@@ -23,3 +23,78 @@ fn parse_event(words: [Str]) -> Event {
 }
 
 fn number(word: Str) -> Int { word.to_int() else panic("not a number") }
+
+type Pick = Int where 0 <= it < 4
+type Pause = Int where 0 <= it < 5
+
+// Something that happens to one of the newest calls that it can happen to.
+pub type Move = call | call_and_start | cast | start | answer | time_out | cancel
+pub data Turn { pause: Pause, move: Move, pick: Pick }
+
+data Story {
+  events: List<Event> = [],
+  now: Int = 0,
+  queued: List<Int> = [],
+  held: List<Int> = [],
+  open: Set<Int> = Set(),
+  call_count: Int = 0,
+}
+
+// Makes events that the relay could have seen. The request ends after the last turn.
+pub fn random_events(turns: [Turn], is_answered: Bool) -> List<Event> {
+  var story = Story {}
+  story.send(none, true)
+  story.now += 2
+  story.start(0)
+  for turn in turns {
+    story.now += turn.pause
+    story.play(turn)
+  }
+
+  story.now += 1
+  story.end(1, if is_answered { :answered } else { :failed(:timed_out) })
+  story.events
+}
+
+fn Story.play(edit self, turn: Turn) {
+  job_at = @held.size - 1 - turn.pick % @held.size
+  (job, recent) = (@held[job_at], @call_count - turn.pick)
+  match turn.move {
+    :call | :cast => @send(CallId(job), turn.move is :call)
+    :call_and_start => {
+      @send(CallId(job), true)
+      @start(@queued.size - 1)
+    }
+    :start => if not @queued.is_empty() { @start(turn.pick % @queued.size) }
+    :answer => if job != 1 { @end(@held.remove(job_at), :answered) }
+    :time_out => if recent > 1 { @end(recent, :failed(:timed_out)) }
+    :cancel => if recent > 1 {
+      @note(recent, :canceled)
+      @end(recent, :failed(:canceled))
+    }
+  }
+}
+
+fn Story.send(edit self, parent: CallId?, wants_answer: Bool) {
+  @call_count += 1
+  @queued.push(@call_count)
+  @open.add(@call_count)
+  @note(@call_count, :sent("s{@call_count % 3}", parent, wants_answer))
+}
+
+fn Story.start(edit self, queued_at: Int) {
+  call = @queued.remove(queued_at)
+  @held.push(call)
+  @note(call, :started)
+}
+
+fn Story.end(edit self, call: Int, outcome: Outcome) {
+  if not @open.has(call) { return }
+  @open.swap_remove(call)
+  @queued.retain(other => other != call)
+  @note(call, :ended(outcome))
+}
+
+fn Story.note(edit self, call: Int, what: Happening) {
+  @events.push(Event { at: @now, call: CallId(call), what })
+}

@@ -1,0 +1,131 @@
+// Finds a request's critical path: the chain of waits that determined when it finished.
+import ./trace { Call, Micros, Trace }
+
+pub type Phase = queue | work
+
+// A stretch of the request's time that's blamed on one call, given by its index in the trace.
+pub data Piece { call: Size, phase: Phase, from: Micros, to: Micros }
+
+pub fn Piece.length(self) -> Int { @to - @from }
+
+// Walks back from the end of the request. Whatever a job did, it last had to wait for the latest
+// answer before that, so the walk goes into that call, and comes out where the call was sent. Calls
+// that were still open at that point ran alongside it, and didn't hold anything up.
+pub fn critical_path(trace: Trace) -> List<Piece> {
+  // The pieces run from 0 to the total with no gap or overlap, so they add up to it.
+  claim result.sum(piece => piece.to - piece.from) == trace.total()
+  claim every piece in result { piece.from < piece.to }
+  claim every at in 1..result.size { result[at - 1].to == result[at].from }
+  claim if result.size > 0 {
+    result[0].from == 0 and result[result.size - 1].to == trace.total()
+  }
+
+  claim every piece in result { is_fair(trace.calls, piece) }
+
+  calls = trace.calls
+  order = latest_first(calls)
+  var pieces = List<Piece>(), current: Size = 0, cursor: Micros = trace.total(), passed: Size = 0
+  loop {
+    invariant current < calls.size and passed <= order.size and request_waited_for(calls, current)
+    invariant calls[current].started <= cursor <= calls[current].ended
+    invariant runs_back(pieces, trace.total(), cursor)
+    invariant every piece in pieces { is_fair(calls, piece) }
+    invariant every at in 0..passed {
+      other = calls[order[at]]
+      other.ended > if other.parent == current { cursor } else { calls[current].sent }
+    }
+
+    call = calls[current]
+    if order.get(passed) is some(next) and calls[next].ended > call.sent {
+      if calls[next].parent == current and calls[next].ended <= cursor {
+        work = Piece { call: current, phase: :work, from: calls[next].ended, to: cursor }
+        prove is_fair(calls, work)
+        add(edit pieces, work)
+        cursor = calls[next].ended
+        current = next
+      }
+
+      passed += 1
+    } else {
+      work = Piece { call: current, phase: :work, from: call.started, to: cursor }
+      queue = Piece { call: current, phase: :queue, from: call.sent, to: call.started }
+      prove is_fair(calls, work) and is_fair(calls, queue)
+      add(edit pieces, work)
+      add(edit pieces, queue)
+      if current == 0 { break }
+      cursor = call.sent
+      current = call.parent
+    }
+  }
+
+  pieces.reverse()
+  pieces
+}
+
+// The indexes of the calls that could have held up their callers, by when they ended. If a call and
+// its caller ended together, the caller comes first.
+fn latest_first(calls: [Call]) -> List<Size> {
+  claim every index in result {
+    0 < index < calls.size and held_up(calls[index], calls[index].parent)
+  }
+
+  claim every index in 1..calls.size {
+    if held_up(calls[index], calls[index].parent) { result.has(index) }
+  }
+
+  claim every a in 0..result.size {
+    every b in a..result.size {
+      calls[result[a]].ended > calls[result[b]].ended
+        or (calls[result[a]].ended == calls[result[b]].ended and result[a] <= result[b])
+    }
+  }
+
+  var order = List<Size>()
+  for index, call in calls {
+    if index > 0 and call.wait is :waited and call.sent < call.ended { order.push(index) }
+  }
+
+  order.sort_by(index => (-calls[index].ended, index))
+  order
+}
+
+fn add(edit pieces: List<Piece>, piece: Piece) {
+  if piece.from < piece.to { pieces.push(piece) }
+}
+
+// A call is only blamed if the request waited for it, and only for time that it really spent in
+// that phase. Work is never blamed across the arrival of an answer that the job was waiting for.
+spec fn is_fair(calls: [Call], piece: Piece) -> Bool {
+  call = calls.get(piece.call) else return false
+  request_waited_for(calls, piece.call) and match piece.phase {
+    :queue => call.sent <= piece.from and piece.to <= call.started
+    :work => call.started <= piece.from
+      and piece.to <= call.ended
+      and every other in 1..calls.size {
+        if held_up(calls[other], piece.call) { not (piece.from < calls[other].ended <= piece.to) }
+      }
+  }
+}
+
+// Whether every caller waited, from the request down to this call.
+spec fn request_waited_for(calls: [Call], index: Int) -> Bool {
+  decreases index
+
+  if index <= 0 { return index == 0 }
+  call = calls.get(index) else return false
+  call.wait is :waited and call.parent < index and request_waited_for(calls, call.parent)
+}
+
+spec fn held_up(call: Call, caller: Int) -> Bool {
+  call.parent == caller and call.wait is :waited and call.sent < call.ended
+}
+
+// Whether the pieces go back from `end` to `start` with no gap or overlap.
+spec fn runs_back(pieces: [Piece], end: Int, start: Int) -> Bool {
+  pieces.sum(piece => piece.to - piece.from) == end - start
+    and (every piece in pieces { piece.from < piece.to })
+    and (every at in 1..pieces.size { pieces[at - 1].from == pieces[at].to })
+    and if pieces.size > 0 {
+      pieces[0].to == end and pieces[pieces.size - 1].from == start
+    }
+}
