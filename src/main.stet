@@ -1,4 +1,4 @@
-// relay --listen HOST:PORT
+// relay --listen HOST:PORT [--keep-from DURATION]
 //
 // Services connect, and call each other through the relay. README.md has the protocol.
 
@@ -10,13 +10,14 @@ import ./relay { Shared }
 import ./talk
 
 data Options is cli.Cli {
-  listen: net.Address,  // where services connect
+  listen: net.Address,       // where services connect
+  keep_from: Duration = 0s,  // how slow a request has to be for observers to see it
 }
 
 // The exit code is 2 for a bad option, and 1 for any other failure.
 fn main() {
-  Options { listen: address } = cli.read<Options>("relay")
-  with Shared = relay.new() {
+  Options { listen: address, keep_from } = cli.read<Options>("relay")
+  with Shared = relay.new(keep_from) {
     has_listened = listener.serve(
       address.host,
       address.port,

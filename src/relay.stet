@@ -2,6 +2,8 @@
 // goes in its outbox, which its own connection sends.
 import shared_state { KeyQueue, PriorityQueue, Queue, SharedState, Table, Tx, Visitor }
 import tasks
+import ./recorder { Recorder }
+import ./trace { Outcome }
 import ./wire { Body, CallId, Command, Failure, Message, Misuse, Name, Order, Refusal, Slots }
 
 const max_batch_size = 256 << 10  // about how much of an outbox is sent at a time
@@ -48,7 +50,15 @@ data Job {
 
 type Ending = answered(Body) | failed(Failure)
 
+fn Ending.outcome(self) -> Outcome {
+  match self {
+    :answered(_) => :answered
+    :failed(reason) => :failed(reason)
+  }
+}
+
 pub type Relay {
+  pub readonly recorder: Recorder,
   peers: Table<PeerId, Peer> = Table(),
   services: Table<Text, Service> = Table(),
   calls: Table<CallId, Call> = Table(),
@@ -58,9 +68,12 @@ pub type Relay {
   call_count: Int = 0,
 }
 
-pub fn new() -> SharedState<Relay> { shared_state.new(Relay {}, Relay.visit_tables) }
+pub fn new(keep_from: Duration) -> SharedState<Relay> {
+  shared_state.new(Relay { recorder: Recorder(keep_from) }, Relay.visit_tables)
+}
 
 fn Relay.visit_tables(edit self, edit visitor: Visitor) {
+  @recorder.visit_tables(edit visitor)
   @peers.visit_with_rows(edit visitor, Peer.visit_tables)
   @services.visit_with_rows(edit visitor, Service.visit_tables)
   @calls.visit(edit visitor)
@@ -89,18 +102,18 @@ pub fn Relay.join(edit self) -> PeerId {
 
 // Ends the calls that the peer was waiting for or working on. A job isn't given to another worker,
 // since this one may have done it. Leaving twice is harmless.
-pub fn Relay.leave(edit self, edit tx: Tx, id: PeerId) {
+pub fn Relay.leave(edit self, edit tx: Tx, id: PeerId, now: MonotonicTime) {
   peer = @peers.get(id) else return
   (calls, jobs, post) = (peer.calls.keys(), peer.jobs.keys(), peer.post)
-  for call in calls { @end_call(edit tx, call, :failed(:caller_left)) }
+  for call in calls { @end_call(edit tx, call, :failed(:caller_left), now) }
   for job in jobs {
     @jobs.remove(job)
-    @end_call(edit tx, job, :failed(:worker_left))
+    @end_call(edit tx, job, :failed(:worker_left), now)
   }
 
   if post is some(Post { service, .. }) and @services.has(service) {
     @services.at_to_edit(service).free_workers.remove(id)
-    @dispatch(edit tx, service)
+    @dispatch(edit tx, service, now)
   }
 
   @peers.remove(id)
@@ -109,19 +122,19 @@ pub fn Relay.leave(edit self, edit tx: Tx, id: PeerId) {
 pub fn Relay.apply(edit self, edit tx: Tx, peer: PeerId, command: Command, now: MonotonicTime)
     fails Misuse {
   match command {
-    :serve(service, slots) => @serve(edit tx, peer, Post { service, slots })
+    :serve(service, slots) => @serve(edit tx, peer, Post { service, slots }, now)
     :call(order) => @call(edit tx, peer, order, now)
-    :reply(job, body) => @reply(edit tx, peer, job, body)
-    :cancel(job, tag) => @cancel(edit tx, peer, job, tag)
+    :reply(job, body) => @reply(edit tx, peer, job, body, now)
+    :cancel(job, tag) => @cancel(edit tx, peer, job, tag, now)
   }
 }
 
-fn Relay.serve(edit self, edit tx: Tx, worker: PeerId, post: Post) {
+fn Relay.serve(edit self, edit tx: Tx, worker: PeerId, post: Post, now: MonotonicTime) {
   edit peer = @peers.at_to_edit(worker)
   if peer.post is not none { fail Misuse.already_serving }
   peer.post = post
   @tell(edit tx, worker, :serving(post.service))
-  @offer_slot(edit tx, worker)
+  @offer_slot(edit tx, worker, now)
 }
 
 fn Relay.call(edit self, edit tx: Tx, peer: PeerId, order: Order, now: MonotonicTime) {
@@ -143,8 +156,12 @@ fn Relay.call(edit self, edit tx: Tx, peer: PeerId, order: Order, now: Monotonic
     @tell(edit tx, peer, :accepted(order.tag))
   }
 
+  // A cast that begins a request isn't recorded, since nobody is waiting for that request.
+  if order.parent is none and order.wants_answer { @recorder.begin(id, now) }
+  @recorder.note(request, id, :sent(order.service, order.parent, order.wants_answer), now)
+
   @services.get_or_insert(order.service, Service {}).waiting.push_back(id)
-  @dispatch(edit tx, order.service)
+  @dispatch(edit tx, order.service, now)
 }
 
 fn Relay.refusal(self, peer: PeerId, order: Order) -> Refusal? {
@@ -152,21 +169,36 @@ fn Relay.refusal(self, peer: PeerId, order: Order) -> Refusal? {
   none
 }
 
-fn Relay.reply(edit self, edit tx: Tx, worker: PeerId, job: CallId, body: Body) {
+fn Relay.reply(
+  edit self,
+  edit tx: Tx,
+  worker: PeerId,
+  job: CallId,
+  body: Body,
+  now: MonotonicTime,
+) {
   if not @holds(worker, job) { fail Misuse.unknown_job }
   @jobs.remove(job)
   @peers.at_to_edit(worker).jobs.remove(job)
-  @end_call(edit tx, job, :answered(body))
-  @offer_slot(edit tx, worker)
+  @end_call(edit tx, job, :answered(body), now)
+  @offer_slot(edit tx, worker, now)
 }
 
 // Says that a job has no use for a call that it made. It does nothing if there's no such call,
 // since that may have been refused.
-fn Relay.cancel(edit self, edit tx: Tx, worker: PeerId, job: CallId, tag: Name) {
+fn Relay.cancel(
+  edit self,
+  edit tx: Tx,
+  worker: PeerId,
+  job: CallId,
+  tag: Name,
+  now: MonotonicTime,
+) {
   if not @holds(worker, job) { return }
   id = copy (@jobs.at(job).calls_made.get(tag) else return)
   @jobs.at_to_edit(job).calls_made.remove(tag)
-  @end_call(edit tx, id, :failed(:canceled))
+  @recorder.note(@jobs.at(job).request, id, :canceled, now)
+  @end_call(edit tx, id, :failed(:canceled), now)
 }
 
 fn Relay.holds(self, worker: PeerId, job: CallId) -> Bool { @jobs.get(job)?.worker == worker }
@@ -192,26 +224,26 @@ pub fn Relay.expire_calls(edit self, edit tx: Tx, now: MonotonicTime) {
   for _ in 0..max_expired_at_once {
     if @next_deadline() > now { return }
     (_, id) = @deadlines.pop() else panic("a deadline is due")
-    @end_call(edit tx, id, :failed(:timed_out))
+    @end_call(edit tx, id, :failed(:timed_out), now)
   }
 }
 
-fn Relay.offer_slot(edit self, edit tx: Tx, worker: PeerId) {
+fn Relay.offer_slot(edit self, edit tx: Tx, worker: PeerId, now: MonotonicTime) {
   post = @peers.at(worker).post else panic("only a worker has slots")
   @services.get_or_insert(post.service, Service {}).free_workers.push_back(worker)
-  @dispatch(edit tx, post.service)
+  @dispatch(edit tx, post.service, now)
 }
 
 // Gives the service's waiting calls to its free workers in turn, oldest call first. A service with
 // neither is forgotten, or every name that was ever sent would stay in memory.
-fn Relay.dispatch(edit self, edit tx: Tx, name: Str) {
+fn Relay.dispatch(edit self, edit tx: Tx, name: Str, now: MonotonicTime) {
   loop {
     edit service = @services.at_to_edit(name)
     match (service.waiting.first(), service.free_workers.first()) {
       (some(call), some(worker)) => {
         service.waiting.remove(call)
         service.free_workers.remove(worker)
-        @start_job(edit tx, call, worker)
+        @start_job(edit tx, call, worker, now)
       }
       (none, none) => return @services.remove(name)
       else => return
@@ -219,9 +251,11 @@ fn Relay.dispatch(edit self, edit tx: Tx, name: Str) {
   }
 }
 
-fn Relay.start_job(edit self, edit tx: Tx, id: CallId, worker: PeerId) {
+fn Relay.start_job(edit self, edit tx: Tx, id: CallId, worker: PeerId, now: MonotonicTime) {
   body = @calls.at_to_edit(id).body.take() else panic("a waiting call has its body")
-  @jobs.put(id, Job { request: @calls.at(id).request, worker })
+  request = @calls.at(id).request
+  @recorder.note(request, id, :started, now)
+  @jobs.put(id, Job { request, worker })
   edit peer = @peers.at_to_edit(worker)
   peer.jobs.push_back(id)
   post = peer.post else panic("only a worker has slots")
@@ -233,12 +267,13 @@ fn Relay.start_job(edit self, edit tx: Tx, id: CallId, worker: PeerId) {
 }
 
 // Every call ends here, and only its first ending counts. That's why it has exactly one outcome.
-fn Relay.end_call(edit self, edit tx: Tx, id: CallId, ending: Ending) {
+fn Relay.end_call(edit self, edit tx: Tx, id: CallId, ending: Ending, now: MonotonicTime) {
   call = copy (@calls.get(id) else return)
   @calls.remove(id)
+  @recorder.note(call.request, id, :ended(ending.outcome()), now)
   if call.body is not none {
     @services.at_to_edit(call.service).waiting.remove(id)
-    @dispatch(edit tx, call.service)
+    @dispatch(edit tx, call.service, now)
   }
 
   Caller { peer, tag } = call.caller else return

@@ -1,5 +1,8 @@
 // A relay whose peers are driven directly, with no connections.
-data Bench { relay: Relay = Relay {}, now: MonotonicTime = MonotonicTime.distant_past() }
+data Bench {
+  relay: Relay = Relay { recorder: Recorder(0s) },
+  now: MonotonicTime = MonotonicTime.distant_past(),
+}
 
 fn Bench.send(edit self, peer: PeerId, line: Str) {
   var tx = Tx.for_test()
@@ -9,7 +12,7 @@ fn Bench.send(edit self, peer: PeerId, line: Str) {
 
 fn Bench.leave(edit self, peer: PeerId) {
   var tx = Tx.for_test()
-  @relay.leave(edit tx, peer)
+  @relay.leave(edit tx, peer, @now)
 }
 
 fn Bench.wait(edit self, time: Duration) {
@@ -38,6 +41,37 @@ test "the deadlines of ended calls don't pile up, and an open call keeps its own
   _ = bench.receive(caller)
   bench.wait(30s)
   expect bench.receive(caller) == "failed slow 1 timed_out\n"
+}
+
+test "the relay times a request's calls, and records what became of each" {
+  var bench = Bench {}
+  (caller, quote, rates) = (bench.relay.join(), bench.relay.join(), bench.relay.join())
+  for (peer, line) in [
+    (caller, "call q quote"),
+    (quote, "serve quote 1"),
+    (quote, "call a rates for=1"),
+    (rates, "serve rates 1"),
+    (quote, "cast b rates for=1"),
+    (rates, "reply 2"),
+    (quote, "cancel 1 a"),
+    (quote, "call c maps for=1 timeout=1"),
+    (quote, "reply 1"),
+    (rates, "call d maps for=3"),
+  ] {
+    bench.send(peer, line)
+    bench.wait(1ms)
+  }
+
+  request = bench.relay.recorder.find(CallId(1)) else panic("it wasn't kept")
+  expect request.trace().calls.map(
+    call => "{call.service} {call.sent}-{call.started}-{call.ended} {call.wait.name} {call.outcome.word()}"
+  )
+    == [
+      "quote 0-1000-8000 waited answered",
+      "rates 2000-3000-5000 canceled answered",
+      "rates 4000-5000-8000 cast unfinished",
+      "maps 7000-8000-8000 waited timed_out",
+    ]
 }
 
 // There are few of everything, so that random steps often meet.
@@ -137,6 +171,13 @@ test "each call gets one outcome, its own, and nothing is left behind" (steps: L
   for edit client in clients {
     client.check_output(bench.receive(client.id), edit delivered)
     expect client.open_tags.is_empty()
+  }
+
+  // However a request went, its calls can be rebuilt.
+  for number in 1..=bench.relay.call_count {
+    if bench.relay.recorder.find(CallId(number)) is some(request) {
+      expect request.trace().total() == request.total
+    }
   }
 
   for client in clients { bench.leave(client.id) }

@@ -23,7 +23,7 @@ pub const options: listener.Options = listener.Options {
 unique type Member { peer: PeerId } cleanup leave(peer)
 
 fn leave(peer: PeerId) {
-  shared_state.change(Shared, (state, tx) => state.leave(edit tx, peer))
+  shared_state.change(Shared, (state, tx) => state.leave(edit tx, peer, Clock.monotonic()))
 }
 
 pub fn handle_connection(edit connection: listener.Connection) {

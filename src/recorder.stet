@@ -1,0 +1,79 @@
+// Notes what happens to each open request, and keeps the latest finished ones for observers. This
+// is all the work that observing adds to the traffic. It knows nothing of who is watching.
+import shared_state { Queue, Table, Visitor }
+import ./trace { Event, Happening, Micros, Trace }
+import ./wire { CallId }
+
+// Beyond either limit, the oldest requests are dropped.
+const max_kept_requests = 10_000
+const max_kept_calls = 200_000
+
+data Recording { began: MonotonicTime, events: Queue<Event> = Queue(), call_count: Size = 0 }
+
+// A request that has finished.
+pub data Request { id: CallId, total: Micros, call_count: Size, events: List<Event> }
+
+pub fn Request.trace(self) -> Trace { trace.reconstruct(@events) }
+
+pub type Recorder {
+  pub readonly keep_from: Duration,  // A faster request than this isn't kept.
+  open: Table<CallId, Recording> = Table(),
+  kept: Table<CallId, Frozen<Request>> = Table(),
+  kept_order: Queue<CallId> = Queue(),  // by when they finished
+  kept_calls: Size = 0,
+}
+
+pub fn Recorder.new(keep_from: Duration) -> Recorder { Recorder { keep_from } }
+
+pub fn Recorder.visit_tables(edit self, edit visitor: Visitor) {
+  @open.visit_with_rows(edit visitor, Recording.visit_tables)
+  @kept.visit(edit visitor)
+  @kept_order.visit(edit visitor)
+}
+
+fn Recording.visit_tables(edit self, edit visitor: Visitor) { @events.visit(edit visitor) }
+
+pub fn Recorder.begin(edit self, request: CallId, now: MonotonicTime) {
+  @open.put(request, Recording { began: now })
+}
+
+// Does nothing unless the request is open, since what happens afterward can't have delayed it.
+pub fn Recorder.note(
+  edit self,
+  request: CallId,
+  call: CallId,
+  what: Happening,
+  now: MonotonicTime,
+) {
+  edit recording = @open.get_to_edit(request) else return
+  recording.events.push_back(Event { at: (now - recording.began).micros(), call, what })
+  if what is :sent(_, _, _) { recording.call_count += 1 }
+  if call == request and what is :ended(_) { @finish(request, now) }
+}
+
+fn Recorder.finish(edit self, id: CallId, now: MonotonicTime) {
+  recording = @open.at(id)
+  total = now - recording.began
+  if total >= @keep_from {
+    var events = List<Event>()
+    events.reserve(recording.events.size())
+    recording.events.each(event => events.push(event))
+    @keep(Request { id, total: total.micros(), call_count: recording.call_count, events })
+  }
+
+  @open.remove(id)
+}
+
+fn Recorder.keep(edit self, take request: Request) {
+  id = request.id
+  @kept_calls += request.call_count
+  @kept_order.push_back(id)
+  @kept.put(id, Frozen.of(request))
+  while @kept_order.size() > max_kept_requests or @kept_calls > max_kept_calls {
+    oldest = @kept_order.pop_front() else panic("something is kept")
+    @kept_calls -= @kept.at(oldest).call_count
+    @kept.remove(oldest)
+  }
+}
+
+pub fn Recorder.find(self, id: CallId) -> Frozen<Request>? { copy (try @kept.get(id)) }

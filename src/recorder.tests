@@ -1,0 +1,34 @@
+const start = MonotonicTime.distant_past()
+
+fn Recorder.record(edit self, number: Int, total: Duration, nested_calls: Int = 0) {
+  id = CallId(number)
+  @begin(id, start)
+  @note(id, id, :sent("quote", none, true), start)
+  @note(id, id, :started, start)
+  for call in 1..=nested_calls {
+    @note(id, CallId(number + call), :sent("audit", id, false), start)
+  }
+
+  @note(id, id, :ended(:answered), start + total)
+}
+
+fn Recorder.has(self, number: Int) -> Bool { @find(CallId(number)) is not none }
+
+test "only requests that are slow enough are kept" {
+  var recorder = Recorder(5ms)
+  recorder.record(1, 4999us)
+  recorder.record(2, 5ms)
+  expect not recorder.has(1) and recorder.has(2) and recorder.open.is_empty()
+}
+
+test "the oldest requests are dropped when there are too many" {
+  var recorder = Recorder(0s)
+  for number in 1..=10_001 { recorder.record(number, 1ms) }
+  expect not recorder.has(1) and recorder.has(2) and recorder.has(10_001)
+}
+
+test "the oldest requests are dropped when they hold too many calls" {
+  var recorder = Recorder(0s)
+  for number in 0..=20 { recorder.record(number * 10_000, 1ms, nested_calls: 9999) }
+  expect not recorder.has(0) and recorder.has(10_000) and recorder.has(200_000)
+}
