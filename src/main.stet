@@ -1,6 +1,7 @@
-// relay --listen HOST:PORT [--keep-from DURATION]
+// relay --listen HOST:PORT --tap HOST:PORT [--keep-from DURATION]
 //
-// Services connect, and call each other through the relay. README.md has the protocol.
+// Services connect to the first address, and call each other through the relay. Observers connect
+// to the second, and ask where a request's time went. README.md has both protocols.
 
 import cli
 import net
@@ -8,25 +9,43 @@ import tasks
 import server/listener
 import ./relay { Shared }
 import ./talk
+import ./tap
 
 data Options is cli.Cli {
   listen: net.Address,       // where services connect
+  tap: net.Address,          // where observers connect
   keep_from: Duration = 0s,  // how slow a request has to be for observers to see it
 }
 
 // The exit code is 2 for a bad option, and 1 for any other failure.
 fn main() {
-  Options { listen: address, keep_from } = cli.read<Options>("relay")
-  with Shared = relay.new(keep_from) {
-    has_listened = listener.serve(
-      address.host,
-      address.port,
-      talk.options,
-      port => Console.line("listening on {address.line_with_port(port)}"),
-      connection => talk.handle_connection(edit connection),
-      talk.send_goodbye,
-      background: talk.enforce_timeouts,
-    )
-    if not has_listened { tasks.quit(1) }
+  options = cli.read<Options>("relay")
+  with Shared = relay.new(options.keep_from) {
+    _ = tasks.all(() => serve_services(options.listen), () => serve_observers(options.tap))
   }
+}
+
+fn serve_services(address: net.Address) {
+  has_listened = listener.serve(
+    address.host,
+    address.port,
+    talk.options,
+    port => Console.line("listening on {address.line_with_port(port)}"),
+    connection => talk.handle_connection(edit connection),
+    talk.send_goodbye,
+    background: talk.enforce_timeouts,
+  )
+  if not has_listened { tasks.quit(1) }
+}
+
+fn serve_observers(address: net.Address) {
+  has_listened = listener.serve(
+    address.host,
+    address.port,
+    tap.options,
+    port => Console.line("tap on {address.line_with_port(port)}"),
+    connection => tap.handle_connection(edit connection),
+    talk.send_goodbye,
+  )
+  if not has_listened { tasks.quit(1) }
 }

@@ -1,16 +1,19 @@
 // These tests run the real main on a simulated network and clock, so a wait takes no time and a
 // race can be repeated.
 import tasks
-import server/scenarios { checkpoint, close, send_sigterm, wait, write_bytes }
+import server/scenarios { checkpoint, close, connect_to, send_sigterm, wait, write_bytes }
 
 with scenarios
 
 fn with_relay(scenario: fn()) {
-  scenarios.run(main, settings: ["--listen", "127.0.0.1:8090"], scenario)
+  scenarios.run(main, settings: ["--listen", "127.0.0.1:8090", "--tap", "127.0.0.1:7001"], () => {
+    connect_to("observer", 7001)
+    scenario()
+  })
 }
 
-// Sends text on the named connection, which stays open, and returns what arrives. That takes 100
-// ms.
+// Sends text on the named connection, which stays open, and returns what arrives. That takes
+// just over 100 ms.
 fn send(connection: Str, text: Str) -> Text {
   write_bytes(connection, text, 100ms).bytes().utf8_lossy()
 }
@@ -141,6 +144,60 @@ test "callers who use the same tag at once each get their own answer" {
     })
 
     for i in 0..3 { expect receive("caller-{i}").cut(':').1 == "from {i}\n" }
+  })
+}
+
+// Sends text, and returns when that was by the simulated clock, in milliseconds.
+fn send_at(connection: Str, text: Str) -> Int {
+  at = Clock.now().ms()
+  _ = send(connection, text)
+  at
+}
+
+// When each thing happened, in milliseconds since the request was sent.
+data Timing { called: Int, started: Int, answered: Int, total: Int }
+
+// Plays request 1, in which quote waits for rates but not for audit.
+fn play_quote() -> Timing {
+  serve("quote")
+  began = send_at("ann", "call q quote :secret\n")
+  called = send_at("quote", "call r rates for=1\ncast a audit for=1\n") - began
+  wait(200ms)
+  started = send_at("rates", "serve rates 1\n") - began
+  wait(900ms)
+  answered = send_at("rates", "reply 2\n") - began
+  Timing { called, started, answered, total: send_at("quote", "reply 1\n") - began }
+}
+
+// Whether `line` begins with `start`, and its field gives this many milliseconds. The simulated
+// network takes 1 or 2 ms to deliver a line, so a scene only knows an interval to within 1 ms.
+fn shows(line: Str, start: Str, field: Str, ms: Int) -> Bool {
+  line.starts_with(start) and [-1, 0, 1].any(off => line.words().has("{field}={ms + off}.000"))
+}
+
+test "an observer sees where a request's time went" {
+  with_relay(() => {
+    Timing { called, started, answered, total } = play_quote()
+    reply = send("observer", "path 1\n")
+    [heading, before, queue, work, after, "end"] = reply.lines() else panic("not four pieces")
+    expect shows(heading, "request 1 quote answered ", "total", total)
+    expect shows(before, "piece 1 quote work ", "took", called)
+    expect shows(queue, "piece 2 rates queue ", "took", started - called)
+    expect shows(work, "piece 2 rates work ", "took", answered - started)
+    expect shows(after, "piece 1 quote work ", "took", total - answered)
+
+    tree = send("observer", "tree 1\n")
+    expect tree.lines()[3].starts_with("  call 3 audit cast unfinished for=1 ")
+    expect tree.lines()[3].ends_with(" blame=0.000")
+  })
+}
+
+test "an observer's mistake is explained, and it can't make calls" {
+  with_relay(() => {
+    serve("rates")
+    expect send("observer", "call t rates\n").starts_with("error usage: ")
+    expect send("observer", "path 1\n") == "error not_kept\nend\n"
+    expect receive("rates") == ""
   })
 }
 

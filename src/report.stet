@@ -1,0 +1,46 @@
+// The lines that observers are sent. Every time is in milliseconds, exact to the microsecond.
+import ./path
+import ./trace { Micros, Trace }
+
+// Deeper calls aren't indented any further, or a long chain's tree would be mostly spaces.
+const max_indent = 20
+
+fn ms(time: Micros) -> Text { "{time / 1000}.{(time % 1000).zero_pad(3)}" }
+
+fn heading(trace: Trace) -> Text {
+  request = trace.calls[0]
+  "request {Int(request.id)} {request.service} {request.outcome.word()} total={ms(trace.total())}\n"
+}
+
+pub fn critical_path(trace: Trace) -> Text {
+  var text = heading(trace)
+  for piece in path.critical_path(trace) {
+    call = trace.calls[piece.call]
+    text.add("piece {Int(call.id)} {call.service} {piece.phase.name} ")
+    text.add("at={ms(piece.from)} took={ms(piece.length())}\n")
+  }
+
+  text
+}
+
+// Lists each call under the one that prompted it.
+pub fn tree(trace: Trace) -> Text {
+  var blame = List.filled(trace.calls.size, 0)
+  for piece in path.critical_path(trace) { blame[piece.call] += piece.length() }
+
+  var children = List.filled(trace.calls.size, List<Size>())
+  for index in 1..trace.calls.size { children[trace.calls[index].parent].push(index) }
+
+  var text = heading(trace), pending: List<(Size, Int)> = [(0, 0)]
+  while pending.pop() is some((index, depth)) {
+    call = trace.calls[index]
+    text.add("  ".repeat(min(depth, max_indent)))
+    text.add("call {Int(call.id)} {call.service} {call.wait.name} {call.outcome.word()} ")
+    if index > 0 { text.add("for={Int(trace.calls[call.parent].id)} ") }
+    text.add("at={ms(call.sent)} queued={ms(call.started - call.sent)} ")
+    text.add("ran={ms(call.ended - call.started)} blame={ms(blame[index])}\n")
+    for child in reverse children[index] { pending.push((child, depth + 1)) }
+  }
+
+  text
+}

@@ -1,0 +1,69 @@
+// Handles one observer's connection. An observer only reads the relay's state, a little at a time,
+// and its reports are worked out on other threads. So the traffic has nothing to wait for.
+import cores
+import shared_state
+import tasks
+import server/listener
+import ./query { Query }
+import ./recorder { Request }
+import ./relay { Shared }
+import ./report
+import ./wire { CallId }
+
+// An observer rests between turns, so that one with endless questions leaves the core to the
+// traffic.
+const turn_pause = 20ms
+
+pub const options: listener.Options = listener.Options {
+  max_connections: 32,
+  shutdown_timeout: 4s,
+  idle_timeout: 10m,
+  read_timeout: 30s,
+  files_per_connection: 0,
+  memory_per_connection: 4 << 20,
+  limits: tasks.Limits { cpu: :per_slice(10s) },
+}
+
+data NotKept {}
+
+pub fn handle_connection(edit connection: listener.Connection) {
+  // An observer can't change the relay's state, so it can't put anything there for a call to wait
+  // on.
+  claim shared_state.change never called
+
+  loop {
+    connection.mark_idle()
+    line = connection.read_line(query.max_line_size)
+    connection.send(
+      if query.parse(line) is some(question) {
+        answer(question) catch NotKept {} { "error not_kept\n" }
+      } else {
+        "error usage: {query.usage}\n"
+      }
+    )
+    connection.send("end\n")
+    connection.flush()
+    _ = tasks.sleep(turn_pause)
+  }
+}
+
+fn answer(question: Query) -> Text {
+  match question {
+    :path(id) => {
+      request = find(id)
+      off_core(() => report.critical_path(request.trace()))
+    }
+    :tree(id) => {
+      request = find(id)
+      off_core(() => report.tree(request.trace()))
+    }
+  }
+}
+
+fn find(id: CallId) -> Frozen<Request> {
+  shared_state.read(Shared, state => state.recorder.find(id)) else fail NotKept {}
+}
+
+fn off_core(write: pure fn() -> Text) -> Text {
+  cores.compute(write) else fail listener.EndReason.aborted  // The connection was canceled.
+}
