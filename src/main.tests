@@ -189,6 +189,12 @@ test "an observer sees where a request's time went" {
     tree = send("observer", "tree 1\n")
     expect tree.lines()[3].starts_with("  call 3 audit cast unfinished for=1 ")
     expect tree.lines()[3].ends_with(" blame=0.000")
+
+    blame = send("observer", "blame {each("1", "all")}\n")
+    [totals, first, second, "end"] = blame.lines() else panic("not two services")
+    expect shows(totals, "requests 1 ", "total", total)
+    expect shows(first, "blame rates ", "work", answered - started)
+    expect second.starts_with("blame quote queue=0.000 ")
   })
 }
 

@@ -2,14 +2,21 @@
 import ./wire { CallId }
 
 pub const max_line_size = 256
-pub const usage = "path ID | tree ID"
+pub const usage = "path ID | tree ID | blame ID|all"
 
-pub type Query = path(CallId) | tree(CallId)
+pub type Scope = one(CallId) | all
+
+pub type Query = path(CallId) | tree(CallId) | blame(Scope)
 
 pub fn parse(line: [u8]) -> Query? {
   match (try line.utf8()).words().list() {
     ["path", id] => :path(try wire.parse_id(id))
     ["tree", id] => :tree(try wire.parse_id(id))
+    ["blame", scope] => :blame(try parse_scope(scope))
     else => none
   }
+}
+
+fn parse_scope(word: Str) -> Scope? {
+  if word == "all" { :all } else { :one(try wire.parse_id(word)) }
 }

@@ -7,6 +7,7 @@ import ./wire { CallId }
 // Beyond either limit, the oldest requests are dropped.
 const max_kept_requests = 10_000
 const max_kept_calls = 200_000
+const max_page_size = 256
 
 data Recording { began: MonotonicTime, events: Queue<Event> = Queue(), call_count: Size = 0 }
 
@@ -21,6 +22,7 @@ pub type Recorder {
   kept: Table<CallId, Frozen<Request>> = Table(),
   kept_order: Queue<CallId> = Queue(),  // by when they finished
   kept_calls: Size = 0,
+  dropped_count: Size = 0,
 }
 
 pub fn Recorder.new(keep_from: Duration) -> Recorder { Recorder { keep_from } }
@@ -73,7 +75,27 @@ fn Recorder.keep(edit self, take request: Request) {
     oldest = @kept_order.pop_front() else panic("something is kept")
     @kept_calls -= @kept.at(oldest).call_count
     @kept.remove(oldest)
+    @dropped_count += 1
   }
 }
 
 pub fn Recorder.find(self, id: CallId) -> Frozen<Request>? { copy (try @kept.get(id)) }
+
+// How many requests have ever been kept. Observers number them in that order, and each remembers
+// its own place, so the recorder holds nothing back for one that's slow.
+pub fn Recorder.kept_count(self) -> Size { @dropped_count + @kept_order.size() }
+
+// Some requests, how many were dropped before they could be read, and where to go on from.
+pub data Page { requests: List<Frozen<Request>> = [], missed: Size = 0, next: Size }
+
+// Reads the first few of the requests numbered `from..to`, leaving out any faster than `threshold`.
+pub fn Recorder.page(self, from: Size, to: Size, threshold: Duration) -> Page {
+  first = max(from, @dropped_count)
+  var page = Page { missed: first - from, next: max(first, min(first + max_page_size, to)) }
+  for number in first..page.next {
+    request = @kept.at(@kept_order.get(number - @dropped_count) else panic("`to` is too large"))
+    if request.total >= threshold.micros() { page.requests.push(request) }
+  }
+
+  page
+}

@@ -32,3 +32,13 @@ test "the oldest requests are dropped when they hold too many calls" {
   for number in 0..=20 { recorder.record(number * 10_000, 1ms, nested_calls: 9999) }
   expect not recorder.has(0) and recorder.has(10_000) and recorder.has(200_000)
 }
+
+test "a page counts what was dropped before it, and leaves out fast requests" {
+  var recorder = Recorder(0s)
+  for number in 0..10_003 { recorder.record(number, number * 1ms) }
+  page = recorder.page(1, 6, 4ms)
+  expect page.missed == 2 and page.requests.map(request => Int(request.id)) == [4, 5]
+  expect page.next == 6
+  expect recorder.page(0, 2, 0s).requests.is_empty() and recorder.page(0, 2, 0s).next == 3
+  expect recorder.page(3, recorder.kept_count(), 0s).next == 3 + max_page_size
+}

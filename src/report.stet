@@ -1,5 +1,7 @@
 // The lines that observers are sent. Every time is in milliseconds, exact to the microsecond.
+import ./blame { Blame, Share }
 import ./path
+import ./recorder { Request }
 import ./trace { Micros, Trace }
 
 // Deeper calls aren't indented any further, or a long chain's tree would be mostly spaces.
@@ -25,8 +27,8 @@ pub fn critical_path(trace: Trace) -> Text {
 
 // Lists each call under the one that prompted it.
 pub fn tree(trace: Trace) -> Text {
-  var blame = List.filled(trace.calls.size, 0)
-  for piece in path.critical_path(trace) { blame[piece.call] += piece.length() }
+  var blamed = List.filled(trace.calls.size, 0)
+  for piece in path.critical_path(trace) { blamed[piece.call] += piece.length() }
 
   var children = List.filled(trace.calls.size, List<Size>())
   for index in 1..trace.calls.size { children[trace.calls[index].parent].push(index) }
@@ -38,9 +40,24 @@ pub fn tree(trace: Trace) -> Text {
     text.add("call {Int(call.id)} {call.service} {call.wait.name} {call.outcome.word()} ")
     if index > 0 { text.add("for={Int(trace.calls[call.parent].id)} ") }
     text.add("at={ms(call.sent)} queued={ms(call.started - call.sent)} ")
-    text.add("ran={ms(call.ended - call.started)} blame={ms(blame[index])}\n")
+    text.add("ran={ms(call.ended - call.started)} blame={ms(blamed[index])}\n")
     for child in reverse children[index] { pending.push((child, depth + 1)) }
   }
 
   text
 }
+
+pub fn blame_by_service(requests: [Frozen<Request>]) -> Text {
+  var tally = Blame()
+  for request in requests { tally.add(request.trace()) }
+
+  var text = totals(requests)
+  for (service, share) in tally.ranking() { text.add("blame {service} {phases(share)}\n") }
+  text
+}
+
+fn totals(requests: [Frozen<Request>]) -> Text {
+  "requests {requests.size} total={ms(requests.sum(request => request.total))}\n"
+}
+
+fn phases(share: Share) -> Text { "queue={ms(share.queue)} work={ms(share.work)}" }

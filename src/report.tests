@@ -1,4 +1,4 @@
-import ./stories { trace_of }
+import ./stories { events_of, trace_of }
 
 // Rates and fraud are called together, fraud calls maps, and nobody waits for the audit.
 const quote =
@@ -28,4 +28,26 @@ test "a tree shows every call under its caller, with its blame" {
     "  call 3 fraud waited answered for=1 at=1.000 queued=4.000 ran=14.000 blame=8.000",
     "    call 4 maps waited answered for=3 at=6.000 queued=0.000 ran=10.000 blame=10.000",
   ]
+}
+
+fn request_of(story: Str) -> Frozen<Request> {
+  rebuilt = trace_of(story)
+  Frozen.of(Request {
+    id: rebuilt.calls[0].id,
+    total: rebuilt.total(),
+    call_count: rebuilt.calls.size,
+    events: events_of(story),
+  })
+}
+
+const lookup = "0 call 9 maps, 500 start 9, 1000 answer 9"
+
+test "blame is added up by service, with the most first" {
+  expect blame_by_service([request_of(quote), request_of(lookup)]).lines() == [
+    "requests 2 total=21.001",
+    "blame maps queue=0.500 work=10.500",
+    "blame fraud queue=4.000 work=4.000",
+    "blame quote queue=0.250 work=1.751",
+  ]
+  expect blame_by_service([]) == "requests 0 total=0.000\n"
 }

@@ -4,9 +4,11 @@ import ./wire { CallId }
 
 // Reads events from a story such as "0 call 1 quote, 2 start 1, 3 cast 2 audit 1, 9 answer 1". Each
 // has a time, a verb and a call's number. A call or a cast adds its service and its parent.
-pub fn trace_of(story: Str) -> Trace {
-  trace.reconstruct(story.split(',').map(event => parse_event(event.words().list())))
+pub fn events_of(story: Str) -> List<Event> {
+  story.split(',').map(event => parse_event(event.words().list()))
 }
+
+pub fn trace_of(story: Str) -> Trace { trace.reconstruct(events_of(story)) }
 
 fn parse_event(words: [Str]) -> Event {
   what: Happening = match words[1] {

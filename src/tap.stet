@@ -4,8 +4,8 @@ import cores
 import shared_state
 import tasks
 import server/listener
-import ./query { Query }
-import ./recorder { Request }
+import ./query { Query, Scope }
+import ./recorder { Page, Request }
 import ./relay { Shared }
 import ./report
 import ./wire { CallId }
@@ -13,6 +13,7 @@ import ./wire { CallId }
 // An observer rests between turns, so that one with endless questions leaves the core to the
 // traffic.
 const turn_pause = 20ms
+const page_pause = 1ms
 
 pub const options: listener.Options = listener.Options {
   max_connections: 32,
@@ -57,7 +58,37 @@ fn answer(question: Query) -> Text {
       request = find(id)
       off_core(() => report.tree(request.trace()))
     }
+    :blame(scope) => {
+      requests = select(scope)
+      off_core(() => report.blame_by_service(requests))
+    }
   }
+}
+
+fn select(scope: Scope) -> List<Frozen<Request>> {
+  match scope {
+    :one(id) => [find(id)]
+    :all => read_from(0, 0s).requests
+  }
+}
+
+// Reads the requests from this number to the latest that's been kept so far, a page at a time.
+fn read_from(from: Size, threshold: Duration) -> Page {
+  to = kept_count()
+  var whole = Page { next: from }
+  while whole.next < to {
+    page = shared_state.read(Shared, state => state.recorder.page(whole.next, to, threshold))
+    whole.requests.extend(page.requests)
+    whole.missed += page.missed
+    whole.next = page.next
+    _ = tasks.sleep(page_pause)
+  }
+
+  whole
+}
+
+fn kept_count() -> Size {
+  shared_state.read(Shared, state => state.recorder.kept_count())
 }
 
 fn find(id: CallId) -> Frozen<Request> {
