@@ -5,8 +5,9 @@ import server/scenarios { checkpoint, close, connect_to, send_sigterm, wait, wri
 
 with scenarios
 
-fn with_relay(scenario: fn()) {
-  scenarios.run(main, settings: ["--listen", "127.0.0.1:8090", "--tap", "127.0.0.1:7001"], () => {
+fn with_relay(keep_from: Str = "0s", scenario: fn()) {
+  settings = ["--listen", "127.0.0.1:8090", "--tap", "127.0.0.1:7001", "--keep-from", keep_from]
+  scenarios.run(main, settings: settings, () => {
     connect_to("observer", 7001)
     scenario()
   })
@@ -195,6 +196,46 @@ test "an observer sees where a request's time went" {
     expect shows(totals, "requests 1 ", "total", total)
     expect shows(first, "blame rates ", "work", answered - started)
     expect second.starts_with("blame quote queue=0.000 ")
+  })
+}
+
+test "a watcher hears of each slow request as it ends, until it stops watching" {
+  with_relay(() => {
+    expect send("observer", "watch 500\n") == "watching 500.000\nend\n"
+    wait(11m)
+    _ = send("ann", "call a rates timeout=499\ncall b rates timeout=500\n")
+    wait(500ms)
+    expect receive("observer")
+      == "slow 2 rates timed_out total=500.000 most=rates queue=500.000 work=0.000\n"
+
+    expect send("observer", "unwatch\n") == "end\n"
+    _ = send("ann", "call c maps timeout=700\n")
+    wait(1s)
+    listed = send("observer", "slowest\n")
+    expect listed.lines().map(line => line.cut_text(" timed_out").0)
+      == ["request 3 maps", "request 2 rates", "request 1 rates", "end"]
+  })
+}
+
+test "a request that's faster than --keep-from can't be watched or looked up" {
+  with_relay(keep_from: "50ms", () => {
+    expect send("observer", "watch 0\n") == "watching 50.000\nend\n"
+    _ = send("ann", "call a rates timeout=10\n")
+    expect send("observer", "path 1\n") == "error not_kept\nend\n"
+  })
+}
+
+test "an observer that stops reading holds up nobody, and later learns how much it missed" {
+  with_relay(() => {
+    _ = send("observer", "watch 0\n")
+    for _ in 0..14 {
+      outcomes = send("ann", "call t rates timeout=1\n".repeat(1000))
+      expect outcomes.count("timed_out") == 1000
+    }
+
+    news = receive("observer")
+    missed = news.lines().filter_map(line => line.strip_prefix("missed ")?.to_int()).sum()
+    expect missed > 0 and missed + news.count("slow ") == 14_000
   })
 }
 

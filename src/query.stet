@@ -2,14 +2,23 @@
 import ./wire { CallId }
 
 pub const max_line_size = 256
-pub const usage = "path ID | tree ID | blame ID|all"
+pub const usage = "watch MS | unwatch | slowest | path ID | tree ID | blame ID|all"
 
 pub type Scope = one(CallId) | all
 
-pub type Query = path(CallId) | tree(CallId) | blame(Scope)
+pub type Query =
+  | watch(threshold: Duration)
+  | unwatch
+  | slowest
+  | path(CallId)
+  | tree(CallId)
+  | blame(Scope)
 
 pub fn parse(line: [u8]) -> Query? {
   match (try line.utf8()).words().list() {
+    ["watch", ms] => :watch(Duration.from_ms(try wire.parse_number(ms)))
+    ["unwatch"] => :unwatch
+    ["slowest"] => :slowest
     ["path", id] => :path(try wire.parse_id(id))
     ["tree", id] => :tree(try wire.parse_id(id))
     ["blame", scope] => :blame(try parse_scope(scope))

@@ -1,6 +1,7 @@
 // Notes what happens to each open request, and keeps the latest finished ones for observers. This
 // is all the work that observing adds to the traffic. It knows nothing of who is watching.
-import shared_state { Queue, Table, Visitor }
+import shared_state { Queue, Table, Tx, Visitor }
+import tasks
 import ./trace { Event, Happening, Micros, Trace }
 import ./wire { CallId }
 
@@ -8,6 +9,8 @@ import ./wire { CallId }
 const max_kept_requests = 10_000
 const max_kept_calls = 200_000
 const max_page_size = 256
+
+pub const request_kept = tasks.Notify.new()
 
 data Recording { began: MonotonicTime, events: Queue<Event> = Queue(), call_count: Size = 0 }
 
@@ -50,17 +53,18 @@ pub fn Recorder.note(
   edit recording = @open.get_to_edit(request) else return
   recording.events.push_back(Event { at: (now - recording.began).micros(), call, what })
   if what is :sent(_, _, _) { recording.call_count += 1 }
-  if call == request and what is :ended(_) { @finish(request, now) }
 }
 
-fn Recorder.finish(edit self, id: CallId, now: MonotonicTime) {
-  recording = @open.at(id)
+// Call this once the end of the request's own call has been noted.
+pub fn Recorder.finish(edit self, edit tx: Tx, id: CallId, now: MonotonicTime) {
+  recording = @open.get(id) else return
   total = now - recording.began
   if total >= @keep_from {
     var events = List<Event>()
     events.reserve(recording.events.size())
     recording.events.each(event => events.push(event))
     @keep(Request { id, total: total.micros(), call_count: recording.call_count, events })
+    tx.wake_all(request_kept)
   }
 
   @open.remove(id)

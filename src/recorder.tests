@@ -10,6 +10,8 @@ fn Recorder.record(edit self, number: Int, total: Duration, nested_calls: Int = 
   }
 
   @note(id, id, :ended(:answered), start + total)
+  var tx = Tx.for_test()
+  @finish(edit tx, id, start + total)
 }
 
 fn Recorder.has(self, number: Int) -> Bool { @find(CallId(number)) is not none }

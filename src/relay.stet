@@ -271,6 +271,7 @@ fn Relay.end_call(edit self, edit tx: Tx, id: CallId, ending: Ending, now: Monot
   call = copy (@calls.get(id) else return)
   @calls.remove(id)
   @recorder.note(call.request, id, :ended(ending.outcome()), now)
+  if id == call.request { @recorder.finish(edit tx, id, now) }
   if call.body is not none {
     @services.at_to_edit(call.service).waiting.remove(id)
     @dispatch(edit tx, call.service, now)

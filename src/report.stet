@@ -1,17 +1,42 @@
 // The lines that observers are sent. Every time is in milliseconds, exact to the microsecond.
 import ./blame { Blame, Share }
 import ./path
-import ./recorder { Request }
+import ./recorder { Page, Request }
 import ./trace { Micros, Trace }
 
 // Deeper calls aren't indented any further, or a long chain's tree would be mostly spaces.
 const max_indent = 20
+const slowest_count = 10
 
 fn ms(time: Micros) -> Text { "{time / 1000}.{(time % 1000).zero_pad(3)}" }
 
-fn heading(trace: Trace) -> Text {
+// Says how a request went, and which service is most to blame. One that took no time has none.
+fn summary(trace: Trace) -> Text {
   request = trace.calls[0]
-  "request {Int(request.id)} {request.service} {request.outcome.word()} total={ms(trace.total())}\n"
+  text = "{Int(request.id)} {request.service} {request.outcome.word()} total={ms(trace.total())}"
+  var tally = Blame()
+  tally.add(trace)
+  if tally.ranking().first() is some((service, share)) {
+    "{text} most={service} {phases(share)}"
+  } else {
+    text
+  }
+}
+
+fn heading(trace: Trace) -> Text { "request {summary(trace)}\n" }
+
+pub fn watching(threshold: Duration) -> Text { "watching {ms(threshold.micros())}\n" }
+
+// What a watcher is told about the requests that have ended since it last heard.
+pub fn news(page: Page) -> Text {
+  var text = if page.missed > 0 { "missed {page.missed}\n" } else { "" }
+  for request in page.requests { text.add("slow {summary(request.trace())}\n") }
+  text
+}
+
+pub fn slowest(requests: [Frozen<Request>]) -> Text {
+  ranking = requests.sorted_by(request => -request.total)
+  ranking.first_items(slowest_count).map(request => heading(request.trace())).join("")
 }
 
 pub fn critical_path(trace: Trace) -> Text {

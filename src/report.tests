@@ -8,7 +8,7 @@ const quote =
 
 test "a path lists its pieces in order" {
   expect critical_path(trace_of(quote)).lines() == [
-    "request 1 quote answered total=20.001",
+    "request 1 quote answered total=20.001 most=maps queue=0.000 work=10.000",
     "piece 1 quote queue at=0.000 took=0.250",
     "piece 1 quote work at=0.250 took=0.750",
     "piece 3 fraud queue at=1.000 took=4.000",
@@ -21,7 +21,7 @@ test "a path lists its pieces in order" {
 
 test "a tree shows every call under its caller, with its blame" {
   expect tree(trace_of(quote)).lines() == [
-    "request 1 quote answered total=20.001",
+    "request 1 quote answered total=20.001 most=maps queue=0.000 work=10.000",
     "call 1 quote waited answered at=0.000 queued=0.250 ran=19.751 blame=2.001",
     "  call 2 rates waited answered for=1 at=1.000 queued=0.000 ran=8.000 blame=0.000",
     "    call 5 audit cast unfinished for=2 at=8.000 queued=12.001 ran=0.000 blame=0.000",
@@ -50,4 +50,17 @@ test "blame is added up by service, with the most first" {
     "blame quote queue=0.250 work=1.751",
   ]
   expect blame_by_service([]) == "requests 0 total=0.000\n"
+}
+
+test "the ten slowest requests are listed, slowest first" {
+  requests = List.filled_by(12, n => request_of("0 call {n} maps, {n * 7 % 12} timeout {n}"))
+  text = slowest(requests)
+  expect text.lines().size == 10
+  expect text.lines()[0] == "request 5 maps timed_out total=0.011 most=maps queue=0.011 work=0.000"
+  expect slowest(requests[..1]) == "request 0 maps timed_out total=0.000\n"
+}
+
+test "a watcher is told what it missed before what's new" {
+  expect news(Page { requests: [request_of(lookup)], missed: 3, next: 4 })
+    == "missed 3\nslow 9 maps answered total=1.000 most=maps queue=0.500 work=0.500\n"
 }

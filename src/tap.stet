@@ -25,6 +25,9 @@ pub const options: listener.Options = listener.Options {
   limits: tasks.Limits { cpu: :per_slice(10s) },
 }
 
+// Which requests an observer wants to hear of, and the number of the first that it hasn't seen.
+data Watch { threshold: Duration, next: Size }
+
 data NotKept {}
 
 pub fn handle_connection(edit connection: listener.Connection) {
@@ -32,24 +35,49 @@ pub fn handle_connection(edit connection: listener.Connection) {
   // on.
   claim shared_state.change never called
 
+  var watch: Watch? = none
   loop {
-    connection.mark_idle()
-    line = connection.read_line(query.max_line_size)
-    connection.send(
-      if query.parse(line) is some(question) {
-        answer(question) catch NotKept {} { "error not_kept\n" }
-      } else {
-        "error usage: {query.usage}\n"
-      }
-    )
-    connection.send("end\n")
+    line = next_line(edit connection, watch)
+    if edit watch is some(current) { connection.send(current.catch_up()) }
+    if line is some(text) { connection.send("{reply_to(text, edit watch)}end\n") }
     connection.flush()
     _ = tasks.sleep(turn_pause)
   }
 }
 
-fn answer(question: Query) -> Text {
+// Waits for a line. For a watcher, it returns none if there's a new request first.
+fn next_line(edit connection: listener.Connection, watch: Watch?) -> List<u8>? {
+  connection.mark_idle()
+  connection.idle_timeout = if watch is none { options.idle_timeout } else { forever }
+  Watch { next, .. } = watch else return connection.read_line(query.max_line_size)
+  connection.read_line_or(query.max_line_size, recorder.request_kept, () => next < kept_count())
+}
+
+fn Watch.catch_up(edit self) -> Text {
+  page = read_from(@next, @threshold)
+  @next = page.next
+  off_core(() => report.news(page))
+}
+
+fn reply_to(line: [u8], edit watch: Watch?) -> Text {
+  question = query.parse(line) else return "error usage: {query.usage}\n"
+  answer(question, edit watch) catch NotKept {} { "error not_kept\n" }
+}
+
+fn answer(question: Query, edit watch: Watch?) -> Text {
   match question {
+    :watch(threshold) => {
+      watch = Watch { threshold, next: kept_count() }
+      report.watching(max(threshold, shared_state.read(Shared, state => state.recorder.keep_from)))
+    }
+    :unwatch => {
+      watch = none
+      ""
+    }
+    :slowest => {
+      requests = select(:all)
+      off_core(() => report.slowest(requests))
+    }
     :path(id) => {
       request = find(id)
       off_core(() => report.critical_path(request.trace()))
