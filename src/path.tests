@@ -39,6 +39,13 @@ test "a timeout is blamed on the call at the bottom that hung" {
     == "quote work 1, rates work 1, maps queue 1, maps work 47"
 }
 
+test "a job that outlived a timeout, and replied without an answer, hadn't been waiting for it" {
+  hung = "{begin}, 2 call 3 maps 2, 2 start 3, 2 call 4 tiles 3, 8 timeout 2"
+  expect path_of("{hung}, 9 answer 3, 9 answer 1")
+    == "quote work 1, rates work 1, maps work 6, quote work 1"
+  expect path_of("{hung}, 9 late_reply 2, 9 answer 1") == "quote work 1, rates work 7, quote work 1"
+}
+
 // Says who is to blame for the microsecond that begins at `moment`, in a call that's open then.
 fn plain_blame(calls: [Call], index: Size, moment: Int) -> (Size, Phase) {
   if moment < calls[index].started { return (index, :queue) }
@@ -72,10 +79,10 @@ fn without_unwanted_calls(events: [Event]) -> List<Event> {
   var unwanted = Set<CallId>()
   for event in events {
     :sent(_, some(parent), wants_answer) = event.what else continue
-    first_end = events.first_where(
-      other => other.what is :ended(_) and (other.call == parent or other.call == event.call)
-    )
-    is_left = first_end is some(end) and end.call == parent and end.what is :ended(:answered)
+    is_left = events.first_where(
+      other => (other.call == parent and other.what is :replied)
+        or (other.call == event.call and other.what is :ended(_))
+    )?.call == parent
     is_canceled = events.any(other => other.call == event.call and other.what is :canceled)
     if not wants_answer or is_canceled or is_left or unwanted.has(parent) {
       unwanted.add(event.call)

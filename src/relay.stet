@@ -178,6 +178,7 @@ fn Relay.reply(
   now: MonotonicTime,
 ) {
   if not @holds(worker, job) { fail Misuse.unknown_job }
+  @recorder.note(@jobs.at(job).request, job, :replied, now)
   @jobs.remove(job)
   @peers.at_to_edit(worker).jobs.remove(job)
   @end_call(edit tx, job, :answered(body), now)

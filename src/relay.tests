@@ -55,6 +55,7 @@ test "the relay times a request's calls, and records what became of each" {
     (rates, "reply 2"),
     (quote, "cancel 1 a"),
     (quote, "call c maps for=1 timeout=1"),
+    (quote, "call e maps for=1"),
     (quote, "reply 1"),
     (rates, "call d maps for=3"),
   ] {
@@ -67,10 +68,11 @@ test "the relay times a request's calls, and records what became of each" {
     call => "{call.service} {call.sent}-{call.started}-{call.ended} {call.wait.name} {call.outcome.word()}"
   )
     == [
-      "quote 0-1000-8000 waited answered",
+      "quote 0-1000-9000 waited answered",
       "rates 2000-3000-5000 canceled answered",
-      "rates 4000-5000-8000 cast unfinished",
+      "rates 4000-5000-9000 cast unfinished",
       "maps 7000-8000-8000 waited timed_out",
+      "maps 8000-9000-9000 left_behind unfinished",
     ]
 }
 

@@ -5,7 +5,14 @@ import ./wire { CallId }
 // Reads events from a story such as "0 call 1 quote, 2 start 1, 3 cast 2 audit 1, 9 answer 1". Each
 // has a time, a verb and a call's number. A call or a cast adds its service and its parent.
 pub fn events_of(story: Str) -> List<Event> {
-  story.split(',').map(event => parse_event(event.words().list()))
+  var events = List<Event>()
+  for part in story.split(',') {
+    event = parse_event(part.words().list())
+    if event.what is :ended(:answered) { events.push(Event { ..event, what: :replied }) }
+    events.push(event)
+  }
+
+  events
 }
 
 pub fn trace_of(story: Str) -> Trace { trace.reconstruct(events_of(story)) }
@@ -16,6 +23,7 @@ fn parse_event(words: [Str]) -> Event {
       :sent(words[3], words.get(4).map(word => CallId(number(word))), words[1] == "call")
     "start" => :started
     "answer" => :ended(:answered)
+    "late_reply" => :replied
     "timeout" => :ended(:failed(:timed_out))
     "cancel" => :canceled
     else => panic("an unknown verb")
@@ -54,7 +62,7 @@ pub fn random_events(turns: [Turn], is_answered: Bool) -> List<Event> {
   }
 
   story.now += 1
-  story.end(1, if is_answered { :answered } else { :failed(:timed_out) })
+  if is_answered { story.reply(1) } else { story.end(1, :failed(:timed_out)) }
   story.events
 }
 
@@ -68,7 +76,7 @@ fn Story.play(edit self, turn: Turn) {
       @start(@queued.size - 1)
     }
     :start => if not @queued.is_empty() { @start(turn.pick % @queued.size) }
-    :answer => if job != 1 { @end(@held.remove(job_at), :answered) }
+    :answer => if job != 1 { @reply(@held.remove(job_at)) }
     :time_out => if recent > 1 { @end(recent, :failed(:timed_out)) }
     :cancel => if recent > 1 {
       @note(recent, :canceled)
@@ -88,6 +96,11 @@ fn Story.start(edit self, queued_at: Int) {
   call = @queued.remove(queued_at)
   @held.push(call)
   @note(call, :started)
+}
+
+fn Story.reply(edit self, call: Int) {
+  @note(call, :replied)
+  @end(call, :answered)
 }
 
 fn Story.end(edit self, call: Int, outcome: Outcome) {

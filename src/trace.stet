@@ -10,6 +10,7 @@ pub data Event { at: Micros, call: CallId, what: Happening }
 pub type Happening =
   | sent(service: Name, parent: CallId?, wants_answer: Bool)
   | started
+  | replied  // The call ends next, unless it has already failed.
   | ended(Outcome)
   | canceled  // This can follow the call's end, if the cancel and the answer crossed.
 
@@ -63,6 +64,7 @@ data Sighting {
   sent: Micros,
   sent_position: Size,
   started: Micros? = none,
+  reply_position: Size? = none,
   end: End? = none,
 }
 
@@ -73,12 +75,13 @@ pub fn reconstruct(events: [Event]) -> Trace {
   last = events.last() else panic("a request has events")
   end_of_events = End { position: events.size, at: last.at, outcome: :unfinished }
   var calls = List<Call>(), ends = List<End>()
-  for index, seen in gather(events) {
+  sightings = gather(events)
+  for index, seen in sightings {
     own_end = seen.end else end_of_events
     (wait, end) = if index == 0 {
       (seen.wait, own_end)
     } else {
-      settle(seen, own_end, ends[seen.parent])
+      settle(seen, own_end, sightings[seen.parent], ends[seen.parent])
     }
 
     ends.push(end)
@@ -113,6 +116,7 @@ fn gather(events: [Event]) -> List<Sighting> {
         })
       }
       :started => sightings[index_of(indexes, call)].started = at
+      :replied => sightings[index_of(indexes, call)].reply_position = position
       :ended(outcome) => sightings[index_of(indexes, call)].end = End { position, at, outcome }
       :canceled => sightings[index_of(indexes, call)].wait = :canceled
     }
@@ -126,11 +130,13 @@ fn index_of(indexes: Map<CallId, Size>, call: CallId) -> Size {
 }
 
 // Decides whether a call was waited for, and until when. A caller that replied without the answer
-// didn't need it. But one that timed out was still waiting, and that's where its time went.
-fn settle(seen: Sighting, own_end: End, callers_end: End) -> (Wait, End) {
+// didn't need it, even if the reply was too late to count. Any other caller whose time ran out was
+// still waiting, and that's where its time went.
+fn settle(seen: Sighting, own_end: End, caller: Sighting, callers_end: End) -> (Wait, End) {
+  replied_first = caller.reply_position is some(reply) and reply < own_end.position
   if seen.wait is not :waited or own_end.position < callers_end.position {
     (seen.wait, own_end)
-  } else if callers_end.outcome is :answered or seen.sent_position > callers_end.position {
+  } else if replied_first or seen.sent_position > callers_end.position {
     (:left_behind, own_end)
   } else {
     (:waited, End { ..callers_end, outcome: :unfinished })

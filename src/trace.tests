@@ -34,11 +34,16 @@ test "nobody waits for a cast or a canceled call, even if it's answered in time"
 
 test "when a call times out, the calls under it were waited for until then, but not later ones" {
   story = "{begin}, 4 call 3 maps 2, 5 start 3, 6 call 4 tiles 3, 7 timeout 2, "
-    + "7 call 5 late 2, 8 start 4, 9 answer 3, 12 answer 1"
+    + "7 call 5 late 2, 8 start 4, 9 answer 4, 9 answer 3, 12 answer 1"
   expect nested_calls(story) == [
     "rates 2-3-7 waited timed_out",
     "maps 4-5-7 waited unfinished",
     "tiles 6-7-7 waited unfinished",
     "late 7-12-12 left_behind unfinished",
   ]
+}
+
+test "a call that's under a timeout is still left behind if its caller replies without it" {
+  story = "{begin}, 4 call 3 maps 2, 5 start 3, 6 call 4 tiles 3, 7 timeout 2, 8 start 4, 9 answer 3, 12 answer 1"
+  expect nested_calls(story)[2] == "tiles 6-8-12 left_behind unfinished"
 }
