@@ -199,6 +199,19 @@ test "an observer sees where a request's time went" {
   })
 }
 
+test "an observer asks what a faster service would have saved" {
+  with_relay(() => {
+    Timing { called, started, answered, .. } = play_quote()
+    rates = send("observer", "whatif 1 rates 100\n")
+    expect shows(rates.lines()[1], "whatif rates 100 ", "saves", answered - started)
+    expect shows(rates.lines()[1], "whatif rates 100 ", "with_queue", answered - called)
+
+    audit = send("observer", "whatif all audit 100\n")
+    expect audit.lines()[1] == "whatif audit 100 saves=0.000 with_queue=0.000"
+    expect send("observer", "whatif 1 rates 101\n").starts_with("error usage: ")
+  })
+}
+
 test "a watcher hears of each slow request as it ends, until it stops watching" {
   with_relay(() => {
     expect send("observer", "watch 500\n") == "watching 500.000\nend\n"

@@ -1,8 +1,11 @@
 // What an observer can ask.
-import ./wire { CallId }
+import ./estimate { Percent }
+import ./wire { CallId, Name }
 
 pub const max_line_size = 256
-pub const usage = "watch MS | unwatch | slowest | path ID | tree ID | blame ID|all"
+
+pub const usage = "watch MS | unwatch | slowest | path ID | tree ID | blame ID|all | "
+  + "whatif ID|all SERVICE PERCENT"
 
 pub type Scope = one(CallId) | all
 
@@ -13,6 +16,7 @@ pub type Query =
   | path(CallId)
   | tree(CallId)
   | blame(Scope)
+  | what_if(Scope, service: Name, percent: Percent)
 
 pub fn parse(line: [u8]) -> Query? {
   match (try line.utf8()).words().list() {
@@ -22,6 +26,11 @@ pub fn parse(line: [u8]) -> Query? {
     ["path", id] => :path(try wire.parse_id(id))
     ["tree", id] => :tree(try wire.parse_id(id))
     ["blame", scope] => :blame(try parse_scope(scope))
+    ["whatif", scope, service, percent] => :what_if(
+      try parse_scope(scope),
+      try Name.of(service),
+      try Percent.of(try wire.parse_number(percent)),
+    )
     else => none
   }
 }

@@ -1,5 +1,6 @@
 // The lines that observers are sent. Every time is in milliseconds, exact to the microsecond.
 import ./blame { Blame, Share }
+import ./estimate { Percent, Speedup }
 import ./path
 import ./recorder { Page, Request }
 import ./trace { Micros, Trace }
@@ -79,6 +80,18 @@ pub fn blame_by_service(requests: [Frozen<Request>]) -> Text {
   var text = totals(requests)
   for (service, share) in tally.ranking() { text.add("blame {service} {phases(share)}\n") }
   text
+}
+
+// The relay can't tell whether a faster service would have had a shorter queue, so this says both.
+pub fn what_if(requests: [Frozen<Request>], service: Str, percent: Percent) -> Text {
+  var saved = 0, with_queue = 0
+  for request in requests {
+    rebuilt = request.trace()
+    saved += estimate.saving(rebuilt, Speedup { service, percent, cuts_queue: false })
+    with_queue += estimate.saving(rebuilt, Speedup { service, percent, cuts_queue: true })
+  }
+
+  "{totals(requests)}whatif {service} {percent} saves={ms(saved)} with_queue={ms(with_queue)}\n"
 }
 
 fn totals(requests: [Frozen<Request>]) -> Text {

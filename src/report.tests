@@ -64,3 +64,8 @@ test "a watcher is told what it missed before what's new" {
   expect news(Page { requests: [request_of(lookup)], missed: 3, next: 4 })
     == "missed 3\nslow 9 maps answered total=1.000 most=maps queue=0.500 work=0.500\n"
 }
+
+test "an estimate is added up over the requests, without the queue and with it" {
+  expect what_if([request_of(quote), request_of(lookup)], "maps", 50)
+    == "requests 2 total=21.001\nwhatif maps 50 saves=5.250 with_queue=5.500\n"
+}

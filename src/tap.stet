@@ -90,6 +90,10 @@ fn answer(question: Query, edit watch: Watch?) -> Text {
       requests = select(scope)
       off_core(() => report.blame_by_service(requests))
     }
+    :what_if(scope, service, percent) => {
+      requests = select(scope)
+      off_core(() => report.what_if(requests, service, percent))
+    }
   }
 }
 
