@@ -6,6 +6,12 @@ import ./recorder { Recorder }
 import ./trace { Outcome }
 import ./wire { Body, CallId, Command, Failure, Message, Misuse, Name, Order, Refusal, Slots }
 
+// These keep one runaway request, dead service or stalled peer from taking all the memory.
+const max_calls_per_request = 10_000
+const max_waiting_calls = 10_000   // for each service
+const max_waiting_size = 64 << 20  // of those calls' bodies
+const max_outbox_size = 64 << 20
+
 const max_batch_size = 256 << 10  // about how much of an outbox is sent at a time
 const max_expired_at_once = 1000
 const output_added = tasks.Notify.new()
@@ -20,6 +26,7 @@ pub type PeerId = distinct Int
 // One connection. Any peer may make calls, and one that has a post is a worker too.
 data Peer {
   outbox: Queue<Text> = Queue(),
+  unsent_size: Size = 0,                 // Once this is over the limit, the outbox takes no more.
   calls: KeyQueue<CallId> = KeyQueue(),  // those whose answers it's waiting for
   post: Post? = none,
   jobs: KeyQueue<CallId> = KeyQueue(),
@@ -28,7 +35,25 @@ data Peer {
 data Post { service: Name, slots: Slots }
 
 // Between changes, at least one of the two queues is empty.
-data Service { waiting: KeyQueue<CallId> = KeyQueue(), free_workers: KeyQueue<PeerId> = KeyQueue() }
+data Service {
+  waiting: KeyQueue<CallId> = KeyQueue(),
+  waiting_size: Size = 0,
+  free_workers: KeyQueue<PeerId> = KeyQueue(),
+}
+
+fn Service.has_room_for(self, body: Body) -> Bool {
+  @waiting.size() < max_waiting_calls and @waiting_size + body.size <= max_waiting_size
+}
+
+fn Service.enqueue(edit self, id: CallId, body: Body) {
+  @waiting.push_back(id)
+  @waiting_size += body.size
+}
+
+fn Service.dequeue(edit self, id: CallId, body: Body) {
+  @waiting.remove(id)
+  @waiting_size -= body.size
+}
 
 // A call that hasn't ended. It has its body until a worker takes it.
 data Call {
@@ -138,9 +163,7 @@ fn Relay.serve(edit self, edit tx: Tx, worker: PeerId, post: Post, now: Monotoni
 }
 
 fn Relay.call(edit self, edit tx: Tx, peer: PeerId, order: Order, now: MonotonicTime) {
-  if @refusal(peer, order) is some(reason) {
-    return @tell(edit tx, peer, :refused(order.tag, reason))
-  }
+  if @refusal(peer, order) is some(reason) { return @refuse(edit tx, peer, order, reason) }
 
   @call_count += 1
   id = CallId(@call_count)
@@ -160,13 +183,25 @@ fn Relay.call(edit self, edit tx: Tx, peer: PeerId, order: Order, now: Monotonic
   if order.parent is none and order.wants_answer { @recorder.begin(id, now) }
   @recorder.note(request, id, :sent(order.service, order.parent, order.wants_answer), now)
 
-  @services.get_or_insert(order.service, Service {}).waiting.push_back(id)
+  @services.get_or_insert(order.service, Service {}).enqueue(id, order.body)
   @dispatch(edit tx, order.service, now)
 }
 
 fn Relay.refusal(self, peer: PeerId, order: Order) -> Refusal? {
-  if order.parent is some(job) and not @holds(peer, job) { return :unknown_job }
-  none
+  if order.parent is some(parent) {
+    if not @holds(peer, parent) { return :unknown_job }
+
+    // A job can outlive its request's recording, so its own calls are counted too.
+    job = @jobs.at(parent)
+    count = max(@recorder.call_count(job.request), job.calls_made.size())
+    if count >= max_calls_per_request { return :too_many_calls }
+  }
+
+  if (try @services.get(order.service)).has_room_for(order.body) { none } else { :queue_full }
+}
+
+pub fn Relay.refuse(edit self, edit tx: Tx, peer: PeerId, order: Order, reason: Refusal) {
+  @tell(edit tx, peer, :refused(order.tag, reason))
 }
 
 fn Relay.reply(
@@ -242,7 +277,6 @@ fn Relay.dispatch(edit self, edit tx: Tx, name: Str, now: MonotonicTime) {
     edit service = @services.at_to_edit(name)
     match (service.waiting.first(), service.free_workers.first()) {
       (some(call), some(worker)) => {
-        service.waiting.remove(call)
         service.free_workers.remove(worker)
         @start_job(edit tx, call, worker, now)
       }
@@ -254,6 +288,7 @@ fn Relay.dispatch(edit self, edit tx: Tx, name: Str, now: MonotonicTime) {
 
 fn Relay.start_job(edit self, edit tx: Tx, id: CallId, worker: PeerId, now: MonotonicTime) {
   body = @calls.at_to_edit(id).body.take() else panic("a waiting call has its body")
+  @services.at_to_edit(@calls.at(id).service).dequeue(id, body)
   request = @calls.at(id).request
   @recorder.note(request, id, :started, now)
   @jobs.put(id, Job { request, worker })
@@ -273,8 +308,8 @@ fn Relay.end_call(edit self, edit tx: Tx, id: CallId, ending: Ending, now: Monot
   @calls.remove(id)
   @recorder.note(call.request, id, :ended(ending.outcome()), now)
   if id == call.request { @recorder.finish(edit tx, id, now) }
-  if call.body is not none {
-    @services.at_to_edit(call.service).waiting.remove(id)
+  if call.body is some(body) {
+    @services.at_to_edit(call.service).dequeue(id, body)
     @dispatch(edit tx, call.service, now)
   }
 
@@ -286,20 +321,29 @@ fn Relay.end_call(edit self, edit tx: Tx, id: CallId, ending: Ending, now: Monot
   })
 }
 
-fn Relay.tell(edit self, edit tx: Tx, peer: PeerId, message: Message) {
-  @peers.at_to_edit(peer).outbox.push_back(message.line())
-  tx.wake_all(output_for(peer))
+fn Relay.tell(edit self, edit tx: Tx, id: PeerId, message: Message) {
+  edit peer = @peers.at_to_edit(id)
+  if peer.is_too_slow() { return }
+  line = message.line()
+  peer.unsent_size += line.size
+  peer.outbox.push_back(line)
+  tx.wake_all(output_for(id))
 }
+
+fn Peer.is_too_slow(self) -> Bool { @unsent_size > max_outbox_size }
 
 // Is woken when there's something new in the peer's outbox.
 pub fn output_for(peer: PeerId) -> tasks.Notify { output_added.derive(Int(peer)) }
 
 pub fn Relay.has_output(self, peer: PeerId) -> Bool { not @peers.at(peer).outbox.is_empty() }
 
-// Removes some whole lines from the front of the peer's outbox, and returns them.
-pub fn Relay.take_output(edit self, id: PeerId) -> Text {
+// Removes some whole lines from the front of the peer's outbox, and returns them. It fails for a
+// peer that may have lost messages.
+pub fn Relay.take_output(edit self, id: PeerId) -> Text fails Misuse {
   edit peer = @peers.at_to_edit(id)
+  if peer.is_too_slow() { fail :too_slow }
   var batch = ""
   while batch.size < max_batch_size and peer.outbox.pop_front() is some(line) { batch.add(line) }
+  peer.unsent_size -= batch.size
   batch
 }

@@ -76,6 +76,49 @@ test "the relay times a request's calls, and records what became of each" {
     ]
 }
 
+test "a request can't have too many calls, and nor can a job that outlives it" {
+  var bench = Bench {}
+  (caller, worker) = (bench.relay.join(), bench.relay.join())
+  bench.send(worker, "serve quote 1")
+  bench.send(caller, "call q quote timeout=1")
+  for number in 1..=10_000 { bench.send(worker, "call t{number} s{number % 2} for=1") }
+  expect bench.receive(worker) == "serving quote\njob 1 :\nrefused t10000 too_many_calls\n"
+
+  bench.wait(1ms)
+  bench.send(worker, "call last rates for=1")
+  bench.send(worker, "call over rates for=1")
+  expect bench.receive(worker) == "refused over too_many_calls\n"
+}
+
+test "a service with a full queue refuses calls until there's room, and others don't" {
+  (count, body) = each((10_000, ""), (1024, "x".repeat(65_536)))
+  var bench = Bench {}
+  (caller, worker) = (bench.relay.join(), bench.relay.join())
+  call = wire.parse_command("call t rates :{body}") else panic("not a command")
+  var tx = Tx.for_test()
+  for _ in 0..count { bench.relay.apply(edit tx, caller, call, bench.now) }
+  bench.send(caller, "call over rates :x")
+  bench.send(caller, "call other fraud :x")
+  bench.send(worker, "serve rates 1")
+  bench.send(caller, "call room rates :{body}")
+  expect bench.receive(caller) == "refused over queue_full\n"
+}
+
+test "a caller that falls too far behind is cut off" {
+  var bench = Bench {}, tx = Tx.for_test()
+  (caller, worker) = (bench.relay.join(), bench.relay.join())
+  body: Body = "x".repeat(65_536)
+  bench.send(worker, "serve rates 1")
+  for id in 1..=1100 {
+    bench.send(caller, "call t rates")
+    bench.relay.apply(edit tx, worker, :reply(CallId(id), body), bench.now)
+  }
+
+  expect bench.relay.peers.at(caller).outbox.size() == 1024
+  expect bench.relay.take_output(caller) fails :too_slow
+  expect bench.receive(worker).count("job") == 1100
+}
+
 // There are few of everything, so that random steps often meet.
 type Who = Int where 0 <= it < 3
 type Choice = Int where 0 <= it < 4

@@ -2,6 +2,7 @@
 import net
 import shared_state
 import tasks
+import server/config
 import server/listener
 import ./relay { PeerId, Shared }
 import ./wire { Misuse }
@@ -28,8 +29,13 @@ fn leave(peer: PeerId) {
 
 pub fn handle_connection(edit connection: listener.Connection) {
   member = Member { peer: shared_state.change(Shared, (state, _) => state.join()) }
+  converse(edit connection, member.peer) catch Misuse(misuse) {
+    connection.send("bye {misuse.name}\n")
+  }
+}
+
+fn converse(edit connection: listener.Connection, peer: PeerId) {
   loop {
-    peer = member.peer
     while has_output(peer) {
       batch = shared_state.change(Shared, (state, _) => state.take_output(peer))
       connection.send_while_reading(batch, max_unread_input)
@@ -41,7 +47,7 @@ pub fn handle_connection(edit connection: listener.Connection) {
       relay.output_for(peer),
       () => has_output(peer),
     ) else continue
-    apply_line(peer, line) catch misuse { return connection.send("bye {misuse.name}\n") }
+    apply_line(peer, line)
 
     // A worker may go hours without a job. TCP keepalive drops one that's dead.
     connection.idle_timeout = forever
@@ -52,6 +58,13 @@ fn has_output(peer: PeerId) -> Bool { shared_state.read(Shared, state => state.h
 
 fn apply_line(peer: PeerId, line: [u8]) fails Misuse {
   command = wire.parse_command(line) else fail Misuse.bad_line
+  if command is :call(order) and not config.has_memory_for_growth() {
+    return shared_state.change(
+      Shared,
+      (state, tx) => state.refuse(edit tx, peer, order, :out_of_memory),
+    )
+  }
+
   shared_state.change(Shared, (state, tx) => state.apply(edit tx, peer, command, Clock.monotonic()))
 }
 

@@ -86,7 +86,7 @@ pub fn parse_id(word: Str) -> CallId? { CallId(try parse_number(word)) }
 pub type Failure = timed_out | worker_left | caller_left | canceled
 
 // Why the relay didn't take a call.
-pub type Refusal = unknown_job
+pub type Refusal = unknown_job | too_many_calls | queue_full | out_of_memory
 
 pub type Message =
   | serving(service: Name)
@@ -108,4 +108,4 @@ pub fn Message.line(self) -> Text {
 }
 
 // A mistake that ends the connection.
-pub type Misuse = bad_line | already_serving | unknown_job
+pub type Misuse = bad_line | already_serving | unknown_job | too_slow
