@@ -16,6 +16,8 @@ pub const options: listener.Options = listener.Options {
   read_timeout: 30s,
   write_timeout: 30s,
   files_per_connection: 0,
+  // A busy connection looks like one heavy request, and each new one would wait 20 ms behind it.
+  queues_new_callers: false,
   memory_per_connection: 512 << 10,
   limits: tasks.Limits { cpu: :per_slice(10s) },
 }
