@@ -5,11 +5,12 @@
 
 import cli
 import net
+import semaphore { Semaphore }
 import tasks
 import server/listener
 import ./relay { Shared }
 import ./talk
-import ./tap
+import ./tap { Turns }
 
 data Options is cli.Cli {
   listen: net.Address,       // where services connect
@@ -20,7 +21,7 @@ data Options is cli.Cli {
 // The exit code is 2 for a bad option, and 1 for any other failure.
 fn main() {
   options = cli.read<Options>("relay")
-  with Shared = relay.new(options.keep_from) {
+  with Shared = relay.new(options.keep_from), Turns = Semaphore(1) {
     _ = tasks.all(() => serve_services(options.listen), () => serve_observers(options.tap))
   }
 }

@@ -246,6 +246,9 @@ test "an observer that stops reading holds up nobody, and later learns how much 
       expect outcomes.count("timed_out") == 1000
     }
 
+    connect_to("other", 7001)
+    expect send("other", "path 14000\n").starts_with("request 14000 rates ")
+
     news = receive("observer")
     missed = news.lines().filter_map(line => line.strip_prefix("missed ")?.to_int()).sum()
     expect missed > 0 and missed + news.count("slow ") == 14_000

@@ -1,6 +1,7 @@
 // Handles one observer's connection. An observer only reads the relay's state, a little at a time,
-// and its reports are worked out on other threads. So the traffic has nothing to wait for.
+// and its reports are worked out on another thread. So the traffic has nothing to wait for.
 import cores
+import semaphore { Semaphore }
 import shared_state
 import tasks
 import server/listener
@@ -10,8 +11,11 @@ import ./relay { Shared }
 import ./report
 import ./wire { CallId }
 
-// An observer rests between turns, so that one with endless questions leaves the core to the
-// traffic.
+// Observers take turns at working out their reports, so that together they use at most one other
+// core. Nobody sends during a turn, or a slow observer would hold up the rest.
+pub shared port Turns = Semaphore
+
+// The pauses keep observers' share of the traffic's own core small.
 const turn_pause = 20ms
 const page_pause = 1ms
 
@@ -38,8 +42,14 @@ pub fn handle_connection(edit connection: listener.Connection) {
   var watch: Watch? = none
   loop {
     line = next_line(edit connection, watch)
-    if edit watch is some(current) { connection.send(current.catch_up()) }
-    if line is some(text) { connection.send("{reply_to(text, edit watch)}end\n") }
+    output = semaphore.with_permit(
+      Turns,
+      () => take_turn(line, edit watch),
+    ) catch tasks.CancelReason(_) {
+      fail listener.EndReason.aborted
+    }
+
+    connection.send(output)
     connection.flush()
     _ = tasks.sleep(turn_pause)
   }
@@ -51,6 +61,11 @@ fn next_line(edit connection: listener.Connection, watch: Watch?) -> List<u8>? {
   connection.idle_timeout = if watch is none { options.idle_timeout } else { forever }
   Watch { next, .. } = watch else return connection.read_line(query.max_line_size)
   connection.read_line_or(query.max_line_size, recorder.request_kept, () => next < kept_count())
+}
+
+fn take_turn(line: List<u8>?, edit watch: Watch?) -> Text {
+  news = if edit watch is some(current) { current.catch_up() } else { "" }
+  if line is some(text) { "{news}{reply_to(text, edit watch)}end\n" } else { news }
 }
 
 fn Watch.catch_up(edit self) -> Text {
