@@ -11,6 +11,10 @@ pub type Blame { shares: Map<Text, Share> = Map() }
 pub fn Blame.new() -> Blame { Blame {} }
 
 pub fn Blame.add(edit self, trace: Trace) {
+  // All of the request's time is blamed on some service, and no more.
+  claim @shares.values().sum(share => share.queue + share.work)
+    == (old @shares).values().sum(share => share.queue + share.work) + trace.total()
+
   for piece in path.critical_path(trace) {
     edit share = @shares.get_or_insert(trace.calls[piece.call].service, Share {})
     match piece.phase {
