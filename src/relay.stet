@@ -11,6 +11,7 @@ const max_calls_per_request = 10_000
 const max_waiting_calls = 10_000   // for each service
 const max_waiting_size = 64 << 20  // of those calls' bodies
 const max_outbox_size = 64 << 20
+const max_outbox_size_when_short = 256 << 10  // of memory
 
 const max_batch_size = 256 << 10  // about how much of an outbox is sent at a time
 const max_expired_at_once = 1000
@@ -26,7 +27,8 @@ pub type PeerId = distinct Int
 // One connection. Any peer may make calls, and one that has a post is a worker too.
 data Peer {
   outbox: Queue<Text> = Queue(),
-  unsent_size: Size = 0,                 // Once this is over the limit, the outbox takes no more.
+  unsent_size: Size = 0,
+  is_cut_off: Bool = false,  // for falling too far behind. Its connection is about to end.
   calls: KeyQueue<CallId> = KeyQueue(),  // those whose answers it's waiting for
   post: Post? = none,
   jobs: KeyQueue<CallId> = KeyQueue(),
@@ -323,25 +325,40 @@ fn Relay.end_call(edit self, edit tx: Tx, id: CallId, ending: Ending, now: Monot
 
 fn Relay.tell(edit self, edit tx: Tx, id: PeerId, message: Message) {
   edit peer = @peers.at_to_edit(id)
-  if peer.is_too_slow() { return }
+  if peer.is_cut_off { return }
   line = message.line()
   peer.unsent_size += line.size
   peer.outbox.push_back(line)
+  if peer.unsent_size > max_outbox_size { peer.cut_off() }
   tx.wake_all(output_for(id))
 }
 
-fn Peer.is_too_slow(self) -> Bool { @unsent_size > max_outbox_size }
+fn Peer.cut_off(edit self) {
+  @is_cut_off = true
+  @outbox = Queue()
+  @unsent_size = 0
+}
+
+// Frees memory at the cost of the peers that aren't keeping up. Otherwise it's the workers whose
+// replies don't fit that would lose their connections.
+pub fn Relay.drop_backlogs(edit self) {
+  for id in @peers.keys_where((_, peer) => peer.unsent_size > max_outbox_size_when_short) {
+    @peers.at_to_edit(id).cut_off()
+  }
+}
 
 // Is woken when there's something new in the peer's outbox.
 pub fn output_for(peer: PeerId) -> tasks.Notify { output_added.derive(Int(peer)) }
 
-pub fn Relay.has_output(self, peer: PeerId) -> Bool { not @peers.at(peer).outbox.is_empty() }
+pub fn Relay.has_output(self, peer: PeerId) -> Bool {
+  @peers.at(peer).is_cut_off or not @peers.at(peer).outbox.is_empty()
+}
 
 // Removes some whole lines from the front of the peer's outbox, and returns them. It fails for a
-// peer that may have lost messages.
+// peer that has lost messages.
 pub fn Relay.take_output(edit self, id: PeerId) -> Text fails Misuse {
   edit peer = @peers.at_to_edit(id)
-  if peer.is_too_slow() { fail :too_slow }
+  if peer.is_cut_off { fail :too_slow }
   var batch = ""
   while batch.size < max_batch_size and peer.outbox.pop_front() is some(line) { batch.add(line) }
   peer.unsent_size -= batch.size

@@ -112,11 +112,26 @@ test "a caller that falls too far behind is cut off" {
   for id in 1..=1100 {
     bench.send(caller, "call t rates")
     bench.relay.apply(edit tx, worker, :reply(CallId(id), body), bench.now)
+    expect bench.relay.peers.at(caller).is_cut_off == (id >= 1024)
   }
 
-  expect bench.relay.peers.at(caller).outbox.size() == 1024
+  expect bench.relay.peers.at(caller).outbox.is_empty() and bench.relay.has_output(caller)
   expect bench.relay.take_output(caller) fails :too_slow
   expect bench.receive(worker).count("job") == 1100
+}
+
+test "when memory is short, only the peers with a backlog are cut off" {
+  var bench = Bench {}
+  (caller, worker) = (bench.relay.join(), bench.relay.join())
+  bench.send(worker, "serve rates 1")
+  for id in 1..=5 {
+    bench.send(caller, "call t rates")
+    bench.send(worker, "reply {id} :{"x".repeat(65_536)}")
+  }
+
+  bench.relay.drop_backlogs()
+  expect bench.relay.take_output(caller) fails :too_slow
+  expect bench.receive(worker).count("job") == 5
 }
 
 // There are few of everything, so that random steps often meet.

@@ -60,14 +60,15 @@ fn has_output(peer: PeerId) -> Bool { shared_state.read(Shared, state => state.h
 
 fn apply_line(peer: PeerId, line: [u8]) fails Misuse {
   command = wire.parse_command(line) else fail Misuse.bad_line
-  if command is :call(order) and not config.has_memory_for_growth() {
-    return shared_state.change(
-      Shared,
-      (state, tx) => state.refuse(edit tx, peer, order, :out_of_memory),
-    )
-  }
+  is_short = not config.has_memory_for_growth()
+  shared_state.change(Shared, (state, tx) => {
+    if is_short {
+      state.drop_backlogs()
+      if command is :call(order) { return state.refuse(edit tx, peer, order, :out_of_memory) }
+    }
 
-  shared_state.change(Shared, (state, tx) => state.apply(edit tx, peer, command, Clock.monotonic()))
+    state.apply(edit tx, peer, command, Clock.monotonic())
+  })
 }
 
 // Fails each call that's still open at its deadline. It runs until it's canceled.
@@ -78,8 +79,17 @@ pub fn enforce_timeouts() {
       deadline - Clock.monotonic(),
       () => next_deadline() < deadline,
     )
-    shared_state.change(Shared, (state, tx) => state.expire_calls(edit tx, Clock.monotonic()))
+
+    // A change panics when memory is nearly full, and in this task that would end the relay.
+    tasks.isolated(expire_calls) catch why {
+      Log.line("timeouts have to wait: {why}")
+      _ = tasks.sleep(1s)
+    }
   }
+}
+
+fn expire_calls() {
+  shared_state.change(Shared, (state, tx) => state.expire_calls(edit tx, Clock.monotonic()))
 }
 
 fn next_deadline() -> MonotonicTime { shared_state.read(Shared, state => state.next_deadline()) }
