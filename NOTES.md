@@ -20,3 +20,38 @@
    answer. No call is given to a worker twice.
 6. An estimate never says that a faster service would have cost time, or would have saved more than
    that service is blamed for.
+
+## Other rules
+Blame:
+- Of calls that overlap, the one that was answered last is on the critical path. In a tie, it's the
+  one that was sent first.
+- When a call times out or loses its caller or worker, the calls that it still had open count as
+  waited for until then, unless its worker is seen to reply without them before the request ends.
+- A canceled call gets no blame, however long its caller had waited, and even if it was answered
+  first. To give up on a call and still have it blamed, set its timeout.
+- Time on the network to and from a worker counts as that worker's work.
+- A cast that begins a request isn't recorded, and nor is anything after a request has ended.
+
+Estimates:
+- They assume that whatever a job did needed every answer that it had by then, and that it did no
+  work of its own while it was waiting for an answer.
+- A call that got no answer keeps its length, since nobody knows how much longer it needed.
+- Each request is replayed alone. Its effect on other requests' queues isn't modeled.
+
+Traffic:
+- A service's calls go to its workers in order of arrival, and the workers take turns. A call to a
+  service with no worker waits for one until its timeout.
+- A job is never retried. It holds its slot until the worker replies or leaves, even if its call has
+  failed, and the worker isn't told of that.
+- A cast outlives its sender's connection. If no worker takes it before its timeout, it's dropped
+  and nobody is told.
+- A cancel for a job or a tag that the connection doesn't have does nothing. If a job has used a tag
+  twice, it cancels the later call.
+
+Connections:
+- Closing the sending side counts as leaving, so keep it open until the answers have come.
+- A service is dropped if it's silent for 60 s before its first line, stalls for 30 s in a line or
+  in reading, or has 64 MB unread (256 KB when memory is short).
+- There can be 32 observers. One is dropped if it reads nothing of its output for 60 s, or is silent
+  for 10 minutes while it isn't watching.
+- A shutdown doesn't wait for open calls, and nothing is kept across a restart.
