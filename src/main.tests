@@ -46,6 +46,15 @@ test "calls wait in order for a free slot, even before any worker has connected"
   })
 }
 
+test "a service's workers take turns, even while the first has slots to spare" {
+  with_relay(() => {
+    for worker in ["first", "second"] { _ = send(worker, "serve rates 3\n") }
+    _ = send("ann", "call t rates\n".repeat(4))
+    expect receive("first") == "job 1 :\njob 3 :\n"
+    expect receive("second") == "job 2 :\njob 4 :\n"
+  })
+}
+
 test "a worker that leaves fails its jobs, and nobody else is given them" {
   with_relay(() => {
     serve("rates")

@@ -1,3 +1,6 @@
+import random { Rng }
+import ./plain_relay { PlainRelay }
+
 // A relay whose peers are driven directly, with no connections.
 data Bench {
   relay: Relay = Relay { recorder: Recorder(0s) },
@@ -244,3 +247,58 @@ test "each call gets one outcome, its own, and nothing is left behind" (steps: L
   expect bench.relay.calls.is_empty() and bench.relay.jobs.is_empty()
   expect bench.relay.services.is_empty() and bench.relay.peers.is_empty()
 }
+
+// The real relay and the plain one, which are given the same traffic.
+data Pair { real: Bench = Bench {}, plain: PlainRelay = PlainRelay {}, peers: List<PeerId> = [] }
+
+// Plays random traffic, and expects each peer to hear the same from both relays after each step.
+// A generated list of steps would seldom be long enough for calls to nest deeply.
+fn play_traffic(seed: Int) -> Pair {
+  var pair = Pair {}, rng = random.new(seed)
+  for _ in 0..5 { pair.peers.push(pair.real.relay.join()) }
+  for step in 0..150 {
+    pair.take_step(edit rng, "body {step}")
+    for peer in copy pair.peers {
+      expect pair.real.receive(peer) == pair.plain.receive(Int(peer))
+    }
+  }
+
+  pair
+}
+
+fn Pair.take_step(edit self, edit rng: Rng, body: Str) {
+  who = rng.below(@peers.size)
+  (anyone, tag, service) = (Int(@peers[who]), "t{rng.below(2)}", "s{rng.below(2)}")
+  verb = if rng.below(6) == 0 { "cast" } else { "call" }
+  jobs = @plain.calls.filter(call => call.holder is not none)
+  match (rng.below(20), rng.choice(jobs.last_items(4))) {
+    (0..=11, some(job)) => {
+      holder = job.holder else panic("a job is held")
+      sender = if rng.below(10) == 0 { anyone } else { holder }
+      timeout = 1 + rng.below(8)
+      match rng.below(8) {
+        0..=3 => @send(sender, "{verb} {tag} {service} for={job.number} timeout={timeout} :{body}")
+        4 => @send(sender, "cancel {job.number} {tag}")
+        else => @send(holder, "reply {job.number} :{body}")
+      }
+    }
+    (0..=12, _) => @send(anyone, "{verb} {tag} {service} timeout={1 + rng.below(20)} :{body}")
+    (13, _) if rng.below(2) == 0 => {
+      @real.leave(@peers[who])
+      @plain.leave(anyone)
+      @peers[who] = @real.relay.join()
+    }
+    else => if not @plain.is_worker(anyone) { @send(anyone, "serve {service} {1 + rng.below(3)}") }
+  }
+
+  pause = rng.below(3) * 500us
+  @real.wait(pause)
+  @plain.wait(pause)
+}
+
+fn Pair.send(edit self, peer: Int, line: Str) {
+  @real.send(PeerId(peer), line)
+  @plain.send(peer, wire.parse_command(line) else panic("not a command"))
+}
+
+test "every peer hears what a plain relay would tell it" (seed: Int) { _ = play_traffic(seed) }

@@ -1,0 +1,132 @@
+// A slow, plain relay for tests to compare the real one with. It's written from README.md and
+// NOTES.md, keeps every call in one list, and has no limits on size.
+import ./wire { Command, Order }
+
+// Its number is its index plus one. Times are in microseconds.
+pub data PlainCall {
+  number: Int,
+  request: Int,
+  sender: Int,
+  order: Order,
+  sent: Int,
+  started: Int? = none,
+  holder: Int? = none,  // the worker, until it replies or leaves
+  outcome: Text? = none,
+}
+
+fn PlainCall.deadline(self) -> Int { @sent + @order.timeout.micros() }
+
+pub fn PlainCall.is_for(self, job: Int) -> Bool { @order.parent is some(id) and Int(id) == job }
+
+data Worker { peer: Int, service: Text, slots: Int }
+
+pub data PlainRelay {
+  now: Int = 0,
+  calls: List<PlainCall> = [],
+  workers: List<Worker> = [],  // in the order of their turns
+  outputs: Map<Int, Text> = Map(),
+}
+
+pub fn PlainRelay.receive(edit self, peer: Int) -> Text { @outputs.swap_remove(peer) else "" }
+
+pub fn PlainRelay.is_worker(self, peer: Int) -> Bool { @workers.any(worker => worker.peer == peer) }
+
+// The command mustn't be one that would end the connection.
+pub fn PlainRelay.send(edit self, peer: Int, command: Command) {
+  match command {
+    :serve(service, slots) => {
+      @workers.push(Worker { peer, service, slots })
+      @tell(peer, "serving {service}")
+    }
+    :call(order) => @call(peer, order)
+    :reply(job, body) => @reply(peer, Int(job), body)
+    :cancel(job, tag) => @cancel(peer, Int(job), tag)
+  }
+
+  @start_jobs()
+}
+
+fn PlainRelay.call(edit self, peer: Int, order: Order) {
+  number = @calls.size + 1
+  var request = number
+  if order.parent is some(job) {
+    if not @holds(peer, Int(job)) { return @tell(peer, "refused {order.tag} unknown_job") }
+    request = @calls[Int(job) - 1].request
+  }
+
+  @calls.push(PlainCall { number, request, sender: peer, order, sent: @now })
+  if not order.wants_answer { @tell(peer, "accepted {order.tag}") }
+}
+
+fn PlainRelay.reply(edit self, peer: Int, job: Int, body: Str) {
+  at = @workers.find_where(worker => worker.peer == peer) else panic("only a worker replies")
+  if not @has_free_slot(@workers[at]) { @send_to_back(at) }
+  @calls[job - 1].holder = none
+  @end(job, "answered", body)
+}
+
+fn PlainRelay.cancel(edit self, peer: Int, job: Int, tag: Str) {
+  if not @holds(peer, job) { return }
+  at = @calls.find_last_where(
+    call => call.is_for(job) and call.order.wants_answer and call.order.tag == tag
+  ) else return
+  @end(at + 1, "canceled")
+}
+
+pub fn PlainRelay.leave(edit self, peer: Int) {
+  @workers.retain(worker => worker.peer != peer)
+  for call in @calls.filter(call => call.sender == peer and call.order.wants_answer) {
+    @end(call.number, "caller_left")
+  }
+
+  for call in @calls.filter(call => call.holder == peer) {
+    @calls[call.number - 1].holder = none
+    @end(call.number, "worker_left")
+  }
+}
+
+pub fn PlainRelay.wait(edit self, time: Duration) {
+  @now += time.micros()
+  for call in @calls.filter(call => call.deadline() <= @now).sorted_by(call => call.deadline()) {
+    @end(call.number, "timed_out")
+  }
+}
+
+fn PlainRelay.start_jobs(edit self) {
+  for call in @calls.filter(call => call.started is none and call.outcome is none) {
+    at = @workers.find_where(
+      worker => worker.service == call.order.service and @has_free_slot(worker)
+    ) else continue
+    @calls[call.number - 1].started = @now
+    @calls[call.number - 1].holder = @workers[at].peer
+    @tell(@workers[at].peer, "job {call.number} :{call.order.body}")
+    @send_to_back(at)
+  }
+}
+
+fn PlainRelay.end(edit self, number: Int, outcome: Str, answer: Str = "") {
+  call = copy @calls[number - 1]
+  if call.outcome is not none { return }
+  @calls[number - 1].outcome = outcome
+  if not call.order.wants_answer { return }
+  @tell(
+    call.sender,
+    if outcome == "answered" {
+      "answer {call.order.tag} {call.request} :{answer}"
+    } else {
+      "failed {call.order.tag} {call.request} {outcome}"
+    },
+  )
+}
+
+fn PlainRelay.holds(self, peer: Int, job: Int) -> Bool { @calls.get(job - 1)?.holder == peer }
+
+fn PlainRelay.has_free_slot(self, worker: Worker) -> Bool {
+  @calls.count(call => call.holder == worker.peer) < worker.slots
+}
+
+fn PlainRelay.send_to_back(edit self, at: Size) { @workers.push(@workers.remove(at)) }
+
+fn PlainRelay.tell(edit self, peer: Int, line: Str) {
+  @outputs.get_or_insert(peer, "").add("{line}\n")
+}
