@@ -208,6 +208,22 @@ test "an observer sees where a request's time went" {
   })
 }
 
+test "a call isn't blamed if its caller outlived a timeout and replied without it" {
+  with_relay(() => {
+    serve("quote")
+    serve("rates")
+    _ = send("ann", "call q quote\n")
+    _ = send("quote", "call r rates for=1 timeout=500\n")
+    _ = send("rates", "call m maps for=2\n")
+    wait(1s)
+    replies_late = each(true, false)
+    if replies_late { _ = send("rates", "reply 2\n") }
+    _ = send("quote", "reply 1\n")
+    blame = send("observer", "blame 1\n")
+    expect blame.contains("blame rates ") and blame.contains("blame maps ") == not replies_late
+  })
+}
+
 test "an observer asks what a faster service would have saved" {
   with_relay(() => {
     Timing { called, started, answered, .. } = play_quote()

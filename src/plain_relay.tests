@@ -12,6 +12,8 @@ pub data PlainCall {
   started: Int? = none,
   holder: Int? = none,  // the worker, until it replies or leaves
   outcome: Text? = none,
+  is_unwanted: Bool,
+  end_of_wait: (Int, Text)? = none,  // when it or a call above it ended, and its outcome by then
 }
 
 fn PlainCall.deadline(self) -> Int { @sent + @order.timeout.micros() }
@@ -48,13 +50,14 @@ pub fn PlainRelay.send(edit self, peer: Int, command: Command) {
 
 fn PlainRelay.call(edit self, peer: Int, order: Order) {
   number = @calls.size + 1
-  var request = number
+  var request = number, is_unwanted = not order.wants_answer
   if order.parent is some(job) {
     if not @holds(peer, Int(job)) { return @tell(peer, "refused {order.tag} unknown_job") }
     request = @calls[Int(job) - 1].request
+    if @calls[Int(job) - 1].end_of_wait is not none { is_unwanted = true }
   }
 
-  @calls.push(PlainCall { number, request, sender: peer, order, sent: @now })
+  @calls.push(PlainCall { number, request, sender: peer, order, sent: @now, is_unwanted })
   if not order.wants_answer { @tell(peer, "accepted {order.tag}") }
 }
 
@@ -62,6 +65,10 @@ fn PlainRelay.reply(edit self, peer: Int, job: Int, body: Str) {
   at = @workers.find_where(worker => worker.peer == peer) else panic("only a worker replies")
   if not @has_free_slot(@workers[at]) { @send_to_back(at) }
   @calls[job - 1].holder = none
+  for call in @calls.filter(call => call.is_for(job) and call.outcome is none) {
+    @do_without(call.number)
+  }
+
   @end(job, "answered", body)
 }
 
@@ -70,7 +77,14 @@ fn PlainRelay.cancel(edit self, peer: Int, job: Int, tag: Str) {
   at = @calls.find_last_where(
     call => call.is_for(job) and call.order.wants_answer and call.order.tag == tag
   ) else return
+  @do_without(at + 1)
   @end(at + 1, "canceled")
+}
+
+// Nothing that happens after a request has ended changes what it waited for.
+fn PlainRelay.do_without(edit self, number: Int) {
+  request = @calls[number - 1].request
+  if @calls[request - 1].outcome is none { @calls[number - 1].is_unwanted = true }
 }
 
 pub fn PlainRelay.leave(edit self, peer: Int) {
@@ -108,6 +122,7 @@ fn PlainRelay.end(edit self, number: Int, outcome: Str, answer: Str = "") {
   call = copy @calls[number - 1]
   if call.outcome is not none { return }
   @calls[number - 1].outcome = outcome
+  @stop_waiting(number, outcome)
   if not call.order.wants_answer { return }
   @tell(
     call.sender,
@@ -117,6 +132,21 @@ fn PlainRelay.end(edit self, number: Int, outcome: Str, answer: Str = "") {
       "failed {call.order.tag} {call.request} {outcome}"
     },
   )
+}
+
+fn PlainRelay.stop_waiting(edit self, number: Int, outcome: Str) {
+  if @calls[number - 1].end_of_wait is not none { return }
+  @calls[number - 1].end_of_wait = (@now, outcome)
+  for call in @calls.filter(call => call.is_for(number)) {
+    @stop_waiting(call.number, "unfinished")
+  }
+}
+
+// Whether every caller waited, from the request down to this call.
+pub fn PlainRelay.was_waited_for(self, call: PlainCall) -> Bool {
+  if call.is_unwanted { return false }
+  job = call.order.parent else return true
+  @was_waited_for(@calls[Int(job) - 1])
 }
 
 fn PlainRelay.holds(self, peer: Int, job: Int) -> Bool { @calls.get(job - 1)?.holder == peer }

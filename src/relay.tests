@@ -1,5 +1,6 @@
 import random { Rng }
-import ./plain_relay { PlainRelay }
+import ./path
+import ./plain_relay { PlainCall, PlainRelay }
 
 // A relay whose peers are driven directly, with no connections.
 data Bench {
@@ -275,20 +276,20 @@ fn Pair.take_step(edit self, edit rng: Rng, body: Str) {
     (0..=11, some(job)) => {
       holder = job.holder else panic("a job is held")
       sender = if rng.below(10) == 0 { anyone } else { holder }
-      timeout = 1 + rng.below(8)
+      timeout = 1 + rng.below(6)
       match rng.below(8) {
         0..=3 => @send(sender, "{verb} {tag} {service} for={job.number} timeout={timeout} :{body}")
         4 => @send(sender, "cancel {job.number} {tag}")
         else => @send(holder, "reply {job.number} :{body}")
       }
     }
-    (0..=12, _) => @send(anyone, "{verb} {tag} {service} timeout={1 + rng.below(20)} :{body}")
+    (0..=12, _) => @send(anyone, "{verb} {tag} {service} timeout={1 + rng.below(40)} :{body}")
     (13, _) if rng.below(2) == 0 => {
       @real.leave(@peers[who])
       @plain.leave(anyone)
       @peers[who] = @real.relay.join()
     }
-    else => if not @plain.is_worker(anyone) { @send(anyone, "serve {service} {1 + rng.below(3)}") }
+    else => if not @plain.is_worker(anyone) { @send(anyone, "serve {service} {1 + rng.below(6)}") }
   }
 
   pause = rng.below(3) * 500us
@@ -302,3 +303,59 @@ fn Pair.send(edit self, peer: Int, line: Str) {
 }
 
 test "every peer hears what a plain relay would tell it" (seed: Int) { _ = play_traffic(seed) }
+
+// A call that its request waited for, with its times since the request began.
+data Waited { call: Int, service: Text, sent: Int, started: Int, ended: Int, outcome: Text }
+
+fn waits_in_trace(request: trace.Trace) -> List<Waited> {
+  var waits = List<Waited>()
+  for index, trace.Call {
+    id,
+    service,
+    parent,
+    wait,
+    outcome,
+    sent,
+    started,
+    ended,
+  } in request.calls {
+    has_waited_caller =
+      index == 0 or waits.any(above => above.call == Int(request.calls[parent].id))
+    if wait is :waited and has_waited_caller {
+      waits.push(Waited { call: Int(id), service, sent, started, ended, outcome: outcome.word() })
+    }
+  }
+
+  waits
+}
+
+fn waits_in_traffic(plain: PlainRelay, request: PlainCall) -> List<Waited> {
+  calls = plain.calls.filter(call => call.request == request.number and plain.was_waited_for(call))
+  calls.map(call => {
+    (ended, outcome) = call.end_of_wait else panic("the request has ended")
+    Waited {
+      call: call.number,
+      service: call.order.service,
+      sent: call.sent - request.sent,
+      started: min(call.started else ended, ended) - request.sent,
+      ended: ended - request.sent,
+      outcome,
+    }
+  })
+}
+
+test "real traffic is rebuilt as it happened, and only what was waited for is blamed" (seed: Int) {
+  Pair { real, plain, .. } = play_traffic(seed)
+  for call in plain.calls {
+    kept = real.relay.recorder.find(CallId(call.number))
+    is_request = call.order.parent is none and call.order.wants_answer
+    expect (kept is not none) == (is_request and call.outcome is not none)
+
+    rebuilt = (kept else continue).trace()
+    waits = waits_in_traffic(plain, call)
+    expect waits_in_trace(rebuilt) == waits
+    for piece in path.critical_path(rebuilt) {
+      expect waits.any(wait => wait.call == Int(rebuilt.calls[piece.call].id))
+    }
+  }
+}
