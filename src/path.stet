@@ -1,5 +1,5 @@
 // Finds a request's critical path: the chain of waits that determined when it finished.
-import ./trace { Call, Micros, Trace }
+import ./trace { Call, Event, Micros, Trace, is_wanted, reconstruct }
 
 pub type Phase = queue | work
 
@@ -91,6 +91,34 @@ fn latest_first(calls: [Call]) -> List<Size> {
 
 fn add(edit pieces: List<Piece>, piece: Piece) {
   if piece.from < piece.to { pieces.push(piece) }
+}
+
+// Going by the events and not by the marks: a call gets no blame if it, or any call above it, was a
+// cast, was canceled, or was still open when its caller replied.
+pub proof fn only_wanted_calls_are_blamed(events: [Event]) {
+  claim if reconstruct(events) returns request {
+    if critical_path(request) returns pieces {
+      every piece in pieces { is_wanted_all_the_way(events, request.calls, piece.call) }
+    }
+  }
+
+  if reconstruct(events) returns request {
+    prove every index in 0..request.calls.size {
+      if request_waited_for(request.calls, index) {
+        is_wanted_all_the_way(events, request.calls, index)
+      }
+    }
+  }
+}
+
+spec fn is_wanted_all_the_way(events: [Event], calls: [Call], index: Int) -> Bool {
+  decreases index
+
+  if index <= 0 { return index == 0 }
+  call = calls.get(index) else return false
+  call.parent < index
+    and is_wanted(events, call, calls[call.parent])
+    and is_wanted_all_the_way(events, calls, call.parent)
 }
 
 // A call is only blamed if the request waited for it, and only for time that it really spent in

@@ -2,6 +2,8 @@
 // calls their callers waited for.
 import ./wire { CallId, Failure, Name }
 
+part proofs/trace
+
 // Microseconds, either since the request arrived or as a length. They're whole, so sums are exact.
 pub type Micros = Int where it >= 0
 
@@ -72,11 +74,37 @@ data End { position: Size, at: Micros, outcome: Outcome }
 
 // The events have to be in order, from the sending of a request to its end.
 pub fn reconstruct(events: [Event]) -> Trace {
+  // No call is left out.
+  claim every event in events {
+    if event.what is :sent(_, _, _) {
+      any call in result.calls { call.id == event.call }
+    }
+  }
+
+  // Each has the caller and the mark that the events give it, and no outcome is made up.
+  claim every index in 1..result.calls.size {
+    call = result.calls[index]
+    agrees_with(events, call, result.calls[call.parent])
+  }
+
   last = events.last() else panic("a request has events")
   end_of_events = End { position: events.size, at: last.at, outcome: :unfinished }
   var calls = List<Call>(), ends = List<End>()
   sightings = gather(events)
   for index, seen in sightings {
+    invariant calls.size == index and ends.size == index
+    invariant every at in 0..index {
+      calls[at].id == sightings[at].id and calls[at].ended == ends[at].at
+    }
+
+    invariant every end in ends {
+      end.position <= events.size and events[min(end.position, events.size - 1)].at == end.at
+    }
+
+    invariant every at in 1..index {
+      calls[at].parent < at and agrees_with(events, calls[at], calls[calls[at].parent])
+    }
+
     own_end = seen.end else end_of_events
     (wait, end) = if index == 0 {
       (seen.wait, own_end)
@@ -101,11 +129,26 @@ pub fn reconstruct(events: [Event]) -> Trace {
 }
 
 fn gather(events: [Event]) -> List<Sighting> {
+  claim every event in events {
+    any seen in result { seen.id == event.call }
+  }
+
+  claim every seen in result {
+    seen.parent < result.size and sums_up(seen, result[seen.parent].id, events, events.size)
+  }
+
   var sightings = List<Sighting>(), indexes = Map<CallId, Size>()
   for position, Event { at, call, what } in events {
+    invariant every index, seen in sightings { indexes.get(seen.id) == index }
+    invariant every id, index in indexes { index < sightings.size and sightings[index].id == id }
+    invariant every earlier in 0..position { indexes.has(events[earlier].call) }
+    invariant every seen in sightings {
+      seen.parent < sightings.size and sums_up(seen, sightings[seen.parent].id, events, position)
+    }
+
     match what {
       :sent(service, parent, wants_answer) => {
-        indexes[call] = sightings.size
+        if indexes.put(call, sightings.size) is not none { panic("a call is only sent once") }
         sightings.push(Sighting {
           id: call,
           service,
@@ -116,8 +159,16 @@ fn gather(events: [Event]) -> List<Sighting> {
         })
       }
       :started => sightings[index_of(indexes, call)].started = at
-      :replied => sightings[index_of(indexes, call)].reply_position = position
-      :ended(outcome) => sightings[index_of(indexes, call)].end = End { position, at, outcome }
+      :replied => {
+        edit seen = sightings[index_of(indexes, call)]
+        if seen.reply_position is not none { panic("a job only gets one reply") }
+        seen.reply_position = position
+      }
+      :ended(outcome) => {
+        edit seen = sightings[index_of(indexes, call)]
+        if seen.end is not none { panic("a call only ends once") }
+        seen.end = End { position, at, outcome }
+      }
       :canceled => sightings[index_of(indexes, call)].wait = :canceled
     }
   }
@@ -134,11 +185,63 @@ fn index_of(indexes: Map<CallId, Size>, call: CallId) -> Size {
 // still waiting, and that's where its time went.
 fn settle(seen: Sighting, own_end: End, caller: Sighting, callers_end: End) -> (Wait, End) {
   replied_first = caller.reply_position is some(reply) and reply < own_end.position
-  if seen.wait is not :waited or own_end.position < callers_end.position {
+  if seen.wait is not :waited {
     (seen.wait, own_end)
   } else if replied_first or seen.sent_position > callers_end.position {
     (:left_behind, own_end)
+  } else if own_end.position < callers_end.position {
+    (:waited, own_end)
   } else {
     (:waited, End { ..callers_end, outcome: :unfinished })
+  }
+}
+
+// Whether a call that was made for a job is as the events say.
+spec fn agrees_with(events: [Event], call: Call, caller: Call) -> Bool {
+  is_marked_right = match call.wait {
+    :waited => is_wanted(events, call, caller)
+    :cast => any event in events { sends(event, call, caller, false) }
+    :canceled => was_canceled(events, call)
+    :left_behind => replied_without(events, call, caller)
+      or (if are_in_order(events) { caller.ended <= call.sent })
+  }
+
+  is_marked_right
+    and (call.outcome is :unfinished or any event in events {
+      event.call == call.id and event.at == call.ended and event.what == :ended(call.outcome)
+    })
+}
+
+// Whether the caller asked for an answer, didn't cancel the call, and didn't reply without it.
+pub spec fn is_wanted(events: [Event], call: Call, caller: Call) -> Bool {
+  (any event in events { sends(event, call, caller, true) })
+    and not was_canceled(events, call)
+    and not replied_without(events, call, caller)
+}
+
+spec fn sends(event: Event, call: Call, caller: Call, wants_answer: Bool) -> Bool {
+  :sent(service, parent, wants) = event.what else return false
+  event.call == call.id
+    and event.at == call.sent
+    and service == call.service
+    and (parent is none or parent == caller.id)
+    and wants == wants_answer
+}
+
+spec fn was_canceled(events: [Event], call: Call) -> Bool {
+  any event in events { event.call == call.id and event.what is :canceled }
+}
+
+spec fn replied_without(events: [Event], call: Call, caller: Call) -> Bool {
+  any reply in 0..events.size {
+    events[reply].call == caller.id and events[reply].what is :replied and every at in 0..reply {
+      not (events[at].call == call.id and events[at].what is :ended(_))
+    }
+  }
+}
+
+spec fn are_in_order(events: [Event]) -> Bool {
+  every later in 0..events.size {
+    every earlier in 0..later { events[earlier].at <= events[later].at }
   }
 }
