@@ -50,6 +50,17 @@ pub fn Recorder.note(
   what: Happening,
   now: MonotonicTime,
 ) {
+  // An open request gets the event after those that it has.
+  claim if (old @open).get(request) is some(was) {
+    @open.get(request) is some(grown)
+      and grown.began == was.began
+      and (every at in 0..was.events.size() { grown.events.get(at) == was.events.get(at) })
+      and grown.events.get(was.events.size()) is some(event)
+      and event.call == call
+      and event.what == what
+      and event.at == (now - was.began).micros()
+  }
+
   edit recording = @open.get_to_edit(request) else return
   recording.events.push_back(Event { at: (now - recording.began).micros(), call, what })
   if what is :sent(_, _, _) { recording.call_count += 1 }

@@ -3,7 +3,7 @@
 import shared_state { KeyQueue, PriorityQueue, Queue, SharedState, Table, Tx, Visitor }
 import tasks
 import ./recorder { Recorder }
-import ./trace { Outcome }
+import ./trace { Happening, Outcome }
 import ./wire { Body, CallId, Command, Failure, Message, Misuse, Name, Order, Refusal, Slots }
 
 // These keep one runaway request, dead service or stalled peer from taking all the memory.
@@ -165,6 +165,13 @@ fn Relay.serve(edit self, edit tx: Tx, worker: PeerId, post: Post, now: Monotoni
 }
 
 fn Relay.call(edit self, edit tx: Tx, peer: PeerId, order: Order, now: MonotonicTime) {
+  // A call that's taken is noted under its job's request, just as it was ordered.
+  claim if (old self).refusal(peer, order) is none {
+    id = CallId(@call_count)
+    request = if order.parent is some(job) { (old @jobs).get(job)?.request } else { id }
+    has_noted(request, id, :sent(order.service, order.parent, order.wants_answer), now)
+  }
+
   if @refusal(peer, order) is some(reason) { return @refuse(edit tx, peer, order, reason) }
 
   @call_count += 1
@@ -214,6 +221,13 @@ fn Relay.reply(
   body: Body,
   now: MonotonicTime,
 ) {
+  // Even a reply that's too late is noted, since it shows what the job did without.
+  claim fails == ((old @jobs).get(job)?.worker != worker)
+  claim if succeeds { has_noted((old @jobs).get(job)?.request, job, :replied, now) }
+
+  // Ending the call may end its request's recording, so that has to come second.
+  claim before Relay.end_call(_, _, _, _, _) { Recorder.note(what: :replied) called }
+
   if not @holds(worker, job) { fail Misuse.unknown_job }
   @recorder.note(@jobs.at(job).request, job, :replied, now)
   @jobs.remove(job)
@@ -232,6 +246,11 @@ fn Relay.cancel(
   tag: Name,
   now: MonotonicTime,
 ) {
+  // A cancel is noted even if the call, or the job's own, has already ended.
+  claim if (old @jobs).get(job) is some(held) and held.worker == worker {
+    if held.calls_made.get(tag) is some(made) { has_noted(held.request, made, :canceled, now) }
+  }
+
   if not @holds(worker, job) { return }
   id = copy (@jobs.at(job).calls_made.get(tag) else return)
   @jobs.at_to_edit(job).calls_made.remove(tag)
@@ -289,6 +308,8 @@ fn Relay.dispatch(edit self, edit tx: Tx, name: Str, now: MonotonicTime) {
 }
 
 fn Relay.start_job(edit self, edit tx: Tx, id: CallId, worker: PeerId, now: MonotonicTime) {
+  claim has_noted((old @calls).get(id)?.request, id, :started, now)
+
   body = @calls.at_to_edit(id).body.take() else panic("a waiting call has its body")
   @services.at_to_edit(@calls.at(id).service).dequeue(id, body)
   request = @calls.at(id).request
@@ -306,6 +327,10 @@ fn Relay.start_job(edit self, edit tx: Tx, id: CallId, worker: PeerId, now: Mono
 
 // Every call ends here, and only its first ending counts. That's why it has exactly one outcome.
 fn Relay.end_call(edit self, edit tx: Tx, id: CallId, ending: Ending, now: MonotonicTime) {
+  claim if (old @calls).get(id) is some(open) {
+    has_noted(open.request, id, :ended(ending.outcome()), now)
+  }
+
   call = copy (@calls.get(id) else return)
   @calls.remove(id)
   @recorder.note(call.request, id, :ended(ending.outcome()), now)
@@ -363,4 +388,8 @@ pub fn Relay.take_output(edit self, id: PeerId) -> Text fails Misuse {
   while batch.size < max_batch_size and peer.outbox.pop_front() is some(line) { batch.add(line) }
   peer.unsent_size -= batch.size
   batch
+}
+
+spec fn has_noted(request: CallId?, call: CallId, what: Happening, now: MonotonicTime) -> Bool {
+  request is some(id) and Recorder.note(request: id, call: call, what: what, now: now) called
 }
