@@ -6,6 +6,8 @@ import ./recorder { Recorder }
 import ./trace { Happening, Outcome }
 import ./wire { Body, CallId, Command, Failure, Message, Misuse, Name, Order, Refusal, Slots }
 
+part promises
+
 // These keep one runaway request, dead service or stalled peer from taking all the memory.
 const max_calls_per_request = 10_000
 const max_waiting_calls = 10_000   // for each service
@@ -93,10 +95,24 @@ pub type Relay {
   deadlines: PriorityQueue<(MonotonicTime, CallId)> = PriorityQueue(),  // some of ended calls too
   peer_count: Int = 0,
   call_count: Int = 0,
+  history: ProofOnly<History> = proof_only(History { taken: SpecMap(), told: [] }),
+}
+  // Every change keeps the promises in promises.stet. `tell` is only a part of one, and
+  // `visit_tables` is shared_state's housekeeping.
+  claim every method except [tell, visit_tables] {
+    if keeps_promises(old @history, old @calls, old @call_count) {
+      keeps_promises(@history, @calls, @call_count) and @history.continues(old @history)
+    }
+  }
+
+fn Relay.new(keep_from: Duration) -> Relay {
+  claim keeps_promises(result.history, result.calls, result.call_count)
+
+  Relay { recorder: Recorder(keep_from) }
 }
 
 pub fn new(keep_from: Duration) -> SharedState<Relay> {
-  shared_state.new(Relay { recorder: Recorder(keep_from) }, Relay.visit_tables)
+  shared_state.new(Relay(keep_from), Relay.visit_tables)
 }
 
 fn Relay.visit_tables(edit self, edit visitor: Visitor) {
@@ -130,6 +146,8 @@ pub fn Relay.join(edit self) -> PeerId {
 // Ends the calls that the peer was waiting for or working on. A job isn't given to another worker,
 // since this one may have done it. Leaving twice is harmless.
 pub fn Relay.leave(edit self, edit tx: Tx, id: PeerId, now: MonotonicTime) {
+  claim before Relay.tell(_, _, _, message, _) { message is not :answer(_, _, _) }
+
   peer = @peers.get(id) else return
   (calls, jobs, post) = (peer.calls.keys(), peer.jobs.keys(), peer.post)
   for call in calls { @end_call(edit tx, call, :failed(:caller_left), now) }
@@ -148,6 +166,16 @@ pub fn Relay.leave(edit self, edit tx: Tx, id: PeerId, now: MonotonicTime) {
 
 pub fn Relay.apply(edit self, edit tx: Tx, peer: PeerId, command: Command, now: MonotonicTime)
     fails Misuse {
+  // An answer is the reply of the worker that holds that very call.
+  claim before Relay.tell(_, _, _, message, about) {
+    if message is :answer(_, _, answer) {
+      command is :reply(job, body)
+        and about == job
+        and answer == body
+        and (old @jobs).get(job)?.worker == peer
+    }
+  }
+
   match command {
     :serve(service, slots) => @serve(edit tx, peer, Post { service, slots }, now)
     :call(order) => @call(edit tx, peer, order, now)
@@ -160,11 +188,20 @@ fn Relay.serve(edit self, edit tx: Tx, worker: PeerId, post: Post, now: Monotoni
   edit peer = @peers.at_to_edit(worker)
   if peer.post is not none { fail Misuse.already_serving }
   peer.post = post
-  @tell(edit tx, worker, :serving(post.service))
+  @tell(edit tx, worker, :serving(post.service), proof_only(none))
   @offer_slot(edit tx, worker, now)
 }
 
 fn Relay.call(edit self, edit tx: Tx, peer: PeerId, order: Order, now: MonotonicTime) {
+  // A call is either refused, and that's all, or taken under a new number.
+  claim match (old self).refusal(peer, order) {
+    some(reason) => @history == (old @history).with_message(peer, :refused(order.tag, reason), none)
+    none => @call_count == old @call_count + 1
+      and @history.taken == (old @history).with_call(CallId(@call_count), peer, order).taken
+  }
+
+  claim if (old self).refusal(peer, order) is none { Relay.refuse never called }
+
   // A call that's taken is noted under its job's request, just as it was ordered.
   claim if (old self).refusal(peer, order) is none {
     id = CallId(@call_count)
@@ -181,11 +218,12 @@ fn Relay.call(edit self, edit tx: Tx, peer: PeerId, order: Order, now: Monotonic
   deadline = now + order.timeout
   @add_deadline(edit tx, deadline, id)
   @calls.put(id, Call { request, service: order.service, caller, deadline, body: order.body })
+  @history = proof_only(@history.with_call(id, peer, order))
   if order.wants_answer {
     @peers.at_to_edit(peer).calls.push_back(id)
     if order.parent is some(job) { @jobs.at_to_edit(job).calls_made.put(order.tag, id) }
   } else {
-    @tell(edit tx, peer, :accepted(order.tag))
+    @tell(edit tx, peer, :accepted(order.tag), proof_only(id))
   }
 
   // A cast that begins a request isn't recorded, since nobody is waiting for that request.
@@ -210,7 +248,9 @@ fn Relay.refusal(self, peer: PeerId, order: Order) -> Refusal? {
 }
 
 pub fn Relay.refuse(edit self, edit tx: Tx, peer: PeerId, order: Order, reason: Refusal) {
-  @tell(edit tx, peer, :refused(order.tag, reason))
+  claim @history == (old @history).with_message(peer, :refused(order.tag, reason), none)
+
+  @tell(edit tx, peer, :refused(order.tag, reason), proof_only(none))
 }
 
 fn Relay.reply(
@@ -221,8 +261,11 @@ fn Relay.reply(
   body: Body,
   now: MonotonicTime,
 ) {
-  // Even a reply that's too late is noted, since it shows what the job did without.
+  // Only a job's worker can reply to it, and that ends the call.
   claim fails == ((old @jobs).get(job)?.worker != worker)
+  claim if succeeds { not @calls.has(job) }
+
+  // Even a reply that's too late is noted, since it shows what the job did without.
   claim if succeeds { has_noted((old @jobs).get(job)?.request, job, :replied, now) }
 
   // Ending the call may end its request's recording, so that has to come second.
@@ -278,6 +321,8 @@ pub fn Relay.next_deadline(self) -> MonotonicTime {
 
 // Ends some of the calls whose deadlines have passed, oldest deadline first.
 pub fn Relay.expire_calls(edit self, edit tx: Tx, now: MonotonicTime) {
+  claim before Relay.tell(_, _, _, message, _) { message is not :answer(_, _, _) }
+
   for _ in 0..max_expired_at_once {
     if @next_deadline() > now { return }
     (_, id) = @deadlines.pop() else panic("a deadline is due")
@@ -294,6 +339,10 @@ fn Relay.offer_slot(edit self, edit tx: Tx, worker: PeerId, now: MonotonicTime) 
 // Gives the service's waiting calls to its free workers in turn, oldest call first. A service with
 // neither is forgotten, or every name that was ever sent would stay in memory.
 fn Relay.dispatch(edit self, edit tx: Tx, name: Str, now: MonotonicTime) {
+  // It neither takes a call nor ends one.
+  claim identical(@history.taken, old @history.taken)
+  claim every other: CallId { @calls.has(other) == (old @calls).has(other) }
+
   loop {
     edit service = @services.at_to_edit(name)
     match (service.waiting.first(), service.free_workers.first()) {
@@ -309,6 +358,8 @@ fn Relay.dispatch(edit self, edit tx: Tx, name: Str, now: MonotonicTime) {
 
 fn Relay.start_job(edit self, edit tx: Tx, id: CallId, worker: PeerId, now: MonotonicTime) {
   claim has_noted((old @calls).get(id)?.request, id, :started, now)
+  claim identical(@history.taken, old @history.taken)
+  claim every other: CallId { @calls.has(other) == (old @calls).has(other) }
 
   body = @calls.at_to_edit(id).body.take() else panic("a waiting call has its body")
   @services.at_to_edit(@calls.at(id).service).dequeue(id, body)
@@ -322,33 +373,48 @@ fn Relay.start_job(edit self, edit tx: Tx, id: CallId, worker: PeerId, now: Mono
     @services.at_to_edit(post.service).free_workers.push_back(worker)
   }
 
-  @tell(edit tx, worker, :job(id, body))
+  @tell(edit tx, worker, :job(id, body), proof_only(none))
 }
 
 // Every call ends here, and only its first ending counts. That's why it has exactly one outcome.
 fn Relay.end_call(edit self, edit tx: Tx, id: CallId, ending: Ending, now: MonotonicTime) {
+  claim not @calls.has(id)
   claim if (old @calls).get(id) is some(open) {
     has_noted(open.request, id, :ended(ending.outcome()), now)
+  }
+
+  claim before Relay.tell(_, _, _, told, about) {
+    if told is :answer(_, _, answer) { about == id and ending == :answered(answer) }
   }
 
   call = copy (@calls.get(id) else return)
   @calls.remove(id)
   @recorder.note(call.request, id, :ended(ending.outcome()), now)
   if id == call.request { @recorder.finish(edit tx, id, now) }
+  if call.caller is some(Caller { peer, tag }) {
+    @peers.at_to_edit(peer).calls.remove(id)
+    message: Message = match ending {
+      :answered(body) => :answer(tag, call.request, body)
+      :failed(reason) => :failed(tag, call.request, reason)
+    }
+
+    @tell(edit tx, peer, message, proof_only(id))
+  }
+
   if call.body is some(body) {
     @services.at_to_edit(call.service).dequeue(id, body)
     @dispatch(edit tx, call.service, now)
   }
-
-  Caller { peer, tag } = call.caller else return
-  @peers.at_to_edit(peer).calls.remove(id)
-  @tell(edit tx, peer, match ending {
-    :answered(body) => :answer(tag, call.request, body)
-    :failed(reason) => :failed(tag, call.request, reason)
-  })
 }
 
-fn Relay.tell(edit self, edit tx: Tx, id: PeerId, message: Message) {
+fn Relay.tell(edit self, edit tx: Tx, id: PeerId, message: Message, about: ProofOnly<CallId?>) {
+  // What the history has is what goes in the outbox, unless the peer is cut off.
+  claim identical(@history, (old @history).with_message(id, message, about))
+  claim (old @peers).get(id) is some(was)
+    and @peers.get(id) is some(told)
+    and (told.is_cut_off or told.outbox.get(was.outbox.size()) == message.line())
+
+  @history = proof_only(@history.with_message(id, message, about))
   edit peer = @peers.at_to_edit(id)
   if peer.is_cut_off { return }
   line = message.line()

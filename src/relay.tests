@@ -3,10 +3,7 @@ import ./path
 import ./plain_relay { PlainCall, PlainRelay }
 
 // A relay whose peers are driven directly, with no connections.
-data Bench {
-  relay: Relay = Relay { recorder: Recorder(0s) },
-  now: MonotonicTime = MonotonicTime.distant_past(),
-}
+data Bench { relay: Relay = Relay(0s), now: MonotonicTime = MonotonicTime.distant_past() }
 
 fn Bench.send(edit self, peer: PeerId, line: Str) {
   var tx = Tx.for_test()
