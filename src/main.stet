@@ -8,9 +8,20 @@ import net
 import semaphore { Semaphore }
 import tasks
 import server/listener
+import ./estimate
+import ./path
 import ./relay { Shared }
 import ./talk
 import ./tap { Turns }
+import ./trace
+
+// A request is only ever analyzed in `off_core`.
+claim before trace.reconstruct(_) inside tap.off_core { true }
+claim before path.critical_path(_) inside tap.off_core { true }
+claim before estimate.saving(_, _) inside tap.off_core { true }
+
+// Only an observer whose turn it is gets that far.
+claim before tap.off_core(_) inside semaphore.with_permit { true }
 
 data Options is cli.Cli {
   listen: net.Address,       // where services connect

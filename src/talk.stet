@@ -5,6 +5,7 @@ import tasks
 import server/config
 import server/listener
 import ./relay { PeerId, Shared }
+import ./tap { Turns }
 import ./wire { Misuse }
 
 // A peer may send this much while the relay is waiting for it to read. That's more than a worker's
@@ -30,6 +31,9 @@ fn leave(peer: PeerId) {
 }
 
 pub fn handle_connection(edit connection: listener.Connection) {
+  // A service never waits for an observer's turn to end.
+  claim never uses Turns
+
   member = Member { peer: shared_state.change(Shared, (state, _) => state.join()) }
   converse(edit connection, member.peer) catch Misuse(misuse) {
     connection.send("bye {misuse.name}\n")

@@ -64,6 +64,9 @@ fn next_line(edit connection: listener.Connection, watch: Watch?) -> List<u8>? {
 }
 
 fn take_turn(line: List<u8>?, edit watch: Watch?) -> Text {
+  // A turn never waits for a socket.
+  claim never uses Net
+
   news = if edit watch is some(current) { current.catch_up() } else { "" }
   if line is some(text) { "{news}{reply_to(text, edit watch)}end\n" } else { news }
 }
