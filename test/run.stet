@@ -1,60 +1,7 @@
 // Runs the built relay on real sockets, with the largest requests and bodies that it allows, while
 // an observer that has asked for everything reads nothing.
-import exec
 import net
-import settings
-import unix
-import server/listener
-
-const max_calls = 10_000
-const max_body_size = 65_536
-const max_slots = 256
-
-type Client { socket: net.Conn, connection: listener.Connection }
-
-fn Client.new(port: net.Port) -> Client {
-  socket = net.connect("127.0.0.1", port)
-  connection = listener.wrap_outgoing(socket.id(), 60s)
-  Client { socket, connection }
-}
-
-// It never reads while it writes, as the plainest client wouldn't.
-fn Client.send(edit self, line: Str) {
-  @connection.send("{line}\n")
-  @connection.flush()
-}
-
-fn Client.receive(edit self) -> Text { @connection.read_line(2 * max_body_size).utf8_lossy() }
-
-// Reads a line that has to be of this kind, and returns the number that's its word at `at`.
-fn Client.receive_number(edit self, kind: Str, at: Int = 1) -> Int {
-  line = @receive()
-  check(line.starts_with("{kind} "), "expected {kind}, and got {line.first_bytes(80)}")
-  line.words().get(at)?.to_int() else panic("no number")
-}
-
-fn Client.ask(edit self, question: Str) -> List<Text> {
-  @send(question)
-  var lines = List<Text>()
-  loop {
-    line = @receive()
-    if line == "end" { return lines }
-    lines.push(line)
-  }
-}
-
-fn new_worker(port: net.Port, service: Str) -> Client {
-  var worker = Client(port)
-  worker.send("serve {service} {max_slots}")
-  check(worker.receive() == "serving {service}", "a worker wasn't taken on")
-  worker
-}
-
-fn check(is_right: Bool, problem: Str) {
-  if is_right { return }
-  Log.line("{problem}")
-  panic("a check failed")
-}
+import ./harness { Client, Relay, check, max_body_size, max_calls, max_slots, new_worker }
 
 // The time in a field such as `took=1.250`, in microseconds.
 fn micros(line: Str, field: Str) -> Int {
@@ -104,18 +51,6 @@ fn run_deepest_request(port: net.Port) -> Int {
   caller.receive_number("answer", at: 2)
 }
 
-// One job makes all the other calls at once. Returns the request's number.
-fn run_widest_request(port: net.Port) -> Int {
-  var caller = Client(port), hub = new_worker(port, "hub"), spoke = new_worker(port, "spoke")
-  caller.send("call t hub")
-  job = hub.receive_number("job")
-  for tag in 1..max_calls { hub.send("call t{tag} spoke for={job}") }
-  for _ in 1..max_calls { spoke.send("reply {spoke.receive_number("job")}") }
-  for _ in 1..max_calls { _ = hub.receive_number("answer", at: 2) }
-  hub.send("reply {job}")
-  caller.receive_number("answer", at: 2)
-}
-
 // Sends `count` calls before it reads any answer, and checks that each gets its own body back.
 fn echo_burst(edit caller: Client, edit worker: Client, count: Int, body_size: Size) {
   for tag in 0..count {
@@ -131,23 +66,12 @@ fn echo_burst(edit caller: Client, edit worker: Client, count: Int, body_size: S
 }
 
 fn main() {
-  program = Env.get("PROGRAM") else panic("PROGRAM isn't set")
-  port = settings.port("PORT") else panic("PORT isn't set")
-  tap_port = net.Port.of(Int(port) + 1) else panic("PORT is too high")
-  command =
-    exec.any_program(program, ["--listen", "127.0.0.1:{port}", "--tap", "127.0.0.1:{tap_port}"])
-  :started(server) = exec.start(command, exec.Start { output: :pipe, error: :inherit })
-    else panic("the relay didn't start")
-  output = Exec.stream(server, :output) else panic("the relay has no output")
-  var printed = List<u8>()
-  while printed.count(byte => byte == '\n') < 2 {
-    printed.extend(output.next() else panic("the relay didn't start"))
-  }
-
+  relay = Relay.start()
+  (port, tap_port) = (relay.port, relay.tap_port)
   var observer = Client(tap_port), stalled = Client(tap_port)
   deepest = run_deepest_request(port)
   check_reports(edit observer, deepest, "link7")
-  check_reports(edit observer, run_widest_request(port), "spoke")
+  check_reports(edit observer, harness.run_widest_request(port), "spoke")
 
   // That's far more output than the system's buffers hold.
   stalled.send("watch 0{"\ntree {deepest}".repeat(100)}")
@@ -158,8 +82,5 @@ fn main() {
   check(observer.ask("blame all")[0].starts_with("requests 10000 "), "the wrong number is kept")
   check(observer.ask("whatif all echo 50").size == 2, "there's no estimate")
   check(observer.ask("slowest").size == 10, "there's no list of the slowest")
-
-  // On Windows, :term is a kill.
-  stopped = exec.stop(server, :term, 10s)
-  check(stopped is :exited(0) or Process.system() is :windows, "the relay didn't stop cleanly")
+  relay.stop()
 }

@@ -1,0 +1,93 @@
+// Ways for the scripts to start the built relay, and to talk to it on real sockets.
+import exec
+import net
+import settings
+import unix
+import server/listener
+
+pub const max_calls = 10_000
+pub const max_body_size = 65_536
+pub const max_slots = 256
+
+pub type Relay { process: exec.Child, pub readonly port: net.Port, pub readonly tap_port: net.Port }
+
+pub fn Relay.start() -> Relay {
+  program = Env.get("PROGRAM") else panic("PROGRAM isn't set")
+  port = settings.port("PORT") else panic("PORT isn't set")
+  tap_port = net.Port.of(Int(port) + 1) else panic("PORT is too high")
+  command =
+    exec.any_program(program, ["--listen", "127.0.0.1:{port}", "--tap", "127.0.0.1:{tap_port}"])
+  :started(process) = exec.start(command, exec.Start { output: :pipe, error: :inherit })
+    else panic("the relay didn't start")
+  output = Exec.stream(process, :output) else panic("the relay has no output")
+  var printed = List<u8>()
+  while printed.count(byte => byte == '\n') < 2 {
+    printed.extend(output.next() else panic("the relay didn't start"))
+  }
+
+  Relay { process, port, tap_port }
+}
+
+pub fn Relay.stop(self) {
+  // On Windows, :term is a kill.
+  stopped = exec.stop(@process, :term, 10s)
+  check(stopped is :exited(0) or Process.system() is :windows, "the relay didn't stop cleanly")
+}
+
+pub type Client { socket: net.Conn, connection: listener.Connection }
+
+pub fn Client.new(port: net.Port) -> Client {
+  socket = net.connect("127.0.0.1", port)
+  connection = listener.wrap_outgoing(socket.id(), 60s)
+  Client { socket, connection }
+}
+
+// It never reads while it writes, as the plainest client wouldn't.
+pub fn Client.send(edit self, line: Str) {
+  @connection.send("{line}\n")
+  @connection.flush()
+}
+
+pub fn Client.receive(edit self) -> Text { @connection.read_line(2 * max_body_size).utf8_lossy() }
+
+// Reads a line that has to be of this kind, and returns the number that's its word at `at`.
+pub fn Client.receive_number(edit self, kind: Str, at: Int = 1) -> Int {
+  line = @receive()
+  check(line.starts_with("{kind} "), "expected {kind}, and got {line.first_bytes(80)}")
+  line.words().get(at)?.to_int() else panic("no number")
+}
+
+pub fn Client.ask(edit self, question: Str) -> List<Text> {
+  @send(question)
+  var lines = List<Text>()
+  loop {
+    line = @receive()
+    if line == "end" { return lines }
+    lines.push(line)
+  }
+}
+
+pub fn new_worker(port: net.Port, service: Str) -> Client {
+  var worker = Client(port)
+  worker.send("serve {service} {max_slots}")
+  check(worker.receive() == "serving {service}", "a worker wasn't taken on")
+  worker
+}
+
+pub fn check(is_right: Bool, problem: Str) {
+  if is_right { return }
+  Log.line("{problem}")
+  panic("a check failed")
+}
+
+// One job makes all the other calls at once. Returns the request's number.
+pub fn run_widest_request(port: net.Port) -> Int {
+  var caller = Client(port), hub = new_worker(port, "hub"), spoke = new_worker(port, "spoke")
+  caller.send("call t hub")
+  job = hub.receive_number("job")
+  for tag in 1..max_calls { hub.send("call t{tag} spoke for={job}") }
+  for _ in 1..max_calls { spoke.send("reply {spoke.receive_number("job")}") }
+  for _ in 1..max_calls { _ = hub.receive_number("answer", at: 2) }
+  hub.send("reply {job}")
+  caller.receive_number("answer", at: 2)
+}
