@@ -2,12 +2,14 @@
 import exec
 import net
 import settings
+import tasks
 import unix
 import server/listener
 
 pub const max_calls = 10_000
 pub const max_body_size = 65_536
 pub const max_slots = 256
+const never_woken = tasks.Notify.new()
 
 pub type Relay { process: exec.Child, pub readonly port: net.Port, pub readonly tap_port: net.Port }
 
@@ -49,6 +51,10 @@ pub fn Client.send(edit self, line: Str) {
 }
 
 pub fn Client.receive(edit self) -> Text { @connection.read_line(2 * max_body_size).utf8_lossy() }
+
+pub fn Client.has_input_within(edit self, time: Duration) -> Bool {
+  @connection.wait_for_input_or(never_woken, time, () => false) is :input
+}
 
 // Reads a line that has to be of this kind, and returns the number that's its word at `at`.
 pub fn Client.receive_number(edit self, kind: Str, at: Int = 1) -> Int {
