@@ -1,21 +1,8 @@
-// Checks that a call doesn't wait for an observer's report. Work takes no time in a scene, so only
-// the built relay can show that.
-//
-// A noisy machine can spoil any one timing, while a fault spoils them all. So a check compares two
-// times that were taken together, and gets several tries.
+// Checks that a call doesn't wait for an observer's report, or behind busy connections. Work takes
+// no time in a scene, so only the built relay can show that.
+import net
 import tasks
-import server/listener
 import ./harness { Client, Relay, check, new_worker }
-
-const max_tries = 30
-
-fn check_timing(problem: Str, is_prompt: fn() -> Bool fails listener.EndReason) {
-  for _ in 0..max_tries {
-    if is_prompt() { return }
-  }
-
-  check(false, problem)
-}
 
 // The worker calls its own service, and answers itself.
 fn make_call(edit worker: Client, service: Str) {
@@ -43,12 +30,64 @@ fn calls_overtake(edit observer: Client, edit probe: Client) -> Bool {
   longest_gap < (last - began) / 2
 }
 
-fn main() {
-  relay = Relay.start()
+// Keeps the relay's core busy, with lines that do nothing, until it's canceled.
+fn flood(port: net.Port) {
+  lines = "cancel 0 t\n".repeat(5000)
+  _ = tasks.map_index(8, _ => {
+    var client = Client(port)
+    loop { client.send("{lines}cancel 0 t") }
+  }) catch _ {
+    check(tasks.is_canceled(), "a busy connection was dropped")
+  }
+}
 
+// Times a call on each connection at once. They're all refused, so that no worker is involved.
+fn time_calls(edit clients: List<Client>) -> Duration {
+  began = Clock.monotonic()
+  for edit client in clients { client.send("call t probe for=0") }
+  for edit client in clients {
+    check(client.receive() == "refused t unknown_job", "a call was taken")
+  }
+
+  Clock.monotonic() - began
+}
+
+// Whether the first calls of a crowd of new connections took about as long as their second ones.
+fn newcomers_keep_up(port: net.Port) -> Bool {
+  _ = tasks.sleep(300ms)  // The listener takes a while to notice that it's busy.
+  var clients = List<Client>()
+  for _ in 0..32 { clients.push(Client(port)) }
+  (first, second) = (time_calls(edit clients), time_calls(edit clients))
+  Log.line("the first calls took {first}, and the second ones {second}")
+  first < 2 * second + 300ms
+}
+
+fn check_reports(relay: Relay) {
   // That's about as many calls as the relay keeps.
   for _ in 0..19 { _ = harness.run_widest_request(relay.port) }
+
+  // A noisy machine can spoil any one try, but a report on the traffic's core spoils them all.
   var observer = Client(relay.tap_port), probe = new_worker(relay.port, "probe")
-  check_timing("calls waited for a report", () => calls_overtake(edit observer, edit probe))
+  for _ in 0..30 {
+    if calls_overtake(edit observer, edit probe) { return }
+  }
+
+  check(false, "calls waited for a report")
+}
+
+// A listener that queues new callers holds up about every other crowd, for seconds. One slow crowd
+// is put down to a noisy machine.
+fn check_new_connections(port: net.Port) {
+  var slow_crowds = 0
+  for _ in 0..8 {
+    if not tasks.cancel_when(() => newcomers_keep_up(port), () => flood(port)) { slow_crowds += 1 }
+    check(slow_crowds <= 1, "new connections waited behind busy ones")
+  }
+}
+
+fn main() {
+  relay = Relay.start()
+  check_reports(relay)
+  check_new_connections(relay.port)
   relay.stop()
 }
