@@ -13,14 +13,18 @@ const never_woken = tasks.Notify.new()
 
 pub type Relay { process: exec.Child, pub readonly port: net.Port, pub readonly tap_port: net.Port }
 
-pub fn Relay.start() -> Relay {
+pub fn Relay.start(variables: List<exec.EnvVar> = []) -> Relay {
   program = Env.get("PROGRAM") else panic("PROGRAM isn't set")
   port = settings.port("PORT") else panic("PORT isn't set")
   tap_port = net.Port.of(Int(port) + 1) else panic("PORT is too high")
   command =
     exec.any_program(program, ["--listen", "127.0.0.1:{port}", "--tap", "127.0.0.1:{tap_port}"])
-  :started(process) = exec.start(command, exec.Start { output: :pipe, error: :inherit })
-    else panic("the relay didn't start")
+  :started(process) = exec.start(command, exec.Start {
+    output: :pipe,
+    error: :inherit,
+    settings: variables,
+  }) else panic("the relay didn't start")
+
   output = Exec.stream(process, :output) else panic("the relay has no output")
   var printed = List<u8>()
   while printed.count(byte => byte == '\n') < 2 {
