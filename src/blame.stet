@@ -1,5 +1,5 @@
 // Adds up the pieces of critical paths by service.
-import ./path
+import ./path { Phase, Piece, plain_path }
 import ./trace { Micros, Trace }
 
 pub data Share { queue: Micros = 0, work: Micros = 0 }
@@ -15,7 +15,13 @@ pub fn Blame.add(edit self, trace: Trace) {
   claim @shares.values().sum(share => share.queue + share.work)
     == (old @shares).values().sum(share => share.queue + share.work) + trace.total()
 
-  for piece in path.critical_path(trace) {
+  // Each service gets just its own pieces of the path.
+  claim has_added(@shares, old @shares, trace, plain_path(trace, 0, trace.total()))
+
+  pieces = path.critical_path(trace)
+  for at, piece in pieces {
+    invariant has_added(@shares, old @shares, trace, pieces[..at])
+
     edit share = @shares.get_or_insert(trace.calls[piece.call].service, Share {})
     match piece.phase {
       :queue => share.queue += piece.length()
@@ -29,4 +35,25 @@ pub fn Blame.ranking(self) -> List<(Text, Share)> {
   @shares
     .map((service, share) => (service, share))
     .sorted_by(((service, share)) => (-share.total(), service[..]))
+}
+
+spec fn has_added(
+  shares: Map<Text, Share>,
+  earlier: Map<Text, Share>,
+  trace: Trace,
+  pieces: [Piece],
+) -> Bool {
+  every service: Text {
+    (was, now) = (earlier.get(service) else Share {}, shares.get(service) else Share {})
+    now.queue == was.queue + time_of(trace, pieces, service, :queue)
+      and now.work == was.work + time_of(trace, pieces, service, :work)
+  }
+}
+
+// How much of these pieces' time the service spent in this phase.
+pub spec fn time_of(trace: Trace, pieces: [Piece], service: Text, phase: Phase) -> Int {
+  pieces.sum(piece => {
+    is_own = trace.calls.get(piece.call)?.service == service and piece.phase == phase
+    if is_own { piece.to - piece.from } else { 0 }
+  })
 }

@@ -21,6 +21,7 @@ pub fn critical_path(trace: Trace) -> List<Piece> {
   }
 
   claim every piece in result { is_fair(trace.calls, piece) }
+  claim result == plain_path(trace, 0, trace.total())
 
   calls = trace.calls
   order = latest_first(calls)
@@ -30,6 +31,8 @@ pub fn critical_path(trace: Trace) -> List<Piece> {
     invariant calls[current].started <= cursor <= calls[current].ended
     invariant runs_back(pieces, trace.total(), cursor)
     invariant every piece in pieces { is_fair(calls, piece) }
+    invariant path_before(trace, current) + plain_path(trace, current, cursor) + pieces.reversed()
+      == plain_path(trace, 0, trace.total())
     invariant every at in 0..passed {
       other = calls[order[at]]
       other.ended > if other.parent == current { cursor } else { calls[current].sent }
@@ -40,6 +43,13 @@ pub fn critical_path(trace: Trace) -> List<Piece> {
       if calls[next].parent == current and calls[next].ended <= cursor {
         work = Piece { call: current, phase: :work, from: calls[next].ended, to: cursor }
         prove is_fair(calls, work)
+        prove last_answer(calls, current, cursor, calls.size) == next
+        prove plain_path(trace, current, cursor)
+          == plain_path(trace, current, calls[next].sent)
+            + plain_path(trace, next, calls[next].ended)
+            + unless_empty(work)
+        prove path_before(trace, next)
+          == path_before(trace, current) + plain_path(trace, current, calls[next].sent)
         add(edit pieces, work)
         cursor = calls[next].ended
         current = next
@@ -50,6 +60,8 @@ pub fn critical_path(trace: Trace) -> List<Piece> {
       work = Piece { call: current, phase: :work, from: call.started, to: cursor }
       queue = Piece { call: current, phase: :queue, from: call.sent, to: call.started }
       prove is_fair(calls, work) and is_fair(calls, queue)
+      prove last_answer(calls, current, cursor, calls.size) is none
+      prove plain_path(trace, current, cursor) == unless_empty(queue) + unless_empty(work)
       add(edit pieces, work)
       add(edit pieces, queue)
       if current == 0 { break }
@@ -91,6 +103,59 @@ fn latest_first(calls: [Call]) -> List<Size> {
 
 fn add(edit pieces: List<Piece>, piece: Piece) {
   if piece.from < piece.to { pieces.push(piece) }
+}
+
+// What a critical path is, for one call from when it was sent until some moment. It runs through
+// the last answer that the job had by then, and before that through whatever led up to that call.
+pub spec fn plain_path(trace: Trace, job: Size, until: Micros) -> [Piece] {
+  decreases (max(trace.calls.size - job, 0), until)
+
+  call = trace.calls.get(job) else return []
+  if last_answer(trace.calls, job, until, trace.calls.size) is some(index) {
+    last = trace.calls[index]
+    plain_path(trace, job, last.sent)
+      + plain_path(trace, index, last.ended)
+      + unless_empty(Piece { call: job, phase: :work, from: last.ended, to: until })
+  } else {
+    unless_empty(Piece { call: job, phase: :queue, from: call.sent, to: call.started })
+      + unless_empty(Piece { call: job, phase: :work, from: call.started, to: until })
+  }
+}
+
+// Of the first `count` calls, the one that held up the job and ended last by that moment. In a tie
+// it's the one that was sent first.
+pub spec fn last_answer(calls: [Call], job: Int, until: Int, count: Int) -> Int? {
+  require count <= calls.size
+  decreases count
+  claim if result is some(last) {
+    0 < last < count and held_up(calls[last], job) and calls[last].ended <= until
+  }
+
+  claim every other in 1..count {
+    if held_up(calls[other], job) and calls[other].ended <= until {
+      result is some(last)
+        and (calls[other].ended < calls[last].ended
+          or (calls[other].ended == calls[last].ended and last <= other))
+    }
+  }
+
+  if count <= 1 { return none }
+  (call, earlier) = (calls[count - 1], last_answer(calls, job, until, count - 1))
+  if not held_up(call, job) or call.ended > until { return earlier }
+  if earlier is some(best) and calls[best].ended >= call.ended { earlier } else { count - 1 }
+}
+
+pub spec fn unless_empty(piece: Piece) -> [Piece] {
+  if piece.from < piece.to { [piece] } else { [] }
+}
+
+// The path from the start of the request until this call was sent.
+spec fn path_before(trace: Trace, index: Int) -> [Piece] {
+  decreases index
+
+  if index <= 0 { return [] }
+  call = trace.calls.get(index) else return []
+  path_before(trace, call.parent) + plain_path(trace, call.parent, call.sent)
 }
 
 // Going by the events and not by the marks: a call gets no blame if it, or any call above it, was a
@@ -144,7 +209,7 @@ spec fn request_waited_for(calls: [Call], index: Int) -> Bool {
   call.wait is :waited and call.parent < index and request_waited_for(calls, call.parent)
 }
 
-spec fn held_up(call: Call, caller: Int) -> Bool {
+pub spec fn held_up(call: Call, caller: Int) -> Bool {
   call.parent == caller and call.wait is :waited and call.sent < call.ended
 }
 
