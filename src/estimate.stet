@@ -1,6 +1,10 @@
 // Estimates what a faster service would have saved, by playing a request again with that service's
 // times cut. Cutting its blame would promise too much, since another call may become the slowest.
+import ./blame { time_of }
+import ./path { Piece, held_up, last_answer, plain_path, unless_empty }
 import ./trace { Call, Micros, Trace }
+
+part proofs/estimate
 
 pub type Percent = Int where 0 <= it <= 100
 
@@ -11,47 +15,131 @@ pub data Speedup { service: Text, percent: Percent, cuts_queue: Bool }
 data Mark { at: Micros, call: Size, is_end: Bool }
 
 pub fn saving(trace: Trace, speedup: Speedup) -> Int {
+  // A faster service never costs time, and saves at most that percentage of its blame.
+  claim 0 <= result * 100 <= limit(trace, speedup, 0, trace.total())
+
   calls = trace.calls
-  var marks = List.filled(calls.size, List<Mark>())
-  for index, call in calls {
-    if index == 0 or call.wait is not :waited { continue }
-    marks[call.parent].push(Mark { at: call.sent, call: index, is_end: false })
-    marks[call.parent].push(Mark { at: call.ended, call: index, is_end: true })
-  }
+  marks = marks_by_job(calls)
 
   // A call comes after its caller, so this does the calls that a job made before the job itself.
   var savings = List.filled(calls.size, 0)
+  prove every index, call in calls { limit(trace, speedup, index, call.ended) >= 0 } by {
+    limit_is_never_negative(trace, speedup, index, call.ended)
+  }
+
   for index, call in reverse calls {
+    invariant are_within_limits(trace, speedup, savings)
+
     // There's no telling how much longer a call without an answer would have needed.
     if call.outcome is not :answered { continue }
-
-    marks[index].sort_by(mark => (mark.at, mark.call, mark.is_end))
-    percent: Percent = if call.service == speedup.service { speedup.percent } else { 0 }
-    queue_saving = if speedup.cuts_queue { cut(call.started - call.sent, percent) } else { 0 }
-    savings[index] = queue_saving + replay_job(call, marks[index], savings, percent)
+    savings[index] = replay_call(trace, speedup, index, marks[index], savings)
   }
 
   savings[0]
 }
 
-// Returns how much sooner the job would have ended. It takes each thing that the job did to need
+fn marks_by_job(calls: [Call]) -> List<List<Mark>> {
+  claim result.size == calls.size
+  claim every job in 0..calls.size { are_marks_of(calls, job, result[job]) }
+
+  var marks = List.filled(calls.size, List<Mark>())
+  for index, call in calls {
+    invariant marks.size == calls.size
+    invariant every job in 0..calls.size { has_marks(calls, job, marks[job], index) }
+
+    if index == 0 or call.wait is not :waited { continue }
+    marks[call.parent].push(Mark { at: call.sent, call: index, is_end: false })
+    marks[call.parent].push(Mark { at: call.ended, call: index, is_end: true })
+  }
+
+  for next in 0..calls.size {
+    invariant marks.size == calls.size
+    invariant every job in 0..calls.size { has_marks(calls, job, marks[job], calls.size) }
+    invariant every job in 0..next { are_sorted(marks[job]) }
+
+    marks[next].sort_by(mark => (mark.at, mark.call, mark.is_end))
+  }
+
+  marks
+}
+
+// Returns how much sooner the call would have ended. It takes each thing that the job did to need
 // every answer that came before it, and the time since the last mark to be the job's own work.
-fn replay_job(job: Call, marks: [Mark], savings: [Int], percent: Percent) -> Int {
-  var last = job.started, ahead = 0, ahead_when_sent = Map<Size, Int>()
-  for mark in marks {
+fn replay_call(trace: Trace, speedup: Speedup, index: Size, marks: [Mark], savings: [Int]) -> Int {
+  proved require index < trace.calls.size and are_marks_of(trace.calls, index, marks)
+  proved require are_within_limits(trace, speedup, savings)
+  claim 0 <= result * 100 <= limit(trace, speedup, index, trace.calls[index].ended)
+
+  calls = trace.calls
+  job = calls[index]
+  percent: Percent = if job.service == speedup.service { speedup.percent } else { 0 }
+  var last = job.started, ahead_when_sent = Map<Size, Int>()
+  var ahead: Int = if speedup.cuts_queue { cut(job.started - job.sent, percent) } else { 0 }
+  proof limit_by_parts(trace, speedup, index, last)
+  prove last_answer(calls, index, last, calls.size) is none
+  for done, mark in marks {
+    invariant last == if done == 0 { job.started } else { marks[done - 1].at }
+    invariant job.started <= last <= job.ended and ahead >= 0
+    invariant if has_last_answer(calls, index, marks, done, last) {
+      ahead * 100 <= limit(trace, speedup, index, last)
+    }
+
+    invariant every call, sent_ahead in ahead_when_sent {
+      call < calls.size and 0 <= sent_ahead * 100 <= limit(trace, speedup, index, calls[call].sent)
+    }
+
+    prove is_mark_of(calls, index, mark) and last <= mark.at <= job.ended
+    proof limit_by_parts(trace, speedup, index, mark.at)
+    spec latest = last_answer(calls, index, mark.at, calls.size)
     if mark.is_end {
       // The job goes on when it's ready and the answer is there, whichever is later.
       sent_ahead = ahead_when_sent.get(mark.call) else panic("a call is sent before it ends")
+      prove if latest == mark.call or calls[mark.call].sent == mark.at {
+        (sent_ahead + savings[mark.call]) * 100 <= limit(trace, speedup, index, mark.at)
+      } by {
+        limit_by_parts(trace, speedup, mark.call, mark.at)
+      }
+
+      prove if latest != mark.call
+          and calls[mark.call].sent < mark.at
+          and has_last_answer(calls, index, marks, done + 1, mark.at) {
+        last == mark.at and has_last_answer(calls, index, marks, done, last)
+      }
+
       ahead = min(ahead + (mark.at - last), sent_ahead + savings[mark.call])
     } else {
+      proof sent_in_order(trace, mark.call, latest else 0)
+      prove has_last_answer(calls, index, marks, done, mark.at)
+      prove latest == last_answer(calls, index, last, calls.size)
+      proof limit_by_parts(trace, speedup, index, last)
       ahead += cut(mark.at - last, percent)
+      prove ahead * 100 <= limit(trace, speedup, index, mark.at)
       ahead_when_sent[mark.call] = ahead
     }
 
     last = mark.at
   }
 
+  prove has_last_answer(calls, index, marks, marks.size, job.ended)
+  prove last_answer(calls, index, job.ended, calls.size)
+    == last_answer(calls, index, last, calls.size)
+  proof limit_by_parts(trace, speedup, index, last)
+  proof limit_by_parts(trace, speedup, index, job.ended)
   ahead + cut(job.ended - last, percent)
 }
 
 fn cut(time: Micros, percent: Percent) -> Micros { time * percent / 100 }
+
+// The service's blame in one call until some moment, times the percentage that's cut.
+pub spec fn limit(trace: Trace, speedup: Speedup, job: Size, until: Micros) -> Int {
+  opaque
+
+  cut_of(trace, speedup, plain_path(trace, job, until))
+}
+
+spec fn cut_of(trace: Trace, speedup: Speedup, pieces: [Piece]) -> Int {
+  opaque
+
+  queue = if speedup.cuts_queue { time_of(trace, pieces, speedup.service, :queue) } else { 0 }
+  (queue + time_of(trace, pieces, speedup.service, :work)) * speedup.percent
+}

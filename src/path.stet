@@ -109,6 +109,7 @@ fn add(edit pieces: List<Piece>, piece: Piece) {
 // the last answer that the job had by then, and before that through whatever led up to that call.
 pub spec fn plain_path(trace: Trace, job: Size, until: Micros) -> [Piece] {
   decreases (max(trace.calls.size - job, 0), until)
+  claim every piece in result { piece.from < piece.to }
 
   call = trace.calls.get(job) else return []
   if last_answer(trace.calls, job, until, trace.calls.size) is some(index) {

@@ -91,7 +91,13 @@ pub fn what_if(requests: [Frozen<Request>], service: Str, percent: Percent) -> T
     with_queue += estimate.saving(rebuilt, Speedup { service, percent, cuts_queue: true })
   }
 
-  "{totals(requests)}whatif {service} {percent} saves={ms(saved)} with_queue={ms(with_queue)}\n"
+  "{totals(requests)}whatif {service} {percent} {savings(saved, with_queue)}\n"
+}
+
+fn savings(saved: Int, with_queue: Int) -> Text {
+  proved require saved >= 0 and with_queue >= 0  // `ms` would panic otherwise.
+
+  "saves={ms(saved)} with_queue={ms(with_queue)}"
 }
 
 fn totals(requests: [Frozen<Request>]) -> Text {

@@ -47,7 +47,9 @@ pub data Call {
 pub data Trace { calls: List<Call> }
   where calls.size >= 1 and calls[0].sent == 0,
     every index in 1..calls.size {
-      calls[index].parent < index and fits_inside(calls[index], calls[calls[index].parent])
+      calls[index - 1].sent <= calls[index].sent
+        and calls[index].parent < index
+        and fits_inside(calls[index], calls[calls[index].parent])
     }
 
 fn fits_inside(call: Call, caller: Call) -> Bool {
