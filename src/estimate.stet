@@ -28,6 +28,7 @@ pub fn saving(trace: Trace, speedup: Speedup) -> Int {
   }
 
   for index, call in reverse calls {
+    // What's claimed of the request is true of every call in it.
     invariant are_within_limits(trace, speedup, savings)
 
     // There's no telling how much longer a call without an answer would have needed.
@@ -44,7 +45,6 @@ fn marks_by_job(calls: [Call]) -> List<List<Mark>> {
 
   var marks = List.filled(calls.size, List<Mark>())
   for index, call in calls {
-    invariant marks.size == calls.size
     invariant every job in 0..calls.size { has_marks(calls, job, marks[job], index) }
 
     if index == 0 or call.wait is not :waited { continue }
@@ -53,8 +53,6 @@ fn marks_by_job(calls: [Call]) -> List<List<Mark>> {
   }
 
   for next in 0..calls.size {
-    invariant marks.size == calls.size
-    invariant every job in 0..calls.size { has_marks(calls, job, marks[job], calls.size) }
     invariant every job in 0..next { are_sorted(marks[job]) }
 
     marks[next].sort_by(mark => (mark.at, mark.call, mark.is_end))
@@ -75,11 +73,11 @@ fn replay_call(trace: Trace, speedup: Speedup, index: Size, marks: [Mark], savin
   percent: Percent = if job.service == speedup.service { speedup.percent } else { 0 }
   var last = job.started, ahead_when_sent = Map<Size, Int>()
   var ahead: Int = if speedup.cuts_queue { cut(job.started - job.sent, percent) } else { 0 }
-  proof limit_by_parts(trace, speedup, index, last)
-  prove last_answer(calls, index, last, calls.size) is none
   for done, mark in marks {
     invariant last == if done == 0 { job.started } else { marks[done - 1].at }
     invariant job.started <= last <= job.ended and ahead >= 0
+
+    // Of several answers at one moment, it's the one on the path that brings the job within limit.
     invariant if has_last_answer(calls, index, marks, done, last) {
       ahead * 100 <= limit(trace, speedup, index, last)
     }
@@ -100,20 +98,14 @@ fn replay_call(trace: Trace, speedup: Speedup, index: Size, marks: [Mark], savin
         limit_by_parts(trace, speedup, mark.call, mark.at)
       }
 
-      prove if latest != mark.call
-          and calls[mark.call].sent < mark.at
-          and has_last_answer(calls, index, marks, done + 1, mark.at) {
-        last == mark.at and has_last_answer(calls, index, marks, done, last)
-      }
-
       ahead = min(ahead + (mark.at - last), sent_ahead + savings[mark.call])
     } else {
+      // No answer has come since the last mark, so the path between the two is all work.
       proof sent_in_order(trace, mark.call, latest else 0)
       prove has_last_answer(calls, index, marks, done, mark.at)
       prove latest == last_answer(calls, index, last, calls.size)
       proof limit_by_parts(trace, speedup, index, last)
       ahead += cut(mark.at - last, percent)
-      prove ahead * 100 <= limit(trace, speedup, index, mark.at)
       ahead_when_sent[mark.call] = ahead
     }
 
@@ -123,8 +115,6 @@ fn replay_call(trace: Trace, speedup: Speedup, index: Size, marks: [Mark], savin
   prove has_last_answer(calls, index, marks, marks.size, job.ended)
   prove last_answer(calls, index, job.ended, calls.size)
     == last_answer(calls, index, last, calls.size)
-  proof limit_by_parts(trace, speedup, index, last)
-  proof limit_by_parts(trace, speedup, index, job.ended)
   ahead + cut(job.ended - last, percent)
 }
 

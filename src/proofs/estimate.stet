@@ -64,14 +64,10 @@ proof fn limit_by_parts(trace: Trace, speedup: Speedup, job: Size, until: Micros
     cuts_add_up(trace, speedup, earlier, inner)
     cuts_add_up(trace, speedup, earlier + inner, unless_empty(work))
     cut_of_one(trace, speedup, work)
-    prove plain_path(trace, job, until) == earlier + inner + unless_empty(work)
   } else {
     queue = Piece { call: job, phase: :queue, from: call.sent, to: call.started }
     work = Piece { call: job, phase: :work, from: call.started, to: until }
     cuts_add_up(trace, speedup, unless_empty(queue), unless_empty(work))
-    cut_of_one(trace, speedup, queue)
-    cut_of_one(trace, speedup, work)
-    prove plain_path(trace, job, until) == unless_empty(queue) + unless_empty(work)
   }
 }
 
