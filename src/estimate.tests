@@ -27,6 +27,10 @@ test "a call that timed out keeps its length" {
   expect saved("{begin}, 130 timeout 2, 140 answer 1", "rates", 90) == 0
 }
 
+test "so does a call whose worker left" {
+  expect saved("{begin}, 130 leave 2, 140 answer 1", "rates", 90) == 0
+}
+
 type Service = Int where 0 <= it < 3
 
 test "a saving is never negative, or more than the service's blame" (

@@ -21,6 +21,8 @@ fn send(connection: Str, text: Str) -> Text {
 
 fn receive(connection: Str) -> Text { send(connection, "") }
 
+fn is_closed(connection: Str) -> Bool { write_bytes(connection, "", 100ms).is_closed() }
+
 // Connects a worker, on a connection that's named after its service.
 fn serve(service: Str, slots: Int = 1) {
   expect send(service, "serve {service} {slots}\n") == "serving {service}\n"
@@ -255,6 +257,15 @@ test "a watcher hears of each slow request as it ends, until it stops watching" 
   })
 }
 
+test "a watcher isn't told of earlier requests, and a question about one leaves out the others" {
+  with_relay(() => {
+    _ = send("ann", "call a rates timeout=10\ncall b maps timeout=20\n")
+    expect send("observer", "watch 0\n") == "watching 0.000\nend\n"
+    expect send("observer", "blame 2\n")
+      == "requests 1 total=20.000\nblame maps queue=20.000 work=0.000\nend\n"
+  })
+}
+
 test "a request that's faster than --keep-from can't be watched or looked up" {
   with_relay(keep_from: "50ms", () => {
     expect send("observer", "watch 0\n") == "watching 50.000\nend\n"
@@ -286,6 +297,45 @@ test "an observer's mistake is explained, and it can't make calls" {
     expect send("observer", "call t rates\n").starts_with("error usage: ")
     expect send("observer", "path 1\n") == "error not_kept\nend\n"
     expect receive("rates") == ""
+  })
+}
+
+test "a connection that's silent for too long is dropped" {
+  with_relay(() => {
+    (connection, text, limit) = each(
+      ("ann", "", 60s),
+      ("ann", "serve rates 1\nrepl", 30s),
+      ("observer", "watch 0\nunwatch\n", 10m),
+    )
+    _ = send(connection, text)
+    wait(limit - 2s)
+    expect not is_closed(connection)
+    wait(4s)
+    expect is_closed(connection)
+  })
+}
+
+test "a worker that stops reading is dropped after 30 s, and its calls fail" {
+  with_relay(() => {
+    serve("rates", slots: 3)
+    _ = send("ann", "call t rates timeout=99000 :{"x".repeat(60_000)}\n".repeat(3))
+    wait(28s)
+    expect receive("ann") == ""
+    wait(4s)
+    expect receive("ann").count(" worker_left\n") == 3
+  })
+}
+
+test "there can be 32 observers, and they don't use up the services' connections" {
+  with_relay(() => {
+    _ = send("observer", "watch 0\n")
+    for number in 2..=33 {
+      connect_to("observer-{number}", 7001)
+      reply = write_bytes("observer-{number}", "watch 0\n", 10s)
+      expect reply.bytes() == if number <= 32 { "watching 0.000\nend\n" } else { "bye full\n" }
+    }
+
+    serve("rates")
   })
 }
 

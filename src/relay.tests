@@ -232,6 +232,10 @@ test "each call gets one outcome, its own, and nothing is left behind" (steps: L
   for edit client in clients {
     client.check_output(bench.receive(client.id), edit delivered)
     expect client.open_tags.is_empty()
+
+    // Nothing adds up against a peer that stays connected.
+    peer = bench.relay.peers.at(client.id)
+    expect peer.calls.is_empty() and peer.unsent_size == 0
   }
 
   // However a request went, its calls can be rebuilt.

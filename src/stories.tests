@@ -25,6 +25,7 @@ fn parse_event(words: [Str]) -> Event {
     "answer" => :ended(:answered)
     "late_reply" => :replied
     "timeout" => :ended(:failed(:timed_out))
+    "leave" => :ended(:failed(:worker_left))
     "cancel" => :canceled
     else => panic("an unknown verb")
   }
