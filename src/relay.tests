@@ -255,11 +255,11 @@ data Pair { real: Bench = Bench {}, plain: PlainRelay = PlainRelay {}, peers: Li
 
 // Plays random traffic, and expects each peer to hear the same from both relays after each step.
 // A generated list of steps would seldom be long enough for calls to nest deeply.
-fn play_traffic(seed: Int) -> Pair {
+fn play_traffic(seed: Int, body: Str = "body") -> Pair {
   var pair = Pair {}, rng = random.new(seed)
   for _ in 0..5 { pair.peers.push(pair.real.relay.join()) }
   for step in 0..150 {
-    pair.take_step(edit rng, "body {step}")
+    pair.take_step(edit rng, "{body} {step}")
     for peer in copy pair.peers {
       expect pair.real.receive(peer) == pair.plain.receive(Int(peer))
     }
@@ -359,4 +359,11 @@ test "real traffic is rebuilt as it happened, and only what was waited for is bl
       expect waits.any(wait => wait.call == Int(rebuilt.calls[piece.call].id))
     }
   }
+}
+
+// The recorder is the only part of the relay that the tap reads.
+test "what observers can read doesn't depend on what calls and answers say" (seed: Int) {
+  one = play_traffic(seed, "a secret").real.relay.recorder
+  other = play_traffic(seed, "a different one").real.relay.recorder
+  expect one.page(0, one.kept_count(), 0s) == other.page(0, other.kept_count(), 0s)
 }

@@ -7,7 +7,7 @@ import tasks
 import server/listener
 import ./query { Query, Scope }
 import ./recorder { Page, Request }
-import ./relay { Shared }
+import ./relay { Relay, Shared }
 import ./report
 import ./wire { CallId }
 
@@ -38,6 +38,9 @@ pub fn handle_connection(edit connection: listener.Connection) {
   // An observer can't change the relay's state, so it can't put anything there for a call to wait
   // on.
   claim shared_state.change never called
+
+  // Nor can it read an outbox, which is the only way to get a body out of the relay.
+  claim never uses Relay.take_output
 
   var watch: Watch? = none
   loop {
