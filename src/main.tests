@@ -1,6 +1,8 @@
 // These tests run the real main on a simulated network and clock, so a wait takes no time and a
 // race can be repeated.
+import net
 import tasks
+import server/listener
 import server/scenarios { checkpoint, close, connect_to, send_sigterm, wait, write_bytes }
 
 with scenarios
@@ -323,6 +325,35 @@ test "a worker that stops reading is dropped after 30 s, and its calls fail" {
     expect receive("ann") == ""
     wait(4s)
     expect receive("ann").count(" worker_left\n") == 3
+  })
+}
+
+// A connection that reads only when it's asked to, whereas `send` reads all that arrives.
+type RawPeer { socket: net.Conn, connection: listener.Connection }
+
+fn RawPeer.new() -> RawPeer {
+  socket = net.connect("127.0.0.1", 8090)
+  connection = listener.wrap_outgoing(socket.id(), 60s)
+  RawPeer { socket, connection }
+}
+
+fn RawPeer.send(edit self, text: Str) {
+  @connection.send(text)
+  @connection.flush()
+  wait(10ms)
+}
+
+fn RawPeer.receive_line(edit self) -> Text { @connection.read_line(70_000).utf8_lossy() }
+
+test "a worker's reply goes through while it has other jobs still to read" {
+  with_relay(() => {
+    var worker = RawPeer()
+    worker.send("serve scan 9\n")
+    expect worker.receive_line() == "serving scan"
+    _ = send("ann", "call t scan timeout=3000 :{"x".repeat(60_000)}\n".repeat(9))
+    expect worker.receive_line().starts_with("job 1 :")
+    worker.send("reply 1 :clean\n")
+    expect receive("ann") == "answer t 1 :clean\n"
   })
 }
 
