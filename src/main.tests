@@ -357,6 +357,41 @@ test "a worker's reply goes through while it has other jobs still to read" {
   })
 }
 
+type Backlog = Int where 0 <= it <= 5
+type Action = reply | call | cancel
+
+test "a line takes effect when it arrives, however much its sender has yet to read" (
+  jobs: Backlog,
+  answers: Backlog,
+  action: Action,
+) {
+  with_relay(() => {
+    body = "x".repeat(60_000)
+    var worker = RawPeer()
+    serve("maps", slots: 9)
+    worker.send("serve scan 9\n")
+    _ = send("ann", "call first scan\n")
+    worker.send("call hung rates for=1\n{"call t maps for=1\n".repeat(answers)}")
+    for job in 3..3 + answers { _ = send("maps", "reply {job} :{body}\n") }
+    _ = send("ann", "call t scan :{body}\n".repeat(jobs))
+    _ = receive("maps")
+    match action {
+      :reply => {
+        worker.send("reply 1\n")
+        expect receive("ann") == "answer first 1 :\n"
+      }
+      :call => {
+        worker.send("call t maps for=1\n")
+        expect receive("maps") == "job {3 + answers + jobs} :\n"
+      }
+      :cancel => {
+        worker.send("cancel 1 hung\n")
+        serve("rates")  // It isn't given the call.
+      }
+    }
+  })
+}
+
 test "there can be 32 observers, and they don't use up the services' connections" {
   with_relay(() => {
     _ = send("observer", "watch 0\n")
