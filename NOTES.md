@@ -52,7 +52,8 @@ Connections:
 - Closing the sending side counts as leaving, so keep it open until the answers have come.
 - A service is dropped if it's silent for 60 s before its first line, stalls for 30 s in a line or
   in reading, or has 64 MB unread (256 KB when memory is short).
-- While the relay is waiting for a service to read, it carries out no more of that service's lines.
+- A service's lines take effect as they arrive, however much it has yet to read.
 - There can be 32 observers. One is dropped if it reads nothing of its output for 60 s, or is silent
   for 10 minutes while it isn't watching.
-- A shutdown doesn't wait for open calls, and nothing is kept across a restart.
+- A shutdown doesn't wait for open calls, but gives a service up to 5 s to read what it's owed.
+  Nothing is kept across a restart.

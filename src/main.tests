@@ -357,6 +357,19 @@ test "a worker's reply goes through while it has other jobs still to read" {
   })
 }
 
+test "the replies that a worker sends just before it leaves all count" {
+  with_relay(() => {
+    _ = send("ann", "call t scan\n".repeat(20))
+    var worker = RawPeer()
+    worker.send("serve scan 5\n")
+    for _ in 0..6 { _ = worker.receive_line() }
+    worker.connection.send("reply 1\nreply 2\nreply 3\nreply 4\nreply 5\n")
+    worker.connection.flush()
+    Net.close(worker.socket)
+    expect receive("ann").count("answer t ") == 5
+  })
+}
+
 type Backlog = Int where 0 <= it <= 5
 type Action = reply | call | cancel
 
@@ -402,6 +415,19 @@ test "there can be 32 observers, and they don't use up the services' connections
     }
 
     serve("rates")
+  })
+}
+
+test "a shutdown lets a peer read what it's owed" {
+  with_relay(() => {
+    serve("rates", slots: 3)
+    _ = send("ann", "call t rates :{"x".repeat(60_000)}\n".repeat(3))
+    (_, output) = tasks.all(send_sigterm, () => {
+      wait(500ms)
+      receive("rates")
+    })
+
+    expect output.count("job ") == 3 and output.ends_with("x\nbye stopping\n")
   })
 }
 

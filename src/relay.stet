@@ -31,6 +31,7 @@ data Peer {
   outbox: Queue<Text> = Queue(),
   unsent_size: Size = 0,
   is_cut_off: Bool = false,  // for falling too far behind. Its connection is about to end.
+  has_hung_up: Bool = false,  // Its connection ends once the outbox is empty.
   calls: KeyQueue<CallId> = KeyQueue(),  // those whose answers it's waiting for
   post: Post? = none,
   jobs: KeyQueue<CallId> = KeyQueue(),
@@ -438,7 +439,17 @@ pub fn Relay.drop_backlogs(edit self) {
   }
 }
 
-// Is woken when there's something new in the peer's outbox.
+// Says that no more commands will come from the peer.
+pub fn Relay.hang_up(edit self, edit tx: Tx, peer: PeerId) {
+  @peers.at_to_edit(peer).has_hung_up = true
+  tx.wake_all(output_for(peer))
+}
+
+pub fn Relay.is_cut_off(self, peer: PeerId) -> Bool { @peers.at(peer).is_cut_off }
+
+pub fn Relay.has_hung_up(self, peer: PeerId) -> Bool { @peers.at(peer).has_hung_up }
+
+// Is woken when there's something new in the peer's outbox, or it hangs up.
 pub fn output_for(peer: PeerId) -> tasks.Notify { output_added.derive(Int(peer)) }
 
 pub fn Relay.has_output(self, peer: PeerId) -> Bool {

@@ -8,14 +8,12 @@ import ./relay { PeerId, Shared }
 import ./tap { Turns }
 import ./wire { Misuse }
 
-// A peer may send this much while the relay is waiting for it to read. That's more than a worker's
-// replies to all of its jobs, so one that writes before it reads can't deadlock with the relay.
-const max_unread_input = 32 << 20
+const write_timeout = 30s
 
 pub const options: listener.Options = listener.Options {
   shutdown_timeout: 4s,
   read_timeout: 30s,
-  write_timeout: 30s,
+  write_timeout,
   files_per_connection: 0,
   // A busy connection looks like one heavy request, and each new one would wait 20 ms behind it.
   queues_new_callers: false,
@@ -40,25 +38,61 @@ pub fn handle_connection(edit connection: listener.Connection) {
   }
 }
 
-fn converse(edit connection: listener.Connection, peer: PeerId) {
-  loop {
-    while has_output(peer) {
-      batch = shared_state.change(Shared, (state, _) => state.take_output(peer))
-      connection.send_while_reading(batch, max_unread_input)
-    }
+// Why a peer's lines stopped.
+type Parting = misuse(Misuse) | ended(listener.EndReason)
 
+// Reading and writing have a task each. A line that waited for a write would be timed late, and its
+// sender blamed for that.
+fn converse(edit connection: listener.Connection, peer: PeerId) {
+  socket = connection.socket
+  (parting, _) = tasks.all(
+    () => listen_to(edit connection, peer),
+    () => as_cleanup(() => send_output(socket, peer)),  // A shutdown lets it finish.
+  )
+  match parting {
+    :misuse(misuse) => fail misuse
+    :ended(reason) => fail reason
+  }
+}
+
+// This doesn't fail, since that would cancel the sending of what the peer is still owed.
+fn listen_to(edit connection: listener.Connection, peer: PeerId) -> Parting {
+  parting: Parting = apply_lines(edit connection, peer) catch e {
+    match e {
+      Misuse(misuse) => :misuse(misuse)
+      listener.EndReason(reason) => :ended(reason)
+    }
+  }
+
+  shared_state.change(Shared, (state, tx) => state.hang_up(edit tx, peer))
+  parting
+}
+
+fn apply_lines(edit connection: listener.Connection, peer: PeerId) -> never {
+  loop {
     connection.mark_idle()
-    line = connection.read_line_or(
-      wire.max_line_size,
-      relay.output_for(peer),
-      () => has_output(peer),
-    ) else continue
-    apply_line(peer, line)
+    apply_line(peer, connection.read_line(wire.max_line_size))
 
     // A worker may go hours without a job. TCP keepalive drops one that's dead.
     connection.idle_timeout = forever
   }
 }
+
+// Runs until the peer has gone, or has hung up and been sent all of its outbox.
+fn send_output(socket: net.ConnId, peer: PeerId) {
+  loop {
+    _ = relay.output_for(peer).wait_until(forever, () => has_output(peer) or has_hung_up(peer))
+    if not has_output(peer) { return }
+    batch = shared_state.change(Shared, (state, _) => state.take_output(peer))
+    match tasks.idle_write_timeout(write_timeout, () => Net.write(socket, batch)) {
+      :sent => {}
+      :closed => return  // The lines that it sent before it left still count.
+      else => fail listener.EndReason.aborted
+    }
+  }
+}
+
+fn has_hung_up(peer: PeerId) -> Bool { shared_state.read(Shared, state => state.has_hung_up(peer)) }
 
 fn has_output(peer: PeerId) -> Bool { shared_state.read(Shared, state => state.has_output(peer)) }
 
@@ -66,6 +100,7 @@ fn apply_line(peer: PeerId, line: [u8]) fails Misuse {
   command = wire.parse_command(line) else fail Misuse.bad_line
   is_short = not config.has_memory_for_growth()
   shared_state.change(Shared, (state, tx) => {
+    if state.is_cut_off(peer) { fail Misuse.too_slow }
     if is_short {
       state.drop_backlogs()
       if command is :call(order) { return state.refuse(edit tx, peer, order, :out_of_memory) }

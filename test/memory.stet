@@ -45,7 +45,7 @@ fn fill_outbox(port: net.Port) {
   var stalled = Client(port), worker = new_worker(port, "maps")
   stalled.send("{"call t maps timeout=600000\n".repeat(too_many)}cast t maps timeout=600000 :last")
 
-  // The relay takes no more calls from a peer that isn't reading, so let it take them all first.
+  // Let the relay take them all first, since it refuses calls once the answers fill its memory.
   check(stalled.receive() == "accepted t", "the calls weren't all taken")
   body = "x".repeat(max_body_size)
   for _ in 0..too_many { worker.send("reply {worker.receive_number("job")} :{body}") }
