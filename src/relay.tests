@@ -91,6 +91,20 @@ test "a request can't have too many calls, and nor can a job that outlives it" {
   expect bench.receive(worker) == "refused over too_many_calls\n"
 }
 
+test "a service that keeps calling itself is stopped, even if nobody is waiting for the request" {
+  var bench = Bench {}
+  (caller, worker) = (bench.relay.join(), bench.relay.join())
+  bench.send(worker, "serve retry 1")
+  bench.send(caller, each("cast t retry", "call t retry timeout=1"))
+  bench.wait(1ms)
+  for job in 1..=10_000 {
+    bench.send(worker, "cast t retry for={job}")
+    bench.send(worker, "reply {job}")
+  }
+
+  expect bench.receive(worker).lines().last_items(2) == ["job 10000 :", "refused t too_many_calls"]
+}
+
 test "a service with a full queue refuses calls until there's room, and others don't" {
   (count, body) = each((10_000, ""), (1024, "x".repeat(65_536)))
   var bench = Bench {}
