@@ -1,5 +1,5 @@
 // A slow, plain relay for tests to compare the real one with. It's written from README.md and
-// NOTES.md, keeps every call in one list, and has no limits on size.
+// NOTES.md, keeps every call in one list, and only limits the calls in a request.
 import ./wire { Command, Order }
 
 // Its number is its index plus one. Times are in microseconds.
@@ -23,6 +23,7 @@ pub fn PlainCall.is_for(self, job: Int) -> Bool { @order.parent is some(id) and 
 data Worker { peer: Int, service: Text, slots: Int }
 
 pub data PlainRelay {
+  max_calls: Size,
   now: Int = 0,
   calls: List<PlainCall> = [],
   workers: List<Worker> = [],  // in the order of their turns
@@ -54,6 +55,10 @@ fn PlainRelay.call(edit self, peer: Int, order: Order) {
   if order.parent is some(job) {
     if not @holds(peer, Int(job)) { return @tell(peer, "refused {order.tag} unknown_job") }
     request = @calls[Int(job) - 1].request
+    if @calls.count(call => call.request == request) >= @max_calls {
+      return @tell(peer, "refused {order.tag} too_many_calls")
+    }
+
     if @calls[Int(job) - 1].end_of_wait is not none { is_unwanted = true }
   }
 

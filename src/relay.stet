@@ -89,6 +89,7 @@ fn Ending.outcome(self) -> Outcome {
 
 pub type Relay {
   pub readonly recorder: Recorder,
+  max_calls: Size = max_calls_per_request,  // Tests lower it.
   peers: Table<PeerId, Peer> = Table(),
   services: Table<Text, Service> = Table(),
   calls: Table<CallId, Call> = Table(),
@@ -242,7 +243,7 @@ fn Relay.refusal(self, peer: PeerId, order: Order) -> Refusal? {
     // A job can outlive its request's recording, so its own calls are counted too.
     job = @jobs.at(parent)
     count = max(@recorder.call_count(job.request), job.calls_made.size())
-    if count >= max_calls_per_request { return :too_many_calls }
+    if count >= @max_calls { return :too_many_calls }
   }
 
   if (try @services.get(order.service)).has_room_for(order.body) { none } else { :queue_full }

@@ -265,12 +265,15 @@ test "each call gets one outcome, its own, and nothing is left behind" (steps: L
 }
 
 // The real relay and the plain one, which are given the same traffic.
-data Pair { real: Bench = Bench {}, plain: PlainRelay = PlainRelay {}, peers: List<PeerId> = [] }
+data Pair { real: Bench, plain: PlainRelay, peers: List<PeerId> = [] }
 
 // Plays random traffic, and expects each peer to hear the same from both relays after each step.
 // A generated list of steps would seldom be long enough for calls to nest deeply.
 fn play_traffic(seed: Int, body: Str = "body") -> Pair {
-  var pair = Pair {}, rng = random.new(seed)
+  var rng = random.new(seed)
+  max_calls: Size = if rng.below(2) == 0 { max_calls_per_request } else { 1 + rng.below(8) }
+  var pair = Pair { real: Bench {}, plain: PlainRelay { max_calls } }
+  pair.real.relay.max_calls = max_calls
   for _ in 0..5 { pair.peers.push(pair.real.relay.join()) }
   for step in 0..150 {
     pair.take_step(edit rng, "{body} {step}")
