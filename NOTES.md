@@ -45,6 +45,8 @@ Traffic:
   failed, and the worker isn't told of that.
 - A cast outlives its sender's connection. If no worker takes it before its timeout, it's dropped
   and nobody is told.
+- The limit of 10,000 calls in a request counts its casts, and what's sent for its jobs after it
+  has ended. So a service that keeps casting to itself has to leave out `for=`.
 - A cancel for a job or a tag that the connection doesn't have does nothing. If a job has used a tag
   twice, it cancels the later call.
 

@@ -66,9 +66,6 @@ pub fn Recorder.note(
   if what is :sent(_, _, _) { recording.call_count += 1 }
 }
 
-// How many calls an open request has, counting its own. It's 0 for any other.
-pub fn Recorder.call_count(self, request: CallId) -> Size { @open.get(request)?.call_count else 0 }
-
 // Call this once the end of the request's own call has been noted.
 pub fn Recorder.finish(edit self, edit tx: Tx, id: CallId, now: MonotonicTime) {
   recording = @open.get(id) else return

@@ -3,6 +3,7 @@
 import shared_state { KeyQueue, PriorityQueue, Queue, SharedState, Table, Tx, Visitor }
 import tasks
 import ./recorder { Recorder }
+import ./tally { Tallies }
 import ./trace { Happening, Outcome }
 import ./wire { Body, CallId, Command, Failure, Message, Misuse, Name, Order, Refusal, Slots }
 
@@ -94,6 +95,7 @@ pub type Relay {
   services: Table<Text, Service> = Table(),
   calls: Table<CallId, Call> = Table(),
   jobs: Table<CallId, Job> = Table(),
+  tallies: Tallies = Tallies(),  // held by each row of those two
   deadlines: PriorityQueue<(MonotonicTime, CallId)> = PriorityQueue(),  // some of ended calls too
   peer_count: Int = 0,
   call_count: Int = 0,
@@ -123,6 +125,7 @@ fn Relay.visit_tables(edit self, edit visitor: Visitor) {
   @services.visit_with_rows(edit visitor, Service.visit_tables)
   @calls.visit(edit visitor)
   @jobs.visit_with_rows(edit visitor, Job.visit_tables)
+  @tallies.visit_tables(edit visitor)
   @deadlines.visit(edit visitor)
 }
 
@@ -154,7 +157,7 @@ pub fn Relay.leave(edit self, edit tx: Tx, id: PeerId, now: MonotonicTime) {
   (calls, jobs, post) = (peer.calls.keys(), peer.jobs.keys(), peer.post)
   for call in calls { @end_call(edit tx, call, :failed(:caller_left), now) }
   for job in jobs {
-    @jobs.remove(job)
+    @remove_job(job)
     @end_call(edit tx, job, :failed(:worker_left), now)
   }
 
@@ -220,6 +223,7 @@ fn Relay.call(edit self, edit tx: Tx, peer: PeerId, order: Order, now: Monotonic
   deadline = now + order.timeout
   @add_deadline(edit tx, deadline, id)
   @calls.put(id, Call { request, service: order.service, caller, deadline, body: order.body })
+  @tallies.add_call(request)
   @history = proof_only(@history.with_call(id, peer, order))
   if order.wants_answer {
     @peers.at_to_edit(peer).calls.push_back(id)
@@ -239,11 +243,7 @@ fn Relay.call(edit self, edit tx: Tx, peer: PeerId, order: Order, now: Monotonic
 fn Relay.refusal(self, peer: PeerId, order: Order) -> Refusal? {
   if order.parent is some(parent) {
     if not @holds(peer, parent) { return :unknown_job }
-
-    // A job can outlive its request's recording, so its own calls are counted too.
-    job = @jobs.at(parent)
-    count = max(@recorder.call_count(job.request), job.calls_made.size())
-    if count >= @max_calls { return :too_many_calls }
+    if @tallies.call_count(@jobs.at(parent).request) >= @max_calls { return :too_many_calls }
   }
 
   if (try @services.get(order.service)).has_room_for(order.body) { none } else { :queue_full }
@@ -275,8 +275,7 @@ fn Relay.reply(
 
   if not @holds(worker, job) { fail Misuse.unknown_job }
   @recorder.note(@jobs.at(job).request, job, :replied, now)
-  @jobs.remove(job)
-  @peers.at_to_edit(worker).jobs.remove(job)
+  @remove_job(job)
   @end_call(edit tx, job, :answered(body), now)
   @offer_slot(edit tx, worker, now)
 }
@@ -368,6 +367,7 @@ fn Relay.start_job(edit self, edit tx: Tx, id: CallId, worker: PeerId, now: Mono
   request = @calls.at(id).request
   @recorder.note(request, id, :started, now)
   @jobs.put(id, Job { request, worker })
+  @tallies.hold(request)
   edit peer = @peers.at_to_edit(worker)
   peer.jobs.push_back(id)
   post = peer.post else panic("only a worker has slots")
@@ -376,6 +376,12 @@ fn Relay.start_job(edit self, edit tx: Tx, id: CallId, worker: PeerId, now: Mono
   }
 
   @tell(edit tx, worker, :job(id, body), proof_only(none))
+}
+
+fn Relay.remove_job(edit self, id: CallId) {
+  @tallies.release(@jobs.at(id).request)
+  @peers.at_to_edit(@jobs.at(id).worker).jobs.remove(id)
+  @jobs.remove(id)
 }
 
 // Every call ends here, and only its first ending counts. That's why it has exactly one outcome.
@@ -391,6 +397,7 @@ fn Relay.end_call(edit self, edit tx: Tx, id: CallId, ending: Ending, now: Monot
 
   call = copy (@calls.get(id) else return)
   @calls.remove(id)
+  @tallies.release(call.request)
   @recorder.note(call.request, id, :ended(ending.outcome()), now)
   if id == call.request { @recorder.finish(edit tx, id, now) }
   if call.caller is some(Caller { peer, tag }) {

@@ -77,7 +77,7 @@ test "the relay times a request's calls, and records what became of each" {
     ]
 }
 
-test "a request can't have too many calls, and nor can a job that outlives it" {
+test "a request can't have too many calls, even after it has ended" {
   var bench = Bench {}
   (caller, worker) = (bench.relay.join(), bench.relay.join())
   bench.send(worker, "serve quote 1")
@@ -86,7 +86,6 @@ test "a request can't have too many calls, and nor can a job that outlives it" {
   expect bench.receive(worker) == "serving quote\njob 1 :\nrefused t10000 too_many_calls\n"
 
   bench.wait(1ms)
-  bench.send(worker, "call last rates for=1")
   bench.send(worker, "call over rates for=1")
   expect bench.receive(worker) == "refused over too_many_calls\n"
 }
@@ -260,7 +259,9 @@ test "each call gets one outcome, its own, and nothing is left behind" (steps: L
   }
 
   for client in clients { bench.leave(client.id) }
-  expect bench.relay.calls.is_empty() and bench.relay.jobs.is_empty()
+  expect bench.relay.calls.is_empty()
+    and bench.relay.jobs.is_empty()
+    and bench.relay.tallies.is_empty()
   expect bench.relay.services.is_empty() and bench.relay.peers.is_empty()
 }
 
