@@ -104,6 +104,28 @@ test "a service that keeps calling itself is stopped, even if nobody is waiting 
   expect bench.receive(worker).lines().last_items(2) == ["job 10000 :", "refused t too_many_calls"]
 }
 
+test "canceling a call that was refused doesn't cancel an earlier one with its tag" {
+  var bench = Bench {}
+  (caller, quote, rates) = (bench.relay.join(), bench.relay.join(), bench.relay.join())
+  bench.relay.max_calls = 2
+  for (peer, line) in [
+    (quote, "serve quote 1"),
+    (rates, "serve rates 1"),
+    (caller, "call q quote"),
+    (quote, "call t rates for=1"),
+    (rates, "reply 2"),
+    (quote, "call t maps for=1"),
+    (quote, "cancel 1 t"),
+    (quote, "reply 1"),
+  ] {
+    bench.send(peer, line)
+  }
+
+  expect bench.receive(quote).ends_with("answer t 1 :\nrefused t too_many_calls\n")
+  request = bench.relay.recorder.find(CallId(1)) else panic("it wasn't kept")
+  expect request.trace().calls[1].wait is :waited
+}
+
 test "a service with a full queue refuses calls until there's room, and others don't" {
   (count, body) = each((10_000, ""), (1024, "x".repeat(65_536)))
   var bench = Bench {}
