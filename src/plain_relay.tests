@@ -20,12 +20,16 @@ fn PlainCall.deadline(self) -> Int { @sent + @order.timeout.micros() }
 
 pub fn PlainCall.is_for(self, job: Int) -> Bool { @order.parent is some(id) and Int(id) == job }
 
+// A job's use of a tag. It has no call to cancel if it was a cast, or was refused.
+data TagUse { job: Int, tag: Text, call: Int? }
+
 data Worker { peer: Int, service: Text, slots: Int }
 
 pub data PlainRelay {
   max_calls: Size,
   now: Int = 0,
   calls: List<PlainCall> = [],
+  tag_uses: List<TagUse> = [],
   workers: List<Worker> = [],  // in the order of their turns
   outputs: Map<Int, Text> = Map(),
 }
@@ -55,10 +59,10 @@ fn PlainRelay.call(edit self, peer: Int, order: Order) {
   if order.parent is some(job) {
     if not @holds(peer, Int(job)) { return @tell(peer, "refused {order.tag} unknown_job") }
     request = @calls[Int(job) - 1].request
-    if @calls.count(call => call.request == request) >= @max_calls {
-      return @tell(peer, "refused {order.tag} too_many_calls")
-    }
-
+    is_full = @calls.count(call => call.request == request) >= @max_calls
+    call: Int? = if order.wants_answer and not is_full { number } else { none }
+    @tag_uses.push(TagUse { job: Int(job), tag: order.tag, call })
+    if is_full { return @tell(peer, "refused {order.tag} too_many_calls") }
     if @calls[Int(job) - 1].end_of_wait is not none { is_unwanted = true }
   }
 
@@ -79,11 +83,9 @@ fn PlainRelay.reply(edit self, peer: Int, job: Int, body: Str) {
 
 fn PlainRelay.cancel(edit self, peer: Int, job: Int, tag: Str) {
   if not @holds(peer, job) { return }
-  at = @calls.find_last_where(
-    call => call.is_for(job) and call.order.wants_answer and call.order.tag == tag
-  ) else return
-  @do_without(at + 1)
-  @end(at + 1, "canceled")
+  number = @tag_uses.last_where(use => use.job == job and use.tag == tag)?.call else return
+  @do_without(number)
+  @end(number, "canceled")
 }
 
 // Nothing that happens after a request has ended changes what it waited for.
