@@ -48,7 +48,7 @@ Traffic:
 - The limit of 10,000 calls in a request counts its casts, and what's sent for its jobs after it
   has ended. So a service that keeps casting to itself has to leave out `for=`.
 - A cancel for a job or a tag that the connection doesn't have does nothing. If a job has used a tag
-  twice, it cancels the later call.
+  twice, it cancels the later call, or nothing if that was a cast or was refused.
 
 Connections:
 - Closing the sending side counts as leaving, so keep it open until the answers have come.

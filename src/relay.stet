@@ -225,6 +225,7 @@ fn Relay.call(edit self, edit tx: Tx, peer: PeerId, order: Order, now: Monotonic
   @calls.put(id, Call { request, service: order.service, caller, deadline, body: order.body })
   @tallies.add_call(request)
   @history = proof_only(@history.with_call(id, peer, order))
+  @forget_tag(peer, order)
   if order.wants_answer {
     @peers.at_to_edit(peer).calls.push_back(id)
     if order.parent is some(job) { @jobs.at_to_edit(job).calls_made.put(order.tag, id) }
@@ -252,7 +253,15 @@ fn Relay.refusal(self, peer: PeerId, order: Order) -> Refusal? {
 pub fn Relay.refuse(edit self, edit tx: Tx, peer: PeerId, order: Order, reason: Refusal) {
   claim @history == (old @history).with_message(peer, :refused(order.tag, reason), none)
 
+  @forget_tag(peer, order)
   @tell(edit tx, peer, :refused(order.tag, reason), proof_only(none))
+}
+
+// Whatever becomes of this order, a cancel with its tag no longer means the job's earlier call.
+fn Relay.forget_tag(edit self, peer: PeerId, order: Order) {
+  if order.parent is some(job) and @holds(peer, job) {
+    @jobs.at_to_edit(job).calls_made.remove(order.tag)
+  }
 }
 
 fn Relay.reply(
