@@ -259,6 +259,19 @@ test "a watcher hears of each slow request as it ends, until it stops watching" 
   })
 }
 
+// Makes requests 1 to `count`, which time out a millisecond apart.
+fn send_steady_traffic(count: Int) {
+  _ = send("ann", List.filled_by(count, n => "call t rates timeout={n + 1}\n").join(""))
+}
+
+test "a watcher that changes its threshold misses no request" {
+  with_relay(() => {
+    _ = send("observer", "watch 0\n")
+    send_steady_traffic(500)
+    expect write_bytes("observer", "watch 1\n", 2s).bytes().utf8_lossy().count("slow ") == 500
+  })
+}
+
 test "a watcher isn't told of earlier requests, and a question about one leaves out the others" {
   with_relay(() => {
     _ = send("ann", "call a rates timeout=10\ncall b maps timeout=20\n")
