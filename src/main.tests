@@ -272,6 +272,28 @@ test "a watcher that changes its threshold misses no request" {
   })
 }
 
+table Question | line: Str {
+  watch        | "watch 1"
+  slowest      | "slowest"
+  path         | "path 1"
+  blame        | "blame all"
+  what_if      | "whatif all rates 50"
+  mistake      | "wacth 1"
+}
+
+test "a watcher hears of each request once and in order, whatever it asks meanwhile" (
+  questions: [Question; 4],
+) {
+  with_relay(() => {
+    _ = send("observer", "watch 0\n")
+    send_steady_traffic(250)
+    lines = questions.map(question => "{question.line}\n").join("")
+    news = write_bytes("observer", lines, 2s).bytes().utf8_lossy()
+    expect news.lines().filter_map(line => line.strip_prefix("slow ")?.cut(' ').0.to_int())
+      == List.filled_by(250, n => n + 1)
+  })
+}
+
 test "a watcher isn't told of earlier requests, and a question about one leaves out the others" {
   with_relay(() => {
     _ = send("ann", "call a rates timeout=10\ncall b maps timeout=20\n")
