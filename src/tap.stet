@@ -88,7 +88,8 @@ fn reply_to(line: [u8], edit watch: Watch?) -> Text {
 fn answer(question: Query, edit watch: Watch?) -> Text {
   match question {
     :watch(threshold) => {
-      watch = Watch { threshold, next: kept_count() }
+      // A watcher keeps its place, since requests have gone on ending during this turn.
+      watch = Watch { threshold, next: watch?.next else kept_count() }
       report.watching(max(threshold, shared_state.read(Shared, state => state.recorder.keep_from)))
     }
     :unwatch => {
