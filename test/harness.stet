@@ -54,6 +54,8 @@ pub fn Client.send(edit self, line: Str) {
   @connection.flush()
 }
 
+pub fn Client.leave(self) { Net.close(@socket) }
+
 pub fn Client.receive(edit self) -> Text { @connection.read_line(2 * max_body_size).utf8_lossy() }
 
 pub fn Client.has_input_within(edit self, time: Duration) -> Bool {

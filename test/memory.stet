@@ -1,10 +1,14 @@
 // Runs the built relay short of memory, which a scene can't do.
 import exec
 import net
+import tasks
 import ./harness { Client, Relay, check, max_body_size, new_worker }
 
 // This many of the largest bodies are more than the relay's memory.
 const too_many = 1100
+
+// The queues of this many services can hold more calls than the memory can.
+const service_count = 10
 
 // Queued casts fill the memory. New calls are refused until a worker takes those, and nothing that
 // the relay had taken is lost.
@@ -56,9 +60,62 @@ fn fill_outbox(port: net.Port) {
   check(line == "bye too_slow", "the stalled caller got {line}")
 }
 
-fn main() {
+// Calls services that have no workers until the memory is full. Returns how many calls each took.
+fn fill_with_calls(edit caller: Client, body_size: Size, timeout: Duration) -> List<Int> {
+  var taken = List.filled(service_count, 0), service = 0
+  batch_size = if body_size < 1000 { 100 } else { 1 }
+  loop {
+    call = "call t s{service} timeout={timeout.ms()} :{"x".repeat(body_size)}\n"
+    caller.send("{call.repeat(batch_size)}call last none for=0")
+    taken[service] += batch_size
+    var is_full = false, line = caller.receive()
+    while not line.starts_with("refused last ") {
+      check(line == "refused t out_of_memory", "a call got {line}")
+      taken[service] -= 1
+      is_full = true
+      line = caller.receive()
+    }
+
+    if is_full { return taken }
+    service = (service + 1) % service_count
+  }
+}
+
+// Waits up to 30 s for the relay to take a call.
+fn check_recovery(port: net.Port) {
+  var caller = Client(port)
+  for _ in 0..300 {
+    caller.send("call t none timeout=1")
+    if caller.receive().ends_with(" timed_out") { return }
+    _ = tasks.sleep(100ms)
+  }
+
+  check(false, "the relay never took calls again")
+}
+
+// A worker fills the memory with calls of its own, and leaves.
+fn leave_when_full(port: net.Port) {
+  var caller = Client(port), worker = new_worker(port, "quote")
+  caller.send("call early quote timeout=600000")
+  job = worker.receive_number("job")
+  _ = fill_with_calls(edit worker, 300, 10m)
+  worker.leave()
+  check(caller.has_input_within(30s), "a call's worker left, and its caller wasn't told")
+  check(caller.receive() == "failed early {job} worker_left", "a call got the wrong outcome")
+  check_recovery(port)
+}
+
+fn with_small_relay<E>(run: fn(net.Port) fails E) {
   relay = Relay.start([exec.EnvVar { name: "STET_MEMORY", value: "64M" }])
-  fill_queues(relay.port)
-  fill_outbox(relay.port)
+  run(relay.port)
   relay.stop()
+}
+
+fn main() {
+  with_small_relay(port => {
+    fill_queues(port)
+    fill_outbox(port)
+  })
+
+  with_small_relay(port => leave_when_full(port))
 }
