@@ -105,6 +105,35 @@ fn leave_when_full(port: net.Port) {
   check_recovery(port)
 }
 
+// The ways in which queued calls can end.
+type Relief = caller_leaves | timeouts | workers
+
+// However the memory was filled and whatever empties it, each call that was taken gets its outcome,
+// nobody is dropped, and the relay takes calls again.
+fn fill_and_relieve(port: net.Port, body_size: Size, relief: Relief) {
+  var caller = Client(port)
+  taken = fill_with_calls(edit caller, body_size, if relief is :timeouts { 8s } else { 10m })
+  match relief {
+    :caller_leaves => caller.leave()
+    :timeouts => for _ in 0..taken.sum() {
+      check(caller.has_input_within(30s), "a call never timed out")
+      check(caller.receive().ends_with(" timed_out"), "a call got the wrong outcome")
+    }
+    :workers => for service, count in taken {
+      var worker = Client(port)
+      worker.send("serve s{service} 1")
+      check(worker.receive() == "serving s{service}", "a worker wasn't taken on")
+      for _ in 0..count {
+        job = worker.receive_number("job")
+        worker.send("reply {job}")
+        check(caller.receive_number("answer", at: 2) == job, "a call got the wrong answer")
+      }
+    }
+  }
+
+  check_recovery(port)
+}
+
 fn with_small_relay<E>(run: fn(net.Port) fails E) {
   relay = Relay.start([exec.EnvVar { name: "STET_MEMORY", value: "64M" }])
   run(relay.port)
@@ -118,4 +147,10 @@ fn main() {
   })
 
   with_small_relay(port => leave_when_full(port))
+  for body_size in [0, max_body_size] {
+    for relief in Relief.all {
+      Log.line("bodies of {body_size} bytes, and {relief.name}")
+      with_small_relay(port => fill_and_relieve(port, body_size, relief))
+    }
+  }
 }
