@@ -1,5 +1,8 @@
 // Routes calls to workers, and their answers back. Nothing here waits: what a peer has to be told
 // goes in its outbox, which its own connection sends.
+//
+// A change needs memory for all that it touches, and has to work when there's little left. So each
+// one ends at most one call.
 import shared_state { KeyQueue, PriorityQueue, Queue, SharedState, Table, Tx, Visitor }
 import tasks
 import ./recorder { Recorder }
@@ -16,8 +19,8 @@ const max_waiting_size = 64 << 20  // of those calls' bodies
 const max_outbox_size = 64 << 20
 const max_outbox_size_when_short = 256 << 10  // of memory
 
+const growth_per_call = 256       // in bytes, measured with some to spare
 const max_batch_size = 256 << 10  // about how much of an outbox is sent at a time
-const max_expired_at_once = 1000
 const output_added = tasks.Notify.new()
 
 // Is woken when there's a deadline that comes before all the others.
@@ -148,17 +151,20 @@ pub fn Relay.join(edit self) -> PeerId {
   PeerId(@peer_count)
 }
 
-// Ends the calls that the peer was waiting for or working on. A job isn't given to another worker,
-// since this one may have done it. Leaving twice is harmless.
-pub fn Relay.leave(edit self, edit tx: Tx, id: PeerId, now: MonotonicTime) {
+pub fn Relay.has_peer(self, id: PeerId) -> Bool { @peers.has(id) }
+
+// Ends one of the calls that a leaving peer was waiting for or working on, or removes the peer if
+// there are none. A job isn't given to another worker, since this one may have done it.
+pub fn Relay.step_out(edit self, edit tx: Tx, id: PeerId, now: MonotonicTime) {
   claim before Relay.tell(_, _, _, message, _) { message is not :answer(_, _, _) }
 
-  peer = @peers.get(id) else return
-  (calls, jobs, post) = (peer.calls.keys(), peer.jobs.keys(), peer.post)
-  for call in calls { @end_call(edit tx, call, :failed(:caller_left), now) }
-  for job in jobs {
+  edit peer = @peers.at_to_edit(id)
+  peer.cut_off()
+  (next_call, next_job, post) = (peer.calls.first(), peer.jobs.first(), peer.post)
+  if next_call is some(call) { return @end_call(edit tx, call, :failed(:caller_left), now) }
+  if next_job is some(job) {
     @remove_job(job)
-    @end_call(edit tx, job, :failed(:worker_left), now)
+    return @end_call(edit tx, job, :failed(:worker_left), now)
   }
 
   if post is some(Post { service, .. }) and @services.has(service) {
@@ -329,15 +335,13 @@ pub fn Relay.next_deadline(self) -> MonotonicTime {
   if @deadlines.first() is some((deadline, _)) { deadline } else { MonotonicTime.distant_future() }
 }
 
-// Ends some of the calls whose deadlines have passed, oldest deadline first.
-pub fn Relay.expire_calls(edit self, edit tx: Tx, now: MonotonicTime) {
+// If the earliest deadline has passed, this drops it, and ends its call if that's still open.
+pub fn Relay.expire_call(edit self, edit tx: Tx, now: MonotonicTime) {
   claim before Relay.tell(_, _, _, message, _) { message is not :answer(_, _, _) }
 
-  for _ in 0..max_expired_at_once {
-    if @next_deadline() > now { return }
-    (_, id) = @deadlines.pop() else panic("a deadline is due")
-    @end_call(edit tx, id, :failed(:timed_out), now)
-  }
+  if @next_deadline() > now { return }
+  (_, id) = @deadlines.pop() else panic("a deadline is due")
+  @end_call(edit tx, id, :failed(:timed_out), now)
 }
 
 fn Relay.offer_slot(edit self, edit tx: Tx, worker: PeerId, now: MonotonicTime) {
@@ -447,6 +451,9 @@ fn Peer.cut_off(edit self) {
   @outbox = Queue()
   @unsent_size = 0
 }
+
+// How much memory one more call could need, since the tables of open calls grow in jumps.
+pub fn Relay.next_growth(self) -> Int { growth_per_call * @calls.size() }
 
 // Frees memory at the cost of the peers that aren't keeping up. Otherwise it's the workers whose
 // replies don't fit that would lose their connections.

@@ -13,13 +13,13 @@ fn Bench.send(edit self, peer: PeerId, line: Str) {
 
 fn Bench.leave(edit self, peer: PeerId) {
   var tx = Tx.for_test()
-  @relay.leave(edit tx, peer, @now)
+  while @relay.has_peer(peer) { @relay.step_out(edit tx, peer, @now) }
 }
 
 fn Bench.wait(edit self, time: Duration) {
   var tx = Tx.for_test()
   @now += time
-  while @relay.next_deadline() <= @now { @relay.expire_calls(edit tx, @now) }
+  while @relay.next_deadline() <= @now { @relay.expire_call(edit tx, @now) }
 }
 
 fn Bench.receive(edit self, peer: PeerId) -> Text {

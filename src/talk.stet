@@ -25,7 +25,10 @@ pub const options: listener.Options = listener.Options {
 unique type Member { peer: PeerId } cleanup leave(peer)
 
 fn leave(peer: PeerId) {
-  shared_state.change(Shared, (state, tx) => state.leave(edit tx, peer, Clock.monotonic()))
+  now = Clock.monotonic()
+  while shared_state.read(Shared, state => state.has_peer(peer)) {
+    shared_state.change(Shared, (state, tx) => state.step_out(edit tx, peer, now))
+  }
 }
 
 pub fn handle_connection(edit connection: listener.Connection) {
@@ -98,7 +101,7 @@ fn has_output(peer: PeerId) -> Bool { shared_state.read(Shared, state => state.h
 
 fn apply_line(peer: PeerId, line: [u8]) fails Misuse {
   command = wire.parse_command(line) else fail Misuse.bad_line
-  is_short = not config.has_memory_for_growth()
+  is_short = not has_memory_for(0)
   shared_state.change(Shared, (state, tx) => {
     if state.is_cut_off(peer) { fail Misuse.too_slow }
     if is_short {
@@ -108,6 +111,11 @@ fn apply_line(peer: PeerId, line: [u8]) fails Misuse {
 
     state.apply(edit tx, peer, command, Clock.monotonic())
   })
+}
+
+// Whether the memory has room for this many bytes, besides what the next call could need.
+fn has_memory_for(bytes: Int) -> Bool {
+  config.has_memory_for_growth(bytes + shared_state.read(Shared, state => state.next_growth()))
 }
 
 // Fails each call that's still open at its deadline. It runs until it's canceled.
@@ -128,7 +136,9 @@ pub fn enforce_timeouts() {
 }
 
 fn expire_calls() {
-  shared_state.change(Shared, (state, tx) => state.expire_calls(edit tx, Clock.monotonic()))
+  while next_deadline() <= Clock.monotonic() and tasks.yield_now() {
+    shared_state.change(Shared, (state, tx) => state.expire_call(edit tx, Clock.monotonic()))
+  }
 }
 
 fn next_deadline() -> MonotonicTime { shared_state.read(Shared, state => state.next_deadline()) }
