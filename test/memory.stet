@@ -105,6 +105,15 @@ fn leave_when_full(port: net.Port) {
   check_recovery(port)
 }
 
+// A worker with many slots comes to empty a queue that has filled the memory.
+fn serve_when_full(port: net.Port) {
+  var caller = Client(port)
+  taken = fill_with_calls(edit caller, max_body_size, 10m)
+  var worker = new_worker(port, "s0")
+  for _ in 0..taken[0] { worker.send("reply {worker.receive_number("job")}") }
+  for _ in 0..taken[0] { _ = caller.receive_number("answer", at: 2) }
+}
+
 // The ways in which queued calls can end.
 type Relief = caller_leaves | timeouts | workers
 
@@ -147,6 +156,7 @@ fn main() {
   })
 
   with_small_relay(port => leave_when_full(port))
+  with_small_relay(port => serve_when_full(port))
   for body_size in [0, max_body_size] {
     for relief in Relief.all {
       Log.line("bodies of {body_size} bytes, and {relief.name}")
