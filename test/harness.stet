@@ -79,9 +79,9 @@ pub fn Client.ask(edit self, question: Str) -> List<Text> {
   }
 }
 
-pub fn new_worker(port: net.Port, service: Str) -> Client {
+pub fn new_worker(port: net.Port, service: Str, slots: Int = max_slots) -> Client {
   var worker = Client(port)
-  worker.send("serve {service} {max_slots}")
+  worker.send("serve {service} {slots}")
   check(worker.receive() == "serving {service}", "a worker wasn't taken on")
   worker
 }

@@ -2,7 +2,7 @@
 import exec
 import net
 import tasks
-import ./harness { Client, Relay, check, max_body_size, new_worker }
+import ./harness { Client, Relay, check, max_body_size, max_slots, new_worker }
 
 // This many of the largest bodies are more than the relay's memory.
 const too_many = 1100
@@ -114,8 +114,38 @@ fn serve_when_full(port: net.Port) {
   for _ in 0..taken[0] { _ = caller.receive_number("answer", at: 2) }
 }
 
+// The worker answers its jobs, up to `burst` in each write, and the caller keeps up.
+fn answer_all(edit caller: Client, edit worker: Client, count: Int, burst: Int, body_size: Size) {
+  body = "x".repeat(body_size)
+  var left = count
+  while left > 0 {
+    var jobs = List<Int>()
+    for _ in 0..min(left, burst) { jobs.push(worker.receive_number("job")) }
+    worker.send(jobs.map(job => "reply {job} :{body}").join("\n"))
+    for job in jobs {
+      check(caller.receive() == "answer t {job} :{body}", "a call didn't get its answer")
+    }
+
+    left -= jobs.size
+  }
+}
+
+// While the memory stays full, jobs that are unread don't count against a worker, and a burst of
+// replies doesn't count against their caller.
+fn keep_up_when_full(port: net.Port, job_size: Size) {
+  var caller = Client(port), worker = new_worker(port, "scan"), other = Client(port)
+  for _ in 0..200 {
+    caller.send("call t scan timeout=600000 :{"x".repeat(job_size)}")
+  }
+
+  caller.send("cast taken none")
+  check(caller.receive() == "accepted taken", "the calls weren't all taken")
+  _ = fill_with_calls(edit other, max_body_size, 10m)
+  answer_all(edit caller, edit worker, 200, 8, max_body_size)
+}
+
 // The ways in which queued calls can end.
-type Relief = caller_leaves | timeouts | workers
+type Relief = caller_leaves | timeouts | single_slots | many_slots
 
 // However the memory was filled and whatever empties it, each call that was taken gets its outcome,
 // nobody is dropped, and the relay takes calls again.
@@ -128,15 +158,10 @@ fn fill_and_relieve(port: net.Port, body_size: Size, relief: Relief) {
       check(caller.has_input_within(30s), "a call never timed out")
       check(caller.receive().ends_with(" timed_out"), "a call got the wrong outcome")
     }
-    :workers => for service, count in taken {
-      var worker = Client(port)
-      worker.send("serve s{service} 1")
-      check(worker.receive() == "serving s{service}", "a worker wasn't taken on")
-      for _ in 0..count {
-        job = worker.receive_number("job")
-        worker.send("reply {job}")
-        check(caller.receive_number("answer", at: 2) == job, "a call got the wrong answer")
-      }
+    :single_slots | :many_slots => for service, count in taken {
+      slots = if relief is :single_slots { 1 } else { max_slots }
+      var worker = new_worker(port, "s{service}", slots)
+      answer_all(edit caller, edit worker, count, min(slots, 8), body_size)
     }
   }
 
@@ -158,6 +183,7 @@ fn main() {
   with_small_relay(port => leave_when_full(port))
   with_small_relay(port => serve_when_full(port))
   for body_size in [0, max_body_size] {
+    with_small_relay(port => keep_up_when_full(port, body_size))
     for relief in Relief.all {
       Log.line("bodies of {body_size} bytes, and {relief.name}")
       with_small_relay(port => fill_and_relieve(port, body_size, relief))
