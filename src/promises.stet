@@ -48,7 +48,7 @@ spec fn is_given_at_most_once(id: CallId, history: History, calls: Table<CallId,
 spec fn is_as_ordered(id: CallId, history: History, calls: Table<CallId, Call>) -> Bool {
   call = calls.get(id) else return true
   Taken { peer, order } = history.taken.get(id) else return false
-  (call.body is none or call.body == order.body) and match call.caller {
+  (call.body is none or call.body?.value == order.body) and match call.caller {
     some(caller) => order.wants_answer and caller.peer == peer and caller.tag == order.tag
     none => not order.wants_answer
   }
@@ -63,7 +63,7 @@ spec fn is_meant_for_its_peer(told: Told, history: History) -> Bool {
       and told.peer == peer
       and tag == order.tag
       and order.wants_answer == (told.message is not :accepted(_))
-    :job(id, body) => told.about is none and history.taken.get(id)?.order.body == body
+    :job(id, body) => told.about is none and history.taken.get(id)?.order.body == body.value
     :serving(_) | :refused(_, _) => told.about is none
   }
 }

@@ -2,7 +2,7 @@
 // goes in its outbox, which its own connection sends.
 //
 // A change needs memory for all that it touches, and has to work when there's little left. So each
-// one ends at most one call.
+// one ends at most one call, and a queued body is shared and not copied on its way to a worker.
 import shared_state { KeyQueue, PriorityQueue, Queue, SharedState, Table, Tx, Visitor }
 import tasks
 import ./recorder { Recorder }
@@ -17,7 +17,7 @@ const max_calls_per_request = 10_000
 const max_waiting_calls = 10_000   // for each service
 const max_waiting_size = 64 << 20  // of those calls' bodies
 const max_outbox_size = 64 << 20
-const max_outbox_size_when_short = 256 << 10  // of memory
+const max_backlog_when_short = 256 << 10  // of memory
 
 const growth_per_call = 256       // in bytes, measured with some to spare
 const max_batch_size = 256 << 10  // about how much of an outbox is sent at a time
@@ -32,8 +32,9 @@ pub type PeerId = distinct Int
 
 // One connection. Any peer may make calls, and one that has a post is a worker too.
 data Peer {
-  outbox: Queue<Text> = Queue(),
+  outbox: Queue<Message> = Queue(),
   unsent_size: Size = 0,
+  backlog: Size = 0,  // the part of that which isn't jobs
   is_cut_off: Bool = false,  // for falling too far behind. Its connection is about to end.
   has_hung_up: Bool = false,  // Its connection ends once the outbox is empty.
   calls: KeyQueue<CallId> = KeyQueue(),  // those whose answers it's waiting for
@@ -70,7 +71,7 @@ data Call {
   service: Name,
   caller: Caller?,  // none for a cast
   deadline: MonotonicTime,
-  body: Body?,
+  body: Frozen<Body>?,
 }
 
 data Caller { peer: PeerId, tag: Name }
@@ -228,7 +229,8 @@ fn Relay.call(edit self, edit tx: Tx, peer: PeerId, order: Order, now: Monotonic
   caller: Caller? = if order.wants_answer { Caller { peer, tag: order.tag } } else { none }
   deadline = now + order.timeout
   @add_deadline(edit tx, deadline, id)
-  @calls.put(id, Call { request, service: order.service, caller, deadline, body: order.body })
+  body = Frozen.of(order.body)
+  @calls.put(id, Call { request, service: order.service, caller, deadline, body })
   @tallies.add_call(request)
   @history = proof_only(@history.with_call(id, peer, order))
   @forget_tag(peer, order)
@@ -376,7 +378,7 @@ fn Relay.start_job(edit self, edit tx: Tx, id: CallId, worker: PeerId, now: Mono
   claim every other: CallId { @calls.has(other) == (old @calls).has(other) }
 
   body = @calls.at_to_edit(id).body.take() else panic("a waiting call has its body")
-  @services.at_to_edit(@calls.at(id).service).dequeue(id, body)
+  @services.at_to_edit(@calls.at(id).service).dequeue(id, body.value)
   request = @calls.at(id).request
   @recorder.note(request, id, :started, now)
   @jobs.put(id, Job { request, worker })
@@ -424,7 +426,7 @@ fn Relay.end_call(edit self, edit tx: Tx, id: CallId, ending: Ending, now: Monot
   }
 
   if call.body is some(body) {
-    @services.at_to_edit(call.service).dequeue(id, body)
+    @services.at_to_edit(call.service).dequeue(id, body.value)
     @dispatch(edit tx, call.service, now)
   }
 }
@@ -434,14 +436,14 @@ fn Relay.tell(edit self, edit tx: Tx, id: PeerId, message: Message, about: Proof
   claim identical(@history, (old @history).with_message(id, message, about))
   claim (old @peers).get(id) is some(was)
     and @peers.get(id) is some(told)
-    and (told.is_cut_off or told.outbox.get(was.outbox.size()) == message.line())
+    and (told.is_cut_off or told.outbox.get(was.outbox.size()) == message)
 
   @history = proof_only(@history.with_message(id, message, about))
   edit peer = @peers.at_to_edit(id)
   if peer.is_cut_off { return }
-  line = message.line()
-  peer.unsent_size += line.size
-  peer.outbox.push_back(line)
+  peer.unsent_size += message.size()
+  peer.backlog += backlog_size(message)
+  peer.outbox.push_back(message)
   if peer.unsent_size > max_outbox_size { peer.cut_off() }
   tx.wake_all(output_for(id))
 }
@@ -450,6 +452,12 @@ fn Peer.cut_off(edit self) {
   @is_cut_off = true
   @outbox = Queue()
   @unsent_size = 0
+  @backlog = 0
+}
+
+// A worker can be given many jobs at once, however well it keeps up, and they take no new memory.
+fn backlog_size(message: Message) -> Size {
+  if message is :job(_, _) { 0 } else { message.size() }
 }
 
 // How much memory one more call could need, since the tables of open calls grow in jumps.
@@ -458,7 +466,7 @@ pub fn Relay.next_growth(self) -> Int { growth_per_call * @calls.size() }
 // Frees memory at the cost of the peers that aren't keeping up. Otherwise it's the workers whose
 // replies don't fit that would lose their connections.
 pub fn Relay.drop_backlogs(edit self) {
-  for id in @peers.keys_where((_, peer) => peer.unsent_size > max_outbox_size_when_short) {
+  for id in @peers.keys_where((_, peer) => peer.backlog > max_backlog_when_short) {
     @peers.at_to_edit(id).cut_off()
   }
 }
@@ -486,8 +494,12 @@ pub fn Relay.take_output(edit self, id: PeerId) -> Text fails Misuse {
   edit peer = @peers.at_to_edit(id)
   if peer.is_cut_off { fail :too_slow }
   var batch = ""
-  while batch.size < max_batch_size and peer.outbox.pop_front() is some(line) { batch.add(line) }
-  peer.unsent_size -= batch.size
+  while batch.size < max_batch_size and peer.outbox.pop_front() is some(message) {
+    batch.add(message.line())
+    peer.unsent_size -= message.size()
+    peer.backlog -= backlog_size(message)
+  }
+
   batch
 }
 

@@ -270,7 +270,7 @@ test "each call gets one outcome, its own, and nothing is left behind" (steps: L
 
     // Nothing adds up against a peer that stays connected.
     peer = bench.relay.peers.at(client.id)
-    expect peer.calls.is_empty() and peer.unsent_size == 0
+    expect peer.calls.is_empty() and peer.unsent_size == 0 and peer.backlog == 0
   }
 
   // However a request went, its calls can be rebuilt.

@@ -111,6 +111,9 @@ fn apply_line(peer: PeerId, line: [u8]) fails Misuse {
 
     state.apply(edit tx, peer, command, Clock.monotonic())
   })
+
+  // Let what that caused be sent, or a burst of replies would pass for their caller's backlog.
+  if is_short { _ = tasks.sleep(0s) }
 }
 
 // Whether the memory has room for this many bytes, besides what the next call could need.

@@ -92,16 +92,25 @@ pub type Message =
   | serving(service: Name)
   | accepted(tag: Name)
   | refused(tag: Name, reason: Refusal)
-  | job(id: CallId, body: Body)
+  | job(id: CallId, body: Frozen<Body>)
   | answer(tag: Name, request: CallId, body: Body)
   | failed(tag: Name, request: CallId, reason: Failure)
+
+// About how many bytes it takes, to hold or to send.
+pub fn Message.size(self) -> Size {
+  64 + match self {
+    :job(_, body) => body.value.size
+    :answer(_, _, body) => body.size
+    else => 0
+  }
+}
 
 pub fn Message.line(self) -> Text {
   match self {
     :serving(service) => "serving {service}\n"
     :accepted(tag) => "accepted {tag}\n"
     :refused(tag, reason) => "refused {tag} {reason.name}\n"
-    :job(id, body) => "job {Int(id)} :{body}\n"
+    :job(id, body) => "job {Int(id)} :{body.value}\n"
     :answer(tag, request, body) => "answer {tag} {Int(request)} :{body}\n"
     :failed(tag, request, reason) => "failed {tag} {Int(request)} {reason.name}\n"
   }
