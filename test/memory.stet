@@ -168,6 +168,11 @@ fn fill_and_relieve(port: net.Port, body_size: Size, relief: Relief) {
   check_recovery(port)
 }
 
+// The requests that would be kept for observers are more than the memory holds.
+fn fill_history(port: net.Port) {
+  for _ in 0..25 { _ = harness.run_widest_request(port) }
+}
+
 fn with_small_relay<E>(run: fn(net.Port) fails E) {
   relay = Relay.start([exec.EnvVar { name: "STET_MEMORY", value: "64M" }])
   run(relay.port)
@@ -182,6 +187,7 @@ fn main() {
 
   with_small_relay(port => leave_when_full(port))
   with_small_relay(port => serve_when_full(port))
+  with_small_relay(port => fill_history(port))
   for body_size in [0, max_body_size] {
     with_small_relay(port => keep_up_when_full(port, body_size))
     for relief in Relief.all {
