@@ -92,14 +92,19 @@ pub fn check(is_right: Bool, problem: Str) {
   panic("a check failed")
 }
 
+// The job makes `count` calls at once, which the spoke answers.
+pub fn fan_out(edit hub: Client, job: Int, edit spoke: Client, service: Str, count: Int) {
+  for tag in 0..count { hub.send("call t{tag} {service} for={job}") }
+  for _ in 0..count { spoke.send("reply {spoke.receive_number("job")}") }
+  for _ in 0..count { _ = hub.receive_number("answer", at: 2) }
+}
+
 // One job makes all the other calls at once. Returns the request's number.
 pub fn run_widest_request(port: net.Port) -> Int {
   var caller = Client(port), hub = new_worker(port, "hub"), spoke = new_worker(port, "spoke")
   caller.send("call t hub")
   job = hub.receive_number("job")
-  for tag in 1..max_calls { hub.send("call t{tag} spoke for={job}") }
-  for _ in 1..max_calls { spoke.send("reply {spoke.receive_number("job")}") }
-  for _ in 1..max_calls { _ = hub.receive_number("answer", at: 2) }
+  fan_out(edit hub, job, edit spoke, "spoke", max_calls - 1)
   hub.send("reply {job}")
   caller.receive_number("answer", at: 2)
 }

@@ -2,13 +2,14 @@
 import exec
 import net
 import tasks
-import ./harness { Client, Relay, check, max_body_size, max_slots, new_worker }
+import ./harness { Client, Relay, check, fan_out, max_body_size, max_calls, max_slots, new_worker }
 
 // This many of the largest bodies are more than the relay's memory.
 const too_many = 1100
 
 // The queues of this many services can hold more calls than the memory can.
 const service_count = 10
+const longest_name: Text = "s".repeat(64)
 
 // Queued casts fill the memory. New calls are refused until a worker takes those, and nothing that
 // the relay had taken is lost.
@@ -168,31 +169,70 @@ fn fill_and_relieve(port: net.Port, body_size: Size, relief: Relief) {
   check_recovery(port)
 }
 
-// The requests that would be kept for observers are more than the memory holds.
-fn fill_history(port: net.Port) {
-  for _ in 0..25 { _ = harness.run_widest_request(port) }
+// The requests that would be kept for observers are more than the memory holds. No call suffers for
+// that, and the latest request can still be looked up.
+fn fill_history(relay: Relay, calls_each: Int) {
+  var caller = Client(relay.port), hub = new_worker(relay.port, "hub")
+  var spoke = new_worker(relay.port, longest_name), job = 0
+  for _ in 0..250_000 / calls_each {
+    caller.send("call t hub")
+    job = hub.receive_number("job")
+    fan_out(edit hub, job, edit spoke, longest_name, calls_each - 1)
+    hub.send("reply {job}")
+    check(caller.receive_number("answer", at: 2) == job, "a call got the wrong answer")
+  }
+
+  var observer = Client(relay.tap_port)
+  check(observer.ask("blame {job}")[0].starts_with("requests 1 "), "the latest request wasn't kept")
 }
 
-fn with_small_relay<E>(run: fn(net.Port) fails E) {
+type Ending = answered | timed_out | worker_left
+
+// The largest request ends when there's no memory to keep it. Its caller gets the outcome anyway,
+// and a watcher learns that it missed something.
+fn end_when_full(relay: Relay, ending: Ending) {
+  var caller = Client(relay.port), hub = new_worker(relay.port, "hub"), other = Client(relay.port)
+  var spoke = new_worker(relay.port, longest_name), observer = Client(relay.tap_port)
+  _ = observer.ask("watch 0")
+  caller.send("call t hub timeout={if ending is :timed_out { 8000 } else { 600_000 }}")
+  job = hub.receive_number("job")
+  fan_out(edit hub, job, edit spoke, longest_name, max_calls - 1)
+  _ = fill_with_calls(edit other, max_body_size, 10m)
+  match ending {
+    :answered => hub.send("reply {job}")
+    :timed_out => {}
+    :worker_left => hub.leave()
+  }
+
+  outcome = if ending is :answered { "answer t {job} :" } else { "failed t {job} {ending.name}" }
+  check(caller.has_input_within(30s) and caller.receive() == outcome, "a call lost its outcome")
+  check(observer.receive() == "missed 1", "a watcher wasn't told what it missed")
+  other.leave()
+  check_recovery(relay.port)
+}
+
+fn with_small_relay<E>(run: fn(Relay) fails E) {
   relay = Relay.start([exec.EnvVar { name: "STET_MEMORY", value: "64M" }])
-  run(relay.port)
+  run(relay)
   relay.stop()
 }
 
 fn main() {
-  with_small_relay(port => {
-    fill_queues(port)
-    fill_outbox(port)
+  with_small_relay(relay => {
+    fill_queues(relay.port)
+    fill_outbox(relay.port)
   })
 
-  with_small_relay(port => leave_when_full(port))
-  with_small_relay(port => serve_when_full(port))
-  with_small_relay(port => fill_history(port))
+  with_small_relay(relay => leave_when_full(relay.port))
+  with_small_relay(relay => serve_when_full(relay.port))
   for body_size in [0, max_body_size] {
-    with_small_relay(port => keep_up_when_full(port, body_size))
+    with_small_relay(relay => keep_up_when_full(relay.port, body_size))
     for relief in Relief.all {
       Log.line("bodies of {body_size} bytes, and {relief.name}")
-      with_small_relay(port => fill_and_relieve(port, body_size, relief))
+      with_small_relay(relay => fill_and_relieve(relay.port, body_size, relief))
     }
   }
+
+  for ending in Ending.all { with_small_relay(relay => end_when_full(relay, ending)) }
+  for calls_each in [40, max_calls] { with_small_relay(relay => fill_history(relay, calls_each)) }
 }
