@@ -26,6 +26,7 @@ pub type Recorder {
   kept_order: Queue<CallId> = Queue(),  // by when they finished
   kept_calls: Size = 0,
   dropped_count: Size = 0,
+  pub readonly is_paused: Bool = false,  // for lack of memory. Nothing is kept while it is.
 }
 
 pub fn Recorder.new(keep_from: Duration) -> Recorder { Recorder { keep_from } }
@@ -71,10 +72,15 @@ pub fn Recorder.finish(edit self, edit tx: Tx, id: CallId, now: MonotonicTime) {
   recording = @open.get(id) else return
   total = now - recording.began
   if total >= @keep_from {
-    var events = List<Event>()
-    events.reserve(recording.events.size())
-    recording.events.each(event => events.push(event))
-    @keep(Request { id, total: total.micros(), call_count: recording.call_count, events })
+    if @is_paused {
+      @dropped_count += 1
+    } else {
+      var events = List<Event>()
+      events.reserve(recording.events.size())
+      recording.events.each(event => events.push(event))
+      @keep(Request { id, total: total.micros(), call_count: recording.call_count, events })
+    }
+
     tx.wake_all(request_kept)
   }
 
@@ -86,12 +92,23 @@ fn Recorder.keep(edit self, take request: Request) {
   @kept_calls += request.call_count
   @kept_order.push_back(id)
   @kept.put(id, Frozen.of(request))
-  while @kept_order.size() > max_kept_requests or @kept_calls > max_kept_calls {
-    oldest = @kept_order.pop_front() else panic("something is kept")
-    @kept_calls -= @kept.at(oldest).call_count
-    @kept.remove(oldest)
-    @dropped_count += 1
-  }
+  while @kept_order.size() > max_kept_requests or @kept_calls > max_kept_calls { @drop_oldest() }
+}
+
+fn Recorder.drop_oldest(edit self) {
+  oldest = @kept_order.pop_front() else panic("something is kept")
+  @kept_calls -= @kept.at(oldest).call_count
+  @kept.remove(oldest)
+  @dropped_count += 1
+}
+
+// Without room, this drops the oldest request, or pauses if there's none left. With room, it ends
+// a pause. Returns whether it dropped one.
+pub fn Recorder.adjust_to(edit self, has_room: Bool) -> Bool {
+  @is_paused = not has_room and @kept_order.is_empty()
+  if has_room or @is_paused { return false }
+  @drop_oldest()
+  true
 }
 
 pub fn Recorder.find(self, id: CallId) -> Frozen<Request>? { copy (try @kept.get(id)) }

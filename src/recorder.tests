@@ -44,3 +44,17 @@ test "a page counts what was dropped before it, and leaves out fast requests" {
   expect recorder.page(0, 2, 0s).requests.is_empty() and recorder.page(0, 2, 0s).next == 3
   expect recorder.page(3, recorder.kept_count(), 0s).next == 3 + max_page_size
 }
+
+test "without room, requests are dropped oldest first, and then new ones count as missed" {
+  var recorder = Recorder(0s)
+  for number in 0..2 { recorder.record(number, 1ms) }
+  expect recorder.adjust_to(false)
+  expect not recorder.has(0) and recorder.has(1)
+
+  while recorder.adjust_to(false) {}
+  recorder.record(2, 1ms)
+  expect not recorder.adjust_to(true)
+  recorder.record(3, 1ms)
+  page = recorder.page(0, recorder.kept_count(), 0s)
+  expect page.missed == 3 and page.requests.map(request => Int(request.id)) == [3]
+}

@@ -471,6 +471,8 @@ pub fn Relay.drop_backlogs(edit self) {
   }
 }
 
+pub fn Relay.adjust_recorder(edit self, has_room: Bool) -> Bool { @recorder.adjust_to(has_room) }
+
 // Says that no more commands will come from the peer.
 pub fn Relay.hang_up(edit self, edit tx: Tx, peer: PeerId) {
   @peers.at_to_edit(peer).has_hung_up = true

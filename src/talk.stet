@@ -9,6 +9,7 @@ import ./tap { Turns }
 import ./wire { Misuse }
 
 const write_timeout = 30s
+const memory_to_keep_request = 8 << 20  // for the largest, which is copied twice as it ends
 
 pub const options: listener.Options = listener.Options {
   shutdown_timeout: 4s,
@@ -27,6 +28,7 @@ unique type Member { peer: PeerId } cleanup leave(peer)
 fn leave(peer: PeerId) {
   now = Clock.monotonic()
   while shared_state.read(Shared, state => state.has_peer(peer)) {
+    make_room()
     shared_state.change(Shared, (state, tx) => state.step_out(edit tx, peer, now))
   }
 }
@@ -101,6 +103,7 @@ fn has_output(peer: PeerId) -> Bool { shared_state.read(Shared, state => state.h
 
 fn apply_line(peer: PeerId, line: [u8]) fails Misuse {
   command = wire.parse_command(line) else fail Misuse.bad_line
+  make_room()
   is_short = not has_memory_for(0)
   shared_state.change(Shared, (state, tx) => {
     if state.is_cut_off(peer) { fail Misuse.too_slow }
@@ -119,6 +122,16 @@ fn apply_line(peer: PeerId, line: [u8]) fails Misuse {
 // Whether the memory has room for this many bytes, besides what the next call could need.
 fn has_memory_for(bytes: Int) -> Bool {
   config.has_memory_for_growth(bytes + shared_state.read(Shared, state => state.next_growth()))
+}
+
+// What's kept for observers gives way to the traffic. Call this before a change that can end a
+// call.
+fn make_room() {
+  loop {
+    has_room = has_memory_for(memory_to_keep_request)
+    if has_room and not shared_state.read(Shared, state => state.recorder.is_paused) { return }
+    if not shared_state.change(Shared, (state, _) => state.adjust_recorder(has_room)) { return }
+  }
 }
 
 // Fails each call that's still open at its deadline. It runs until it's canceled.
@@ -140,6 +153,7 @@ pub fn enforce_timeouts() {
 
 fn expire_calls() {
   while next_deadline() <= Clock.monotonic() and tasks.yield_now() {
+    make_room()
     shared_state.change(Shared, (state, tx) => state.expire_call(edit tx, Clock.monotonic()))
   }
 }
