@@ -9,6 +9,7 @@ import ./tap { Turns }
 import ./wire { Misuse }
 
 const write_timeout = 30s
+const max_burst_size = 16 << 10
 const memory_to_keep_request = 8 << 20  // for the largest, which is copied twice as it ends
 
 pub const options: listener.Options = listener.Options {
@@ -74,9 +75,18 @@ fn listen_to(edit connection: listener.Connection, peer: PeerId) -> Parting {
 }
 
 fn apply_lines(edit connection: listener.Connection, peer: PeerId) -> never {
+  var burst_size = 0
   loop {
     connection.mark_idle()
-    apply_line(peer, connection.read_line(wire.max_line_size))
+    line = connection.read_line(wire.max_line_size)
+    apply_line(peer, line)
+
+    // Let the writers catch up, or a burst of replies would pass for their caller's backlog.
+    burst_size += line.size
+    if burst_size >= max_burst_size {
+      _ = tasks.sleep(0s)
+      burst_size = 0
+    }
 
     // A worker may go hours without a job. TCP keepalive drops one that's dead.
     connection.idle_timeout = forever
@@ -114,9 +124,6 @@ fn apply_line(peer: PeerId, line: [u8]) fails Misuse {
 
     state.apply(edit tx, peer, command, Clock.monotonic())
   })
-
-  // Let what that caused be sent, or a burst of replies would pass for their caller's backlog.
-  if is_short { _ = tasks.sleep(0s) }
 }
 
 // Whether the memory has room for this many bytes, besides what the next call could need.

@@ -124,7 +124,8 @@ fn answer_all(edit caller: Client, edit worker: Client, count: Int, burst: Int, 
     for _ in 0..min(left, burst) { jobs.push(worker.receive_number("job")) }
     worker.send(jobs.map(job => "reply {job} :{body}").join("\n"))
     for job in jobs {
-      check(caller.receive() == "answer t {job} :{body}", "a call didn't get its answer")
+      line = caller.receive()
+      check(line == "answer t {job} :{body}", "call {job} got {line.first_bytes(80)}")
     }
 
     left -= jobs.size
