@@ -170,12 +170,11 @@ fn fill_and_relieve(port: net.Port, body_size: Size, relief: Relief) {
   check_recovery(port)
 }
 
-// The requests that would be kept for observers are more than the memory holds. No call suffers for
-// that, and the latest request can still be looked up.
-fn fill_history(relay: Relay, calls_each: Int) {
-  var caller = Client(relay.port), hub = new_worker(relay.port, "hub")
-  var spoke = new_worker(relay.port, longest_name), job = 0
-  for _ in 0..250_000 / calls_each {
+// Runs requests that have this many calls each, and returns the number of the last.
+fn run_requests(port: net.Port, count: Int, calls_each: Int) -> Int {
+  var caller = Client(port), hub = new_worker(port, "hub")
+  var spoke = new_worker(port, longest_name), job = 0
+  for _ in 0..count {
     caller.send("call t hub")
     job = hub.receive_number("job")
     fan_out(edit hub, job, edit spoke, longest_name, calls_each - 1)
@@ -183,8 +182,22 @@ fn fill_history(relay: Relay, calls_each: Int) {
     check(caller.receive_number("answer", at: 2) == job, "a call got the wrong answer")
   }
 
-  var observer = Client(relay.tap_port)
-  check(observer.ask("blame {job}")[0].starts_with("requests 1 "), "the latest request wasn't kept")
+  job
+}
+
+// The requests that would be kept for observers are more than the memory holds, and then observers
+// ask about the latest and stop reading. No call suffers for either.
+fn fill_history(relay: Relay, calls_each: Int) {
+  latest = run_requests(relay.port, 250_000 / calls_each, calls_each)
+  var observers = List<Client>()
+  for _ in 0..5 { observers.push(Client(relay.tap_port)) }
+  for edit observer in observers {
+    observer.send("tree {latest}\n".repeat(20))
+    check(observer.receive().starts_with("request {latest} "), "the latest request wasn't kept")
+  }
+
+  _ = tasks.sleep(1s)
+  _ = run_requests(relay.port, 3, max_calls)
 }
 
 type Ending = answered | timed_out | worker_left
@@ -212,8 +225,8 @@ fn end_when_full(relay: Relay, ending: Ending) {
   check_recovery(relay.port)
 }
 
-fn with_small_relay<E>(run: fn(Relay) fails E) {
-  relay = Relay.start([exec.EnvVar { name: "STET_MEMORY", value: "64M" }])
+fn with_small_relay<E>(memory: Setting = "64M", run: fn(Relay) fails E) {
+  relay = Relay.start([exec.EnvVar { name: "STET_MEMORY", value: memory }])
   run(relay)
   relay.stop()
 }
@@ -235,5 +248,9 @@ fn main() {
   }
 
   for ending in Ending.all { with_small_relay(relay => end_when_full(relay, ending)) }
-  for calls_each in [40, max_calls] { with_small_relay(relay => fill_history(relay, calls_each)) }
+
+  // This memory has room for five observers.
+  for calls_each in [40, max_calls] {
+    with_small_relay(memory: "80M", relay => fill_history(relay, calls_each))
+  }
 }
