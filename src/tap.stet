@@ -45,14 +45,17 @@ pub fn handle_connection(edit connection: listener.Connection) {
   var watch: Watch? = none
   loop {
     line = next_line(edit connection, watch)
+
+    // An observer may leave this unread for long. It's frozen so that it counts as long-lived
+    // memory, which the relay makes room for by keeping fewer requests.
     output = semaphore.with_permit(
       Turns,
-      () => take_turn(line, edit watch),
+      () => Frozen.of(take_turn(line, edit watch)),
     ) catch tasks.CancelReason(_) {
       fail listener.EndReason.aborted
     }
 
-    connection.send(output)
+    connection.send(output.value)
     connection.flush()
     _ = tasks.sleep(turn_pause)
   }
