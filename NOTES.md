@@ -9,6 +9,17 @@
   as it ends, since only then does it have a critical path. Every call has a timeout, so it does end.
 - **Who may connect?** The spec has no sign-in, so there is none: whoever reaches the relay can call
   or serve any name. Observers have a port of their own, and never see what a call or an answer says.
+- **Should job numbers stay unique across a restart?** They begin at 1 again. A worker that
+  reconnects and replies to an old job, which README.md forbids, may answer someone else's call.
+  Numbering from the clock would stop that, at the price of long numbers.
+- **What would a faster service have saved on a call that timed out?** The estimate says nothing,
+  even for 100% of a service that has all the blame. It could count that time, or say "unknown".
+- **Who is to blame for a wait that ends in a cancel?** The caller is, for all of it. Blaming the
+  canceled call would be fairer to a caller that gave up, and less fair to the loser of a race.
+- **Should anyone hear that a cast was dropped?** One that no worker takes by its timeout is lost
+  after it was `accepted`. Only the tap's `tree` can show that, and only if its request was open.
+- **Should a worker be able to retire?** Each reply frees a slot, which is filled at once. So a
+  worker can't leave a busy service without failing some calls. That would take a new command.
 
 ## Rules that must always hold
 1. The pieces of a request's critical path add up exactly to its total time, and no moment is

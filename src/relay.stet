@@ -34,9 +34,9 @@ pub type PeerId = distinct Int
 data Peer {
   outbox: Queue<Message> = Queue(),
   unsent_size: Size = 0,
-  backlog: Size = 0,  // the part of that which isn't jobs
-  is_cut_off: Bool = false,  // for falling too far behind. Its connection is about to end.
-  has_hung_up: Bool = false,  // Its connection ends once the outbox is empty.
+  backlog: Size = 0,                     // the part of that which isn't jobs
+  is_cut_off: Bool = false,              // for falling too far behind, or because it's leaving
+  has_hung_up: Bool = false,             // Its connection ends once the outbox is empty.
   calls: KeyQueue<CallId> = KeyQueue(),  // those whose answers it's waiting for
   post: Post? = none,
   jobs: KeyQueue<CallId> = KeyQueue(),
