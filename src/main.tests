@@ -241,6 +241,79 @@ test "an observer asks what a faster service would have saved" {
   })
 }
 
+// The time in a field such as `work=1.250`, in microseconds.
+fn micros(line: Str, field: Str) -> Int {
+  (_, rest) = line.cut_text(" {field}=")
+  rest?.cut(' ').0.replace(".", "").to_int() else panic("no such field")
+}
+
+// The service's queueing and work together in request 1, in microseconds.
+fn blame_of(service: Str) -> Int {
+  reply = send("observer", "blame 1\n")
+  line = reply.lines().first_where(each => each.starts_with("blame {service} ")) else return 0
+  micros(line, "queue") + micros(line, "work")
+}
+
+fn what_if(question: Str) -> Text { copy send("observer", "whatif {question}\n").lines()[1] }
+
+// Plays request 1, in which quote gives up on fraud after 300 ms.
+fn play_timeout() {
+  serve("quote")
+  _ = send("ann", "call q quote\n")
+  _ = send("quote", "call f fraud for=1 timeout=300\n")
+  wait(200ms)
+  expect send("quote", "reply 1\n") == "failed f 1 timed_out\n"
+}
+
+test "an estimate says how much it leaves out for a call that timed out" {
+  with_relay(() => {
+    if each(true, false) { serve("fraud") }
+    play_timeout()
+    expect blame_of("fraud") == 300_000
+    for percent in [0, 50, 100] {
+      expect what_if("1 fraud {percent}")
+        == "whatif fraud {percent} saves=0.000 with_queue=0.000 unknown=300.000"
+    }
+
+    expect not what_if("1 quote 100").contains("unknown")
+  })
+}
+
+test "all of the blame is unknown in a request that timed out, even for an answered call" {
+  with_relay(() => {
+    serve("quote")
+    serve("fraud")
+    _ = send("ann", "call q quote timeout=400\n")
+    _ = send("quote", "call f fraud for=1\n")
+    wait(100ms)
+    _ = send("fraud", "reply 2\n")
+    expect receive("ann") == "failed q 1 timed_out\n"
+    for service in ["quote", "fraud"] {
+      line = what_if("1 {service} 100")
+      expect line.starts_with("whatif {service} 100 saves=0.000 with_queue=0.000 unknown=")
+      expect micros(line, "unknown") == blame_of(service) and blame_of(service) > 150_000
+    }
+  })
+}
+
+test "what's unknown is added up over the requests, and a cast adds nothing to it" {
+  with_relay(() => {
+    serve("fraud", slots: 2)
+    serve("audit")
+    play_timeout()
+    _ = send("ann", "call q quote\n")
+    called = send_at("quote", "cast a audit for=3\ncall f fraud for=3\n")
+    answered = send_at("fraud", "reply 5\n")
+    _ = send("quote", "reply 3\n")
+
+    fraud = what_if("all fraud 100")
+    expect shows(fraud, "whatif fraud 100 ", "saves", answered - called)
+    expect shows(fraud, "whatif fraud 100 ", "with_queue", answered - called)
+    expect fraud.ends_with(" unknown=300.000")
+    expect what_if("all audit 100") == "whatif audit 100 saves=0.000 with_queue=0.000"
+  })
+}
+
 test "a watcher hears of each slow request as it ends, until it stops watching" {
   with_relay(() => {
     expect send("observer", "watch 500\n") == "watching 500.000\nend\n"
