@@ -1,4 +1,5 @@
-import ./stories { events_of, trace_of }
+import ./stories { Turn, events_of, random_events, trace_of }
+import ./trace { Event }
 
 // Rates and fraud are called together, fraud calls maps, and nobody waits for the audit.
 const quote =
@@ -30,13 +31,15 @@ test "a tree shows every call under its caller, with its blame" {
   ]
 }
 
-fn request_of(story: Str) -> Frozen<Request> {
-  rebuilt = trace_of(story)
+fn request_of(story: Str) -> Frozen<Request> { request_with(events_of(story)) }
+
+fn request_with(events: List<Event>) -> Frozen<Request> {
+  rebuilt = trace.reconstruct(events)
   Frozen.of(Request {
     id: rebuilt.calls[0].id,
     total: rebuilt.total(),
     call_count: rebuilt.calls.size,
-    events: events_of(story),
+    events,
   })
 }
 
@@ -68,4 +71,35 @@ test "a watcher is told what it missed before what's new" {
 test "an estimate is added up over the requests, without the queue and with it" {
   expect what_if([request_of(quote), request_of(lookup)], "maps", 50)
     == "requests 2 total=21.001\nwhatif maps 50 saves=5.250 with_queue=5.500\n"
+}
+
+// The time in a field such as `blame=1.250`, in microseconds.
+fn micros(line: Str, field: Str) -> Int? {
+  (try line.trim().cut_text(" {field}=").1).cut(' ').0.replace(".", "").to_int()
+}
+
+type Service = Int where 0 <= it < 3
+
+test "an estimate gives as unknown just what the tree blames in and under unanswered calls" (
+  turns: List<Turn>,
+  is_answered: Bool,
+  number: Service,
+  percent: Percent,
+) {
+  request = request_with(random_events(turns, is_answered))
+  service = "s{number}"
+  var unanswered = Set<Text>(), blamed = 0, unknown = 0
+  for line in tree(request.trace()).lines()[1..] {
+    ["call", id, name, _, outcome, caller, ..] = line.words().list() else panic("not a call")
+    is_unknown = outcome != "answered" or unanswered.has(caller)
+    if is_unknown { unanswered.add("for={id}") }
+    if name != service { continue }
+    own = micros(line, "blame") else panic("no blame")
+    blamed += own
+    if is_unknown { unknown += own }
+  }
+
+  reply = what_if([request], service, percent)
+  expect micros(reply, "unknown") == if unknown > 0 { unknown } else { none }
+  expect (micros(reply, "with_queue") else panic("no estimate")) + unknown <= blamed
 }
