@@ -31,6 +31,11 @@ test "so does a call whose worker left" {
   expect saved("{begin}, 130 leave 2, 140 answer 1", "rates", 90) == 0
 }
 
+test "a call's blame is unknown however it went unanswered" {
+  story = "{begin}, 130 {each("timeout", "leave")} 2, 140 answer 1"
+  expect unknown(trace_of(story), "rates") == 120 and unknown(trace_of(story), "quote") == 0
+}
+
 type Service = Int where 0 <= it < 3
 
 test "a saving is never negative, or more than the service's blame" (

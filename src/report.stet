@@ -84,20 +84,22 @@ pub fn blame_by_service(requests: [Frozen<Request>]) -> Text {
 
 // The relay can't tell whether a faster service would have had a shorter queue, so this says both.
 pub fn what_if(requests: [Frozen<Request>], service: Str, percent: Percent) -> Text {
-  var saved = 0, with_queue = 0
+  var saved = 0, with_queue = 0, unknown = 0
   for request in requests {
     rebuilt = request.trace()
     saved += estimate.saving(rebuilt, Speedup { service, percent, cuts_queue: false })
     with_queue += estimate.saving(rebuilt, Speedup { service, percent, cuts_queue: true })
+    unknown += estimate.unknown(rebuilt, service)
   }
 
-  "{totals(requests)}whatif {service} {percent} {savings(saved, with_queue)}\n"
+  "{totals(requests)}whatif {service} {percent} {savings(saved, with_queue, unknown)}\n"
 }
 
-fn savings(saved: Int, with_queue: Int) -> Text {
-  proved require saved >= 0 and with_queue >= 0  // `ms` would panic otherwise.
+fn savings(saved: Int, with_queue: Int, unknown: Int) -> Text {
+  proved require saved >= 0 and with_queue >= 0 and unknown >= 0  // `ms` would panic otherwise.
 
-  "saves={ms(saved)} with_queue={ms(with_queue)}"
+  text = "saves={ms(saved)} with_queue={ms(with_queue)}"
+  if unknown > 0 { "{text} unknown={ms(unknown)}" } else { text }
 }
 
 fn totals(requests: [Frozen<Request>]) -> Text {

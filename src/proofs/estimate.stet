@@ -47,7 +47,8 @@ proof fn limit_by_parts(trace: Trace, speedup: Speedup, job: Size, until: Micros
   require job < trace.calls.size and trace.calls[job].started <= until
 
   spec call = trace.calls[job]
-  spec percent = if call.service == speedup.service { speedup.percent } else { 0 }
+  spec is_cut = call.service == speedup.service and is_known(trace.calls, job)
+  spec percent = if is_cut { speedup.percent } else { 0 }
   claim limit(trace, speedup, job, until)
     == match last_answer(trace.calls, job, until, trace.calls.size) {
       some(last) => limit(trace, speedup, job, trace.calls[last].sent)
@@ -80,9 +81,21 @@ proof fn cut_of_one(trace: Trace, speedup: Speedup, piece: Piece) {
   require piece.call < trace.calls.size and piece.from <= piece.to
 
   spec is_cut = trace.calls[piece.call].service == speedup.service
+    and is_known(trace.calls, piece.call)
     and (piece.phase is :work or speedup.cuts_queue)
   claim cut_of(trace, speedup, unless_empty(piece))
     == if is_cut { (piece.to - piece.from) * speedup.percent } else { 0 }
+}
+
+proof fn blame_by_parts(trace: Trace, pieces: [Piece], service: Text) {
+  require every piece in pieces { piece.from < piece.to }
+
+  spec queue = known_time(trace, pieces, service, :queue)
+  spec work = known_time(trace, pieces, service, :work)
+  claim 0 <= queue <= time_of(trace, pieces, service, :queue)
+  claim 0 <= work <= time_of(trace, pieces, service, :work)
+  claim queue + work + unknown_time(trace, pieces, service)
+    == time_of(trace, pieces, service, :queue) + time_of(trace, pieces, service, :work)
 }
 
 proof fn limit_is_never_negative(trace: Trace, speedup: Speedup, job: Size, until: Micros) {
