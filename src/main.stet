@@ -23,6 +23,9 @@ claim before estimate.saving(_, _) inside tap.off_core { true }
 // Only an observer whose turn it is gets that far.
 claim before tap.off_core(_) inside semaphore.with_permit { true }
 
+// It's only ever one observer's turn, since there's one semaphore, and it has one permit.
+claim before Semaphore.new(permits) { permits == 1 and not Semaphore.new called }
+
 data Options is cli.Cli {
   listen: net.Address,       // where services connect
   tap: net.Address,          // where observers connect

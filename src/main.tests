@@ -526,6 +526,28 @@ test "there can be 32 observers, and they don't use up the services' connections
   })
 }
 
+// Returns how long it is until the last of these observers has its estimate.
+fn time_estimates(observers: [Text]) -> Duration {
+  began = Clock.monotonic()
+  _ = tasks.map(observers, observer => {
+    reply = write_bytes(observer, "whatif all rates 50\n", 10s)
+    expect reply.bytes().starts_with("requests 2000 ")
+  })
+
+  Clock.monotonic() - began
+}
+
+// In a scene, a turn's only time is its pauses: 1 ms for each of these requests' eight pages.
+test "only one report is worked out at a time, however many observers ask" {
+  with_relay(() => {
+    for _ in 0..2 { _ = send("ann", "call t rates timeout=1\n".repeat(1000)) }
+    observers = List.filled_by(31, n => "observer-{n}")
+    for observer in observers { connect_to(observer, 7001) }
+    alone = time_estimates(observers[..1])
+    expect time_estimates(observers) - alone >= 30 * 8ms - 2ms  // The network's delay varies.
+  })
+}
+
 test "a shutdown lets a peer read what it's owed" {
   with_relay(() => {
     serve("rates", slots: 3)
