@@ -40,6 +40,12 @@ pub fn Relay.stop(self) {
   check(stopped is :exited(0) or Process.system() is :windows, "the relay didn't stop cleanly")
 }
 
+pub fn with_small_relay<E>(memory: Setting = "64M", run: fn(Relay) fails E) {
+  relay = Relay.start([exec.EnvVar { name: "STET_MEMORY", value: memory }])
+  run(relay)
+  relay.stop()
+}
+
 pub type Client { socket: net.Conn, connection: listener.Connection }
 
 pub fn Client.new(port: net.Port) -> Client {
@@ -49,8 +55,10 @@ pub fn Client.new(port: net.Port) -> Client {
 }
 
 // It never reads while it writes, as the plainest client wouldn't.
-pub fn Client.send(edit self, line: Str) {
-  @connection.send("{line}\n")
+pub fn Client.send(edit self, line: Str) { @send_part("{line}\n") }
+
+pub fn Client.send_part(edit self, text: Str) {
+  @connection.send(text)
   @connection.flush()
 }
 
@@ -90,6 +98,20 @@ pub fn check(is_right: Bool, problem: Str) {
   if is_right { return }
   Log.line("{problem}")
   panic("a check failed")
+}
+
+// Casts the largest bodies to services that have no workers, until the memory is full. Returns how
+// many were accepted.
+pub fn fill_with_casts(port: net.Port) -> Int {
+  var sender = Client(port), accepted = 0
+  body = "x".repeat(max_body_size)
+  loop {
+    sender.send("cast t idle{accepted % 40} timeout=600000 :{body}")
+    outcome = sender.receive()
+    if outcome == "refused t out_of_memory" { return accepted }
+    check(outcome == "accepted t", "a cast got {outcome}")
+    accepted += 1
+  }
 }
 
 // The job makes `count` calls at once, which the spoke answers.

@@ -1,8 +1,9 @@
 // Runs the built relay short of memory, which a scene can't do.
-import exec
 import net
 import tasks
-import ./harness { Client, Relay, check, fan_out, max_body_size, max_calls, max_slots, new_worker }
+import ./harness {
+  Client, Relay, check, fan_out, max_body_size, max_calls, max_slots, new_worker, with_small_relay,
+}
 
 // This many of the largest bodies are more than the relay's memory.
 const too_many = 1100
@@ -223,12 +224,6 @@ fn end_when_full(relay: Relay, ending: Ending) {
   check(observer.receive() == "missed 1", "a watcher wasn't told what it missed")
   other.leave()
   check_recovery(relay.port)
-}
-
-fn with_small_relay<E>(memory: Setting = "64M", run: fn(Relay) fails E) {
-  relay = Relay.start([exec.EnvVar { name: "STET_MEMORY", value: memory }])
-  run(relay)
-  relay.stop()
 }
 
 fn main() {
