@@ -47,9 +47,10 @@ Traffic:
 Connections:
 - Closing the sending side counts as leaving, so keep it open until the answers have come.
 - A service is dropped if it's silent for 60 s before its first line, stalls for 30 s in a line or
-  in reading, or has 64 MB unread, counting each line as 64 bytes and its body. When memory is
-  short, it may only have 256 KB unread besides its jobs.
-- A service's lines take effect as they arrive, however much it has yet to read.
+  in reading, or has 64 MB unread, counting each line as 64 bytes and its body. README.md has
+  the limits for when memory is short.
+- A service's lines take effect as they arrive, however much it has yet to read, unless unread
+  answers have nearly used up the memory.
 - There can be 32 observers. One is dropped if it reads nothing of its output for 60 s, or is silent
   for 10 minutes while it isn't watching.
 - A shutdown doesn't wait for open calls, but gives a service up to 5 s to read what it's owed.

@@ -17,7 +17,12 @@ const max_calls_per_request = 10_000
 const max_waiting_calls = 10_000   // for each service
 const max_waiting_size = 64 << 20  // of those calls' bodies
 const max_outbox_size = 64 << 20
-const max_backlog_when_short = 256 << 10  // of memory
+
+// When memory is short, there's room for 32 of the largest answers, and some lines besides.
+const max_backlog_when_short = 32 * wire.max_body_size + (256 << 10)
+
+// A peer that takes none of its output for this long has stopped reading.
+pub const stall_time = 500ms
 
 const growth_per_call = 256       // in bytes, measured with some to spare
 const max_batch_size = 256 << 10  // about how much of an outbox is sent at a time
@@ -35,6 +40,7 @@ data Peer {
   outbox: Queue<Message> = Queue(),
   unsent_size: Size = 0,
   backlog: Size = 0,                     // the part of that which isn't jobs
+  behind_since: MonotonicTime? = none,   // set by `check_backlogs`, until it takes some output
   is_cut_off: Bool = false,              // for falling too far behind, or because it's leaving
   has_hung_up: Bool = false,             // Its connection ends once the outbox is empty.
   calls: KeyQueue<CallId> = KeyQueue(),  // those whose answers it's waiting for
@@ -471,6 +477,22 @@ pub fn Relay.drop_backlogs(edit self) {
   }
 }
 
+// For when the backlogs together leave too little memory. It cuts off the peer with the largest, if
+// that one has stopped reading. Returns false if there's no backlog to wait for.
+pub fn Relay.check_backlogs(edit self, now: MonotonicTime) -> Bool {
+  behind = @peers.keys_where((_, peer) => peer.backlog > 0)
+  for id in behind {
+    if @peers.at(id).behind_since is none { @peers.at_to_edit(id).behind_since = now }
+  }
+
+  furthest = behind.max_by(id => @peers.at(id).backlog) else return false
+  if @peers.at(furthest).behind_since is some(since) and now - since >= stall_time {
+    @peers.at_to_edit(furthest).cut_off()
+  }
+
+  true
+}
+
 pub fn Relay.adjust_recorder(edit self, has_room: Bool) -> Bool { @recorder.adjust_to(has_room) }
 
 // Says that no more commands will come from the peer.
@@ -495,6 +517,7 @@ pub fn Relay.has_output(self, peer: PeerId) -> Bool {
 pub fn Relay.take_output(edit self, id: PeerId) -> Text fails Misuse {
   edit peer = @peers.at_to_edit(id)
   if peer.is_cut_off { fail :too_slow }
+  peer.behind_since = none
   var batch = ""
   while batch.size < max_batch_size and peer.outbox.pop_front() is some(message) {
     batch.add(message.line())

@@ -156,18 +156,45 @@ test "a caller that falls too far behind is cut off" {
   expect bench.receive(worker).count("job") == 1100
 }
 
-test "when memory is short, only the peers with a backlog are cut off" {
+// Adds this many of the largest answers to the caller's outbox.
+fn Bench.answer(edit self, caller: PeerId, worker: PeerId, count: Int) {
+  for _ in 0..count {
+    @send(caller, "call t rates")
+    @send(worker, "reply {@relay.call_count} :{"x".repeat(65_536)}")
+  }
+}
+
+test "when memory is short, only the peers with a large backlog are cut off" {
   var bench = Bench {}
   (caller, worker) = (bench.relay.join(), bench.relay.join())
   bench.send(worker, "serve rates 1")
-  for id in 1..=5 {
-    bench.send(caller, "call t rates")
-    bench.send(worker, "reply {id} :{"x".repeat(65_536)}")
-  }
+  bench.answer(caller, worker, 35)
+  bench.relay.drop_backlogs()
+  expect not bench.relay.is_cut_off(caller)
 
+  bench.answer(caller, worker, 1)
   bench.relay.drop_backlogs()
   expect bench.relay.take_output(caller) fails :too_slow
-  expect bench.receive(worker).count("job") == 5
+  expect bench.receive(worker).count("job") == 36
+}
+
+test "when backlogs are in the way, the largest is cut off once its peer has stopped reading" {
+  var bench = Bench {}
+  (reader, stalled, worker) = (bench.relay.join(), bench.relay.join(), bench.relay.join())
+  bench.send(worker, "serve rates 1")  // It doesn't read either, but it's owed little.
+  bench.answer(reader, worker, 10)
+  bench.answer(stalled, worker, 3)
+  for _ in 0..2 {
+    expect bench.relay.check_backlogs(bench.now)
+    bench.wait(499ms)
+    expect bench.relay.check_backlogs(bench.now)
+    expect not [reader, stalled, worker].any(peer => bench.relay.is_cut_off(peer))
+    expect bench.relay.take_output(reader).count("answer") == 4
+  }
+
+  expect bench.relay.check_backlogs(bench.now) and bench.relay.is_cut_off(stalled)
+  expect bench.receive(reader).count("answer") == 2 and bench.receive(worker).count("job") == 13
+  expect not bench.relay.check_backlogs(bench.now)
 }
 
 // There are few of everything, so that random steps often meet.

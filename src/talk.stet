@@ -1,5 +1,6 @@
 // Handles one service's connection: it applies each line to the relay, and sends the outbox.
 import net
+import runtime
 import shared_state
 import tasks
 import server/config
@@ -112,8 +113,9 @@ fn has_hung_up(peer: PeerId) -> Bool { shared_state.read(Shared, state => state.
 fn has_output(peer: PeerId) -> Bool { shared_state.read(Shared, state => state.has_output(peer)) }
 
 fn apply_line(peer: PeerId, line: [u8]) fails Misuse {
-  command = wire.parse_command(line) else fail Misuse.bad_line
   make_room()
+  wait_for_backlogs()
+  command = wire.parse_command(line) else fail Misuse.bad_line
   is_short = not has_memory_for(0)
   shared_state.change(Shared, (state, tx) => {
     if state.is_cut_off(peer) { fail Misuse.too_slow }
@@ -129,6 +131,19 @@ fn apply_line(peer: PeerId, line: [u8]) fails Misuse {
 // Whether the memory has room for this many bytes, besides what the next call could need.
 fn has_memory_for(bytes: Int) -> Bool {
   config.has_memory_for_growth(bytes + shared_state.read(Shared, state => state.next_growth()))
+}
+
+// How far past the point of refusing calls the memory may go. That's at 70% of the limit, and at
+// 75% a change panics.
+fn overdraft() -> Int { (runtime.read(:memory_limit) else 0) / 25 }
+
+// A line can add to a backlog, so none is applied while backlogs have used up the overdraft. Only
+// time can tell a caller that's reading from one that has stopped.
+fn wait_for_backlogs() {
+  while not config.has_memory_for_growth(-overdraft()) {
+    has_backlog = shared_state.change(Shared, (state, _) => state.check_backlogs(Clock.monotonic()))
+    if not has_backlog or tasks.sleep(1ms) is not :woke { return }
+  }
 }
 
 // What's kept for observers gives way to the traffic. Call this before a change that can end a

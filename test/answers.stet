@@ -76,7 +76,8 @@ fn main() {
     Crowd { reading: 1, stalled: 1 },
     Crowd { reading: 2, stalled: 6 },
     Crowd { reading: 0, stalled: 1, answers: 256 },
-    Crowd { reading: 1, stalled: 23, answers: 8 },
+    Crowd { reading: 1, stalled: 19, answers: 8 },
+    Crowd { reading: 4, stalled: 18 },
   ] {
     Log.line("{crowd}")
     with_small_relay(relay => answer_at_once(relay.port, crowd))
