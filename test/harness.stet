@@ -9,6 +9,7 @@ import server/listener
 pub const max_calls = 10_000
 pub const max_body_size = 65_536
 pub const max_slots = 256
+pub const longest_name: Text = "s".repeat(64)
 const never_woken = tasks.Notify.new()
 
 pub type Relay { process: exec.Child, pub readonly port: net.Port, pub readonly tap_port: net.Port }
@@ -129,4 +130,19 @@ pub fn run_widest_request(port: net.Port) -> Int {
   fan_out(edit hub, job, edit spoke, "spoke", max_calls - 1)
   hub.send("reply {job}")
   caller.receive_number("answer", at: 2)
+}
+
+// Runs requests that have this many calls each, and returns the number of the last.
+pub fn run_requests(port: net.Port, count: Int, calls_each: Int) -> Int {
+  var caller = Client(port), hub = new_worker(port, "hub")
+  var spoke = new_worker(port, longest_name), job = 0
+  for _ in 0..count {
+    caller.send("call t hub")
+    job = hub.receive_number("job")
+    fan_out(edit hub, job, edit spoke, longest_name, calls_each - 1)
+    hub.send("reply {job}")
+    check(caller.receive_number("answer", at: 2) == job, "a call got the wrong answer")
+  }
+
+  job
 }

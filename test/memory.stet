@@ -2,7 +2,8 @@
 import net
 import tasks
 import ./harness {
-  Client, Relay, check, fan_out, max_body_size, max_calls, max_slots, new_worker, with_small_relay,
+  Client, Relay, check, fan_out, longest_name, max_body_size, max_calls, max_slots, new_worker,
+  run_requests, with_small_relay,
 }
 
 // This many of the largest bodies are more than the relay's memory.
@@ -10,7 +11,6 @@ const too_many = 1100
 
 // The queues of this many services can hold more calls than the memory can.
 const service_count = 10
-const longest_name: Text = "s".repeat(64)
 
 // Queued casts fill the memory. New calls are refused until a worker takes those, and nothing that
 // the relay had taken is lost.
@@ -169,21 +169,6 @@ fn fill_and_relieve(port: net.Port, body_size: Size, relief: Relief) {
   }
 
   check_recovery(port)
-}
-
-// Runs requests that have this many calls each, and returns the number of the last.
-fn run_requests(port: net.Port, count: Int, calls_each: Int) -> Int {
-  var caller = Client(port), hub = new_worker(port, "hub")
-  var spoke = new_worker(port, longest_name), job = 0
-  for _ in 0..count {
-    caller.send("call t hub")
-    job = hub.receive_number("job")
-    fan_out(edit hub, job, edit spoke, longest_name, calls_each - 1)
-    hub.send("reply {job}")
-    check(caller.receive_number("answer", at: 2) == job, "a call got the wrong answer")
-  }
-
-  job
 }
 
 // The requests that would be kept for observers are more than the memory holds, and then observers
