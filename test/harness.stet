@@ -101,17 +101,20 @@ pub fn check(is_right: Bool, problem: Str) {
   panic("a check failed")
 }
 
-// Casts the largest bodies to services that have no workers, until the memory is full. Returns how
-// many were accepted.
+// Casts the largest bodies to 40 services that have no workers, as fast as the relay can take them,
+// until the memory is full. Returns how many were accepted before one was refused.
 pub fn fill_with_casts(port: net.Port) -> Int {
   var sender = Client(port), accepted = 0
   body = "x".repeat(max_body_size)
+  casts = List.filled_by(40, service => "cast t idle{service} timeout=600000 :{body}")
+  burst = casts.join("\n")
   loop {
-    sender.send("cast t idle{accepted % 40} timeout=600000 :{body}")
-    outcome = sender.receive()
-    if outcome == "refused t out_of_memory" { return accepted }
-    check(outcome == "accepted t", "a cast got {outcome}")
-    accepted += 1
+    sender.send(burst)
+    for outcome in casts.map(_ => sender.receive()) {
+      if outcome == "refused t out_of_memory" { return accepted }
+      check(outcome == "accepted t", "a cast got {outcome}")
+      accepted += 1
+    }
   }
 }
 
