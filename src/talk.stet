@@ -1,6 +1,6 @@
 // Handles one service's connection: it applies each line to the relay, and sends the outbox.
 import net
-import runtime
+import serving
 import shared_state
 import tasks
 import server/config
@@ -133,14 +133,13 @@ fn has_memory_for(bytes: Int) -> Bool {
   config.has_memory_for_growth(bytes + shared_state.read(Shared, state => state.next_growth()))
 }
 
-// How far past the point of refusing calls the memory may go. That's at 70% of the limit, and at
-// 75% a change panics.
-fn overdraft() -> Int { (runtime.read(:memory_limit) else 0) / 25 }
+// Calls are refused at 70% of the limit, and at 75% a change panics.
+fn is_nearly_out() -> Bool { serving.lasts_past(74, 0) }
 
-// A line can add to a backlog, so none is applied while backlogs have used up the overdraft. Only
-// time can tell a caller that's reading from one that has stopped.
+// A line can add to a backlog, so none is applied while backlogs have nearly used up the memory.
+// Only time can tell a caller that's reading from one that has stopped.
 fn wait_for_backlogs() {
-  while not config.has_memory_for_growth(-overdraft()) {
+  while is_nearly_out() {
     has_backlog = shared_state.change(Shared, (state, _) => state.check_backlogs(Clock.monotonic()))
     if not has_backlog or tasks.sleep(1ms) is not :woke { return }
   }

@@ -5,7 +5,12 @@ import tasks
 import ./harness { Client, check, fill_with_casts, max_body_size, new_worker, with_small_relay }
 
 // How many callers there are of each kind, and how many answers each is due.
-data Crowd { reading: Size, stalled: Size = 0, answers: Size = 32, pause: Duration = 0s }
+data Crowd {
+  reading: Size,
+  stalled: Size = 0,
+  answers: Size = 32,
+  pause: Duration = 0s,  // before a reading caller reads each one
+}
 
 const worker_count = 32
 
@@ -71,7 +76,7 @@ fn main() {
   }
 
   for crowd in [
-    Crowd { reading: 1, pause: 20ms },
+    Crowd { reading: 1, pause: 200ms },
     Crowd { reading: 4 },
     Crowd { reading: 1, stalled: 1 },
     Crowd { reading: 2, stalled: 6 },
