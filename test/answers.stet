@@ -9,7 +9,8 @@ data Crowd {
   reading: Size,
   stalled: Size = 0,
   answers: Size = 32,
-  pause: Duration = 0s,  // before a reading caller reads each one
+  pause: Duration = 0s,    // before a reading caller reads each one
+  hold: Duration = 100ms,  // between the workers' replies and their newlines
 }
 
 const worker_count = 32
@@ -46,7 +47,7 @@ fn answer_at_once(port: net.Port, crowd: Crowd) {
     if peer.role is :worker(jobs) { peer.client.send_part("reply {jobs[0]} :{body}") }
   }
 
-  _ = tasks.sleep(100ms)
+  _ = tasks.sleep(crowd.hold)
   for edit peer in peers {
     if peer.role is :worker(_) { peer.client.send_part("\n") }
   }
@@ -77,7 +78,9 @@ fn main() {
 
   for crowd in [
     Crowd { reading: 1, pause: 200ms },
+    Crowd { reading: 1, hold: 1s },
     Crowd { reading: 4 },
+    Crowd { reading: 20, answers: 8, hold: 1s },
     Crowd { reading: 1, stalled: 1 },
     Crowd { reading: 2, stalled: 6 },
     Crowd { reading: 0, stalled: 1, answers: 256 },
