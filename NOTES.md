@@ -49,11 +49,13 @@ Connections:
 - A service is dropped if it's silent for 60 s before its first line, stalls for 30 s in a line or
   in reading, or has 64 MB unread, counting each line as 64 bytes and its body. README.md has
   the limits for when memory is short.
+- A service may pause in a large line for those 30 s even when memory is short.
 - A service's lines take effect as they arrive, however much it has yet to read, unless unread
   answers have nearly used up the memory.
 - There can be 32 observers. One is dropped if it reads nothing of its output for 60 s, or is silent
   for 10 minutes while it isn't watching.
-- A shutdown doesn't wait for open calls, but gives a service up to 5 s to read what it's owed.
+- A shutdown doesn't wait for open calls, or for the rest of a line that has reached 4 KB, but gives
+  a service up to 5 s to read what it's owed.
 - Nothing is kept across a restart, and job numbers begin at 1 again. A worker must forget its jobs
   when its connection ends, or its reply to an old one may answer someone else's call.
 - There's no sign-in: whoever reaches the relay can call or serve any name. Observers have a port of

@@ -149,6 +149,17 @@ test "a mistake ends the connection, and nobody can answer another worker's job"
   })
 }
 
+test "a line means the same wherever it's split, up to the longest" {
+  with_relay(() => {
+    extra = each(0, 1)
+    line = "{"cast t audit".pad_end(65_792 + extra)}{each("\n", "\r\n")}"
+    at = each(1, 40_000, line.size - 2, line.size - 1)
+    var reply = send("ann", line[..at])
+    if reply == "" { reply = send("ann", line[at..]) }
+    expect reply == if extra == 0 { "accepted t\n" } else { "bye too_long\n" }
+  })
+}
+
 test "callers who use the same tag at once each get their own answer" {
   with_relay(() => {
     serve("echo", slots: 3)
@@ -415,6 +426,7 @@ test "a connection that's silent for too long is dropped" {
     (connection, text, limit) = each(
       ("ann", "", 60s),
       ("ann", "serve rates 1\nrepl", 30s),
+      ("ann", "serve rates 1\nreply 1 :{"x".repeat(60_000)}", 30s),
       ("observer", "watch 0\nunwatch\n", 10m),
     )
     _ = send(connection, text)

@@ -9,13 +9,15 @@ import ./relay { PeerId, Shared }
 import ./tap { Turns }
 import ./wire { Misuse }
 
+const read_timeout = 30s
 const write_timeout = 30s
+const large_line_size = 4 << 10
 const max_burst_size = 16 << 10
 const memory_to_keep_request = 8 << 20  // for the largest, which is copied twice as it ends
 
 pub const options: listener.Options = listener.Options {
   shutdown_timeout: 4s,
-  read_timeout: 30s,
+  read_timeout,
   write_timeout,
   files_per_connection: 0,
   // A busy connection looks like one heavy request, and each new one would wait 20 ms behind it.
@@ -78,8 +80,7 @@ fn listen_to(edit connection: listener.Connection, peer: PeerId) -> Parting {
 fn apply_lines(edit connection: listener.Connection, peer: PeerId) -> never {
   var burst_size = 0
   loop {
-    connection.mark_idle()
-    line = connection.read_line(wire.max_line_size)
+    line = read_line(edit connection)
     apply_line(peer, line)
 
     // Let the writers catch up, or a burst of replies would pass for their caller's backlog.
@@ -92,6 +93,30 @@ fn apply_lines(edit connection: listener.Connection, peer: PeerId) -> never {
     // A worker may go hours without a job. TCP keepalive drops one that's dead.
     connection.idle_timeout = forever
   }
+}
+
+// When memory is short, the listener ends connections that pause in a large line, which would drop
+// workers as they reply. So the start of one is kept here, where the listener doesn't see it.
+fn read_line(edit connection: listener.Connection) -> List<u8> {
+  var start = List<u8>()
+  connection.mark_idle()
+  while not connection.buffered().has('\n') {
+    if start.size + connection.buffered_size() >= large_line_size {
+      start.extend(connection.buffered())
+      connection.skip(connection.buffered_size())
+      if start.size > wire.max_line_size + 1 { fail listener.EndReason.too_long }  // 1 is for a CR.
+      connection.idle_timeout = read_timeout
+      connection.mark_idle()
+    }
+
+    connection.fill_buffer()
+  }
+
+  if start.is_empty() { return connection.read_line(wire.max_line_size) }
+  start.append(connection.read_until('\n', wire.max_line_size))
+  if start.ends_with("\r") { _ = start.pop() }
+  if start.size > wire.max_line_size { fail listener.EndReason.too_long }
+  start
 }
 
 // Runs until the peer has gone, or has hung up and been sent all of its outbox.
