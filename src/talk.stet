@@ -102,6 +102,8 @@ fn read_line(edit connection: listener.Connection) -> List<u8> {
   connection.mark_idle()
   while not connection.buffered().has('\n') {
     if start.size + connection.buffered_size() >= large_line_size {
+      // If it grew by steps, what it freed would blur the point at which the memory is full.
+      if start.is_empty() { start.reserve(wire.max_line_size + 1) }
       start.extend(connection.buffered())
       connection.skip(connection.buffered_size())
       if start.size > wire.max_line_size + 1 { fail listener.EndReason.too_long }  // 1 is for a CR.
