@@ -54,6 +54,11 @@ Connections:
   answers have nearly used up the memory.
 - There can be 32 observers. One is dropped if it reads nothing of its output for 60 s, or is silent
   for 10 minutes while it isn't watching.
+- One that's dropped for memory gets no `bye`, and the one that's furthest behind goes first. One
+  with only 64 KB or so left to read isn't dropped for that.
+- If a report's requests are dropped for memory while it's being worked out, it may start again
+  without them. The observer then gets `error not_kept`, `missed` or `requests 0`, as it would have
+  a moment later.
 - A shutdown doesn't wait for open calls, or for the rest of a line that has reached 4 KB, but gives
   a service up to 5 s to read what it's owed.
 - Nothing is kept across a restart, and job numbers begin at 1 again. A worker must forget its jobs

@@ -9,6 +9,7 @@ import semaphore { Semaphore }
 import tasks
 import server/listener
 import ./estimate
+import ./holdings { Held, Holdings }
 import ./path
 import ./relay { Shared }
 import ./talk
@@ -35,7 +36,7 @@ data Options is cli.Cli {
 // The exit code is 2 for a bad option, and 1 for any other failure.
 fn main() {
   options = cli.read<Options>("relay")
-  with Shared = relay.new(options.keep_from), Turns = Semaphore(1) {
+  with Shared = relay.new(options.keep_from), Held = Holdings(), Turns = Semaphore(1) {
     _ = tasks.all(() => serve_services(options.listen), () => serve_observers(options.tap))
   }
 }

@@ -1,6 +1,7 @@
 // These tests run the real main on a simulated network and clock, so a wait takes no time and a
 // race can be repeated.
 import net
+import runtime
 import tasks
 import server/listener
 import server/scenarios { checkpoint, close, connect_to, send_sigterm, wait, write_bytes }
@@ -409,6 +410,23 @@ test "an observer that stops reading holds up nobody, and later learns how much 
     news = receive("observer")
     missed = news.lines().filter_map(line => line.strip_prefix("missed ")?.to_int()).sum()
     expect missed > 0 and missed + news.count("slow ") == 14_000
+  })
+}
+
+test "a report starts again without its requests if the traffic needs their memory" {
+  with_relay(() => {
+    for _ in 0..2 { _ = send("ann", "call t rates timeout=1\n".repeat(1000)) }
+    (reply, _) = tasks.all(
+      () => send("observer", "blame all\n"),
+      () => {
+        wait(3ms)  // The turn has read some of its eight pages by then.
+        runtime.simulate_memory_shortage(true)
+        send("ann", "cancel 0 t\n")
+      },
+    )
+
+    runtime.simulate_memory_shortage(false)
+    expect reply == "requests 0 total=0.000\nend\n"
   })
 }
 

@@ -1,10 +1,10 @@
 // Handles one service's connection: it applies each line to the relay, and sends the outbox.
 import net
-import serving
 import shared_state
 import tasks
-import server/config
 import server/listener
+import ./holdings { Held }
+import ./memory
 import ./relay { PeerId, Shared }
 import ./tap { Turns }
 import ./wire { Misuse }
@@ -38,7 +38,7 @@ fn leave(peer: PeerId) {
 }
 
 pub fn handle_connection(edit connection: listener.Connection) {
-  // A service never waits for an observer's turn to end.
+  // A service never waits in line with the observers.
   claim never uses Turns
 
   member = Member { peer: shared_state.change(Shared, (state, _) => state.join()) }
@@ -140,10 +140,8 @@ fn has_hung_up(peer: PeerId) -> Bool { shared_state.read(Shared, state => state.
 fn has_output(peer: PeerId) -> Bool { shared_state.read(Shared, state => state.has_output(peer)) }
 
 fn apply_line(peer: PeerId, line: [u8]) fails Misuse {
-  make_room()
-  wait_for_backlogs()
+  is_short = wait_for_room()
   command = wire.parse_command(line) else fail Misuse.bad_line
-  is_short = not has_memory_for(0)
   shared_state.change(Shared, (state, tx) => {
     if state.is_cut_off(peer) { fail Misuse.too_slow }
     if is_short {
@@ -155,31 +153,36 @@ fn apply_line(peer: PeerId, line: [u8]) fails Misuse {
   })
 }
 
-// Whether the memory has room for this many bytes, besides what the next call could need.
-fn has_memory_for(bytes: Int) -> Bool {
-  config.has_memory_for_growth(bytes + shared_state.read(Shared, state => state.next_growth()))
+// Makes room for a line, and returns whether memory is still short. Two things take time to give
+// way: a turn that has been told to let go of its requests, and the backlogs, since only time can
+// tell a caller that's reading from one that has stopped.
+fn wait_for_room() -> Bool {
+  loop {
+    make_room()
+    is_short = memory.is_short()
+    has_to_wait = is_short and (Held.lending() is :recalled or waits_for_backlogs())
+    if not has_to_wait or tasks.sleep(1ms) is not :woke { return is_short }
+  }
 }
 
-// Calls are refused at 70% of the limit, and at 75% a change panics.
-fn is_nearly_out() -> Bool { serving.lasts_past(74, 0) }
-
-// A line can add to a backlog, so none is applied while backlogs have nearly used up the memory.
-// Only time can tell a caller that's reading from one that has stopped.
-fn wait_for_backlogs() {
-  while is_nearly_out() {
-    has_backlog = shared_state.change(Shared, (state, _) => state.check_backlogs(Clock.monotonic()))
-    if not has_backlog or tasks.sleep(1ms) is not :woke { return }
-  }
+fn waits_for_backlogs() -> Bool {
+  memory.is_nearly_out()
+    and shared_state.change(Shared, (state, _) => state.check_backlogs(Clock.monotonic()))
 }
 
 // What's kept for observers gives way to the traffic. Call this before a change that can end a
 // call.
 fn make_room() {
   loop {
-    has_room = has_memory_for(memory_to_keep_request)
+    has_room = memory.has_room_for(memory_to_keep_request)
     if has_room and not shared_state.read(Shared, state => state.recorder.is_paused) { return }
-    if not shared_state.change(Shared, (state, _) => state.adjust_recorder(has_room)) { return }
+    if not shared_state.change(Shared, (state, _) => state.adjust_recorder(has_room)) { break }
   }
+
+  // Dropping a request frees nothing while a turn holds it. The turn is told early, so that it has
+  // usually let go before the memory is needed.
+  if not memory.has_room_for(memory_to_keep_request / 2) { Held.recall_requests() }
+  memory.drop_unread_reports()
 }
 
 // Fails each call that's still open at its deadline. It runs until it's canceled.

@@ -1,10 +1,13 @@
 // Handles one observer's connection. An observer only reads the relay's state, a little at a time,
-// and its reports are worked out on another thread. So the traffic has nothing to wait for.
+// and its reports are worked out on another thread. So the traffic has nothing to wait for, and
+// the memory that an observer holds can be taken back.
 import cores
 import semaphore { Semaphore }
 import shared_state
 import tasks
 import server/listener
+import ./holdings { Held, Loan, Ticket }
+import ./memory
 import ./query { Query, Scope }
 import ./recorder { Page, Request }
 import ./relay { Relay, Shared }
@@ -45,19 +48,25 @@ pub fn handle_connection(edit connection: listener.Connection) {
   var watch: Watch? = none
   loop {
     line = next_line(edit connection, watch)
-
-    // An observer may leave this unread for long. It's frozen so that it counts as long-lived
-    // memory, which the relay makes room for by keeping fewer requests.
-    output = semaphore.with_permit(
+    ticket = semaphore.with_permit(
       Turns,
-      () => Frozen.of(take_turn(line, edit watch)),
+      () => take_turn(line, edit watch),
     ) catch tasks.CancelReason(_) {
       fail listener.EndReason.aborted
     }
 
-    connection.send(output.value)
-    connection.flush()
+    // Reports can pile up while there's no traffic to drop them.
+    memory.drop_unread_reports()
+    tasks.cancel_on_wake(ticket.dropped(), () => send_report(edit connection, ticket))
     _ = tasks.sleep(turn_pause)
+  }
+}
+
+fn send_report(edit connection: listener.Connection, ticket: Ticket) {
+  for _ in 0..ticket.part_count {
+    part = Held.take_part(ticket.id, Clock.monotonic()) else fail listener.EndReason.aborted
+    connection.send(part)
+    connection.flush()
   }
 }
 
@@ -69,12 +78,35 @@ fn next_line(edit connection: listener.Connection, watch: Watch?) -> List<u8>? {
   connection.read_line_or(query.max_line_size, recorder.request_kept, () => next < kept_count())
 }
 
-fn take_turn(line: List<u8>?, edit watch: Watch?) -> Text {
+// If the traffic needs the memory of the requests that it's reading, it starts again without them.
+fn take_turn(line: List<u8>?, edit watch: Watch?) -> Ticket {
   // A turn never waits for a socket.
   claim never uses Net
 
+  loop {
+    has_requests = not shared_state.read(Shared, state => state.recorder.is_paused)
+    loan: Loan? = if has_requests { Held.lend_requests() } else { none }
+
+    // Unless it's isolated, the connection keeps some memory for each request that it has held.
+    (output, next_watch) = tasks.cancel_on_wake(
+      holdings.requests_recalled,
+      () => tasks.isolated(() => respond(line, watch)),
+    ) catch _ {
+      if Held.lending() is :recalled { continue }
+      fail listener.EndReason.aborted
+    }
+
+    watch = next_watch
+    return Held.add_report(output.value, Clock.monotonic())
+  }
+}
+
+// Returns the news and the reply, and what the observer is watching afterward.
+fn respond(line: List<u8>?, take old_watch: Watch?) -> (Frozen<Text>, Watch?) {
+  var watch = old_watch
   news = if edit watch is some(current) { current.catch_up() } else { "" }
-  if line is some(text) { "{news}{reply_to(text, edit watch)}end\n" } else { news }
+  output = if line is some(text) { "{news}{reply_to(text, edit watch)}end\n" } else { news }
+  (Frozen.of(output), watch)
 }
 
 fn Watch.catch_up(edit self) -> Text {
@@ -153,5 +185,5 @@ fn find(id: CallId) -> Frozen<Request> {
 }
 
 fn off_core(write: pure fn() -> Text) -> Text {
-  cores.compute(write) else fail listener.EndReason.aborted  // The connection was canceled.
+  cores.compute(write) else fail listener.EndReason.aborted  // The turn was canceled.
 }

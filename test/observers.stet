@@ -37,12 +37,12 @@ fn trickle(port: net.Port, question: Str) {
   }
 }
 
+// Whether its connection ends before its report does.
 fn is_dropped(edit observer: Client) -> Bool {
-  while observer.has_input_within(5s) {
-    _ = observer.receive() catch _ { return true }
+  loop {
+    line = observer.receive() catch _ { return true }
+    if line == "end" { return false }
   }
-
-  false
 }
 
 fn fill_while_observed(relay: Relay, tree: Str, crowd: Crowd) -> Int {

@@ -1,0 +1,31 @@
+const start = MonotonicTime.distant_past()
+
+with Held = Holdings()
+
+test "a report comes out as it went in, and holds less memory with each part" {
+  size = each(0, 1, part_size, part_size + 1, 3 * part_size)
+  text = List.filled_by(size, at => u8(at % 251))
+  ticket = Held.add_report(text, start)
+  var taken = List<u8>()
+  for done in 0..ticket.part_count {
+    expect Held.unread_size() == (ticket.part_count - done) * part_size
+    taken.append(Held.take_part(ticket.id, start) else panic("it was dropped"))
+  }
+
+  expect taken == text and Held.unread_size() == 0
+}
+
+test "the observer that's furthest behind goes first, even if it has just taken a part" {
+  text = "x".repeat(20 * part_size)
+  reading = Held.add_report(text, start)
+  stalled = Held.add_report(text, start)
+  short = Held.add_report("end\n", start)
+  for part in 1..=9 { _ = Held.take_part(reading.id, start + part * part_time) }
+  now = start + 1s
+  _ = Held.take_part(stalled.id, now)
+
+  expect Held.drop_slowest(now - 500ms) and not Held.drop_slowest(now - 500ms)
+  expect Held.take_part(stalled.id, now) is none and Held.take_part(reading.id, now) is not none
+  expect Held.drop_slowest(now) and not Held.drop_slowest(now)
+  expect Held.take_part(reading.id, now) is none and Held.take_part(short.id, now) is not none
+}

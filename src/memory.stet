@@ -1,0 +1,33 @@
+// Says how short of memory the relay is, and drops the unread reports that are in the way.
+import serving
+import shared_state
+import ./holdings { Held }
+import ./relay { Shared }
+
+// Calls are refused at the first of these percentages of the limit. At 75% a change panics.
+const full = 70
+const nearly_out = 74
+const page_size = 4096
+
+// Whether these bytes fit under that percentage, besides what the next call could need.
+fn fits(bytes: Int, percent: Int) -> Bool {
+  growth = shared_state.read(Shared, state => state.next_growth())
+  not serving.lasts_past(percent, (bytes + growth).ceil_div(page_size))
+}
+
+pub fn has_room_for(bytes: Int) -> Bool { fits(bytes, full) }
+
+// Whether calls have to be refused. Unread reports don't count, since they can be dropped.
+pub fn is_short() -> Bool {
+  not has_room_for(0) and not has_room_for(-Held.unread_size())
+}
+
+pub fn is_nearly_out() -> Bool { serving.lasts_past(nearly_out, 0) }
+
+// When the memory is full, an observer that isn't keeping up loses its report, and so its
+// connection. The others only do when it's nearly out.
+pub fn drop_unread_reports() {
+  now = Clock.monotonic()
+  while not fits(0, full) and Held.drop_slowest(now - relay.stall_time) {}
+  while not fits(0, nearly_out) and Held.drop_slowest(now) {}
+}
