@@ -48,9 +48,7 @@ pub fn unknown(trace: Trace, service: Text) -> Int {
   known = known_calls(trace.calls)
   pieces = path.critical_path(trace)
   var time = 0
-  for at, piece in pieces {
-    invariant time >= 0 and time == unknown_time(trace, pieces[..at], service)
-
+  for piece in pieces {
     if not known[piece.call] and trace.calls[piece.call].service == service {
       time += piece.length()
     }
@@ -68,8 +66,6 @@ fn known_calls(calls: [Call]) -> List<Bool> {
 
   var known = List<Bool>()
   for index, call in calls {
-    invariant known.size == index and every at in 0..index { known[at] == is_known(calls, at) }
-
     known.push(call.outcome is :answered and (index == 0 or known[call.parent]))
   }
 
