@@ -77,9 +77,9 @@ fn Holdings.drop_slowest(edit self, since: MonotonicTime) -> Bool {
   true
 }
 
-// To the next whole part.
+// In whole parts, counting the one that each observer is being sent.
 fn Holdings.unread_size(self) -> Int {
-  @reports.map((_, report) => report.parts.size).sum() * part_size
+  @reports.map((_, report) => report.parts.size + 1).sum() * part_size
 }
 
 // A turn has one of these for as long as it may be holding requests.

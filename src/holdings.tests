@@ -8,10 +8,11 @@ test "a report comes out as it went in, and holds less memory with each part" {
   ticket = Held.add_report(text, start)
   var taken = List<u8>()
   for done in 0..ticket.part_count {
-    expect Held.unread_size() == (ticket.part_count - done) * part_size
+    expect Held.unread_size() == (ticket.part_count - done + 1) * part_size
     taken.append(Held.take_part(ticket.id, start) else panic("it was dropped"))
   }
 
+  _ = take ticket
   expect taken == text and Held.unread_size() == 0
 }
 
