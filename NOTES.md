@@ -7,7 +7,7 @@
 3. My service isn't charged for time that it spent waiting for the answer that let it go on.
 4. A slow observer never delays my traffic, or gets it refused.
 5. While I stay connected, each of my calls gets exactly one outcome, and never someone else's
-   answer. While I keep reading, within README.md's limits, I'm not cut off as too slow. No call is
+   answer. While I keep reading, within README.md's limits, that outcome reaches me. No call is
    given to a worker twice.
 6. An estimate never says that a faster service would have cost time, or would have saved more than
    that service is blamed for. `with_queue` and `unknown` together are never more than that blame.
@@ -50,8 +50,8 @@ Connections:
   in reading, or has 64 MB unread, counting each line as 64 bytes and its body. README.md has
   the limits for when memory is short.
 - A service may pause in a large line for those 30 s even when memory is short.
-- A service's lines take effect as they arrive, however much it has yet to read, unless unread
-  answers have nearly used up the memory.
+- A service's lines take effect as they arrive, however much it has yet to read. They only wait when
+  memory is short, in the two cases that README.md gives.
 - There can be 32 observers. One is dropped if it reads nothing of its output for 60 s, or is silent
   for 10 minutes while it isn't watching.
 - One that's dropped for memory gets no `bye`, and the one that's furthest behind goes first. One
