@@ -2,7 +2,7 @@
 
 ## Rules that must always hold
 1. The pieces of a request's critical path add up exactly to its total time, and no moment is
-   counted twice.
+   counted twice. For a running request, that total is its age.
 2. A call that nobody waited for gets no blame, and nor does any call that was made for it.
 3. My service isn't charged for time that it spent waiting for the answer that let it go on.
 4. A slow observer never delays my traffic, or gets it refused.
@@ -11,6 +11,10 @@
    given to a worker twice.
 6. An estimate never says that a faster service would have cost time, or would have saved more than
    that service is blamed for. `with_queue` and `unknown` together are never more than that blame.
+7. While I watch live and keep up, I get one `late` for each request that stays running past my
+   threshold, and never after its `slow`.
+8. However many requests are running, looking at them never delays my traffic, gets it refused, or
+   changes what's reported once they end.
 
 ## Other rules
 Blame:
@@ -25,6 +29,16 @@ Blame:
   first. That wait stays the caller's. To give up on a call and have it blamed, use `timeout=`.
 - Time on the network to and from a worker counts as that worker's work.
 - A cast that begins a request isn't recorded, and nor is anything after a request has ended.
+
+Running requests:
+- One that ends while it's being read is answered as an ended request, or is `not_kept`.
+- `running` and `stuck` go by the requests that were running, and old enough, when they were asked.
+  Each request is shown as it was when its turn came, so two lines may be of different moments.
+- A job whose call has failed still takes a slot, so `at_work` can be under `slots` while others
+  queue. So can the jobs of casts, and of calls that aren't a request's `now`.
+- `slow` goes by the threshold when a request ends. So after raising it, a watcher may get no `slow`
+  for a request that was `late`. When memory is short, `missed` stands in for that `slow`.
+- A long run of `late` lines comes in batches, and other lines and replies may come between those.
 
 Estimates:
 - They assume that whatever a job did needed every answer that it had by then, and that it did no
@@ -66,7 +80,6 @@ Connections:
 - There's no sign-in: whoever reaches the relay can call or serve any name. Observers have a port of
   their own, and never see what a call or an answer says.
 
-Known limits, which the owner wants lifted later:
-- An observer only sees a request once it has ended, and not while it's still running.
+A known limit, which the owner wants lifted later:
 - A worker can't retire. Each reply frees a slot, which is filled at once, so it can't leave a busy
   service without failing some calls.
