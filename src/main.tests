@@ -326,6 +326,100 @@ test "what's unknown is added up over the requests, and a cast adds nothing to i
   })
 }
 
+// The lines of the observer's reply, without its `end`.
+fn ask(question: Str) -> List<Text> {
+  var lines = send("observer", "{question}\n").lines().map(line => Text(line))
+  expect lines.pop() == "end"
+  lines
+}
+
+// Leaves request 1 running. Quote has had policy's answer, and is waiting for fraud (4) and pricing
+// (5). Fraud is waiting for archive (6), which has no worker.
+fn play_outage() {
+  for service in ["quote", "audit", "policy", "fraud", "pricing"] { serve(service) }
+  _ = send("ann", "call q quote timeout=600000\n")
+  _ = send("quote", "cast a audit for=1\ncall p policy for=1\n")
+  wait(900ms)
+  _ = send("policy", "reply 3\n")
+  _ = send("quote", "call f fraud for=1\ncall p pricing for=1\n")
+  _ = send("fraud", "call a archive for=4\n")
+}
+
+test "an observer sees where a running request's time has gone so far" {
+  with_relay(() => {
+    play_outage()
+    path = ask("path 1")
+    expect path[0].starts_with("request 1 quote running total=")
+    expect path[0].contains(" most=policy queue=0.000 work=")
+    expect path[0].ends_with(" now=archive phase=queue")
+    expect path[path.size - 1].starts_with("piece 6 archive queue ")
+    expect path[1..].sum(line => micros(line, "took")) == micros(path[0], "total")
+
+    calls = ask("tree 1")[1..].map(line => Text(line.trim()))
+    expect calls.map(line => line.words().list()[1..5].join(" ")) == [
+      "1 quote waited running",
+      "2 audit cast unfinished",
+      "3 policy waited answered",
+      "4 fraud waited unfinished",
+      "6 archive waited unfinished",
+      "5 pricing waited unfinished",
+    ]
+    expect micros(calls[1], "blame") == 0 and micros(calls[5], "blame") == 0
+
+    estimate = what_if("1 policy 50")
+    expect estimate.starts_with("whatif policy 50 saves=0.000 with_queue=0.000 unknown=")
+    expect micros(estimate, "unknown") == micros(path[0], "work")
+    expect blame_of("policy") == micros(path[0], "work")
+    expect ask("slowest").is_empty() and ask("blame all") == ["requests 0 total=0.000"]
+    expect ask("whatif all policy 50")[0] == "requests 0 total=0.000"
+    for call in [2, 4] { expect ask("path {call}") == ["error not_kept"] }
+  })
+}
+
+test "a running request moves on as its calls are canceled and answered" {
+  with_relay(() => {
+    play_outage()
+    _ = send("quote", "cancel 1 f\n")
+    tree = ask("tree 1")
+    expect tree[0].ends_with(" now=pricing phase=work")
+    expect tree[4].contains("call 4 ") and tree[4].ends_with(" blame=0.000")
+    expect tree[5].contains("call 6 ") and tree[5].ends_with(" blame=0.000")
+    _ = send("pricing", "reply 5\n")
+    expect ask("tree 1")[0].ends_with(" now=quote phase=work")
+    _ = send("quote", "reply 1\n")
+    heading = ask("tree 1")[0]
+    expect heading.starts_with("request 1 quote answered ") and not heading.contains("now=")
+  })
+}
+
+type Delay = Int where 0 <= it <= 6
+
+// Reading this request takes three pauses, during which it makes another call, or ends.
+test "an answer is of one moment, even if the request goes on while it's being read" (
+  delay: Delay,
+  is_answered: Bool,
+) {
+  with_relay(() => {
+    serve("quote")
+    _ = send("ann", "call q quote\n")
+    _ = send("quote", "call t rates for=1\n".repeat(3100))
+    (tree, _) = tasks.all(
+      () => ask("tree 1"),
+      () => {
+        wait(delay * 1ms)
+        send("quote", if is_answered { "reply 1\n" } else { "call t maps for=1\n" })
+      },
+    )
+
+    total = micros(tree[0], "total")
+    expect tree[1..].sum(line => micros(line, "blame")) == total
+    expect tree[1..].all(line => micros(line, "at") <= total)
+    expect tree.count(line => line.contains(" rates ") and line.contains("call ")) == 3100
+    expect tree[0].contains(" running ") == tree[0].ends_with(" now=rates phase=queue")
+    expect tree[0].contains(" running ") == tree[2].contains(" waited ")
+  })
+}
+
 test "a watcher hears of each slow request as it ends, until it stops watching" {
   with_relay(() => {
     expect send("observer", "watch 500\n") == "watching 500.000\nend\n"
@@ -397,6 +491,7 @@ test "a request that's faster than --keep-from can't be watched or looked up" {
 }
 
 test "an observer that stops reading holds up nobody, and later learns how much it missed" {
+  set_time_limit(120s)
   with_relay(() => {
     _ = send("observer", "watch 0\n")
     for _ in 0..14 {

@@ -156,6 +156,17 @@ pub fn PlainRelay.was_waited_for(self, call: PlainCall) -> Bool {
   @was_waited_for(@calls[Int(job) - 1])
 }
 
+// The call that a running request is held up by, going down from this one.
+pub fn PlainRelay.hold_up(self, call: PlainCall) -> PlainCall {
+  next = @calls.first_where(
+    made => made.is_for(call.number) and made.outcome is none and @was_waited_for(made)
+  ) else return call
+  @hold_up(next)
+}
+
+// Has the call time out now, ahead of its deadline.
+pub fn PlainRelay.time_out(edit self, number: Int) { @end(number, "timed_out") }
+
 fn PlainRelay.holds(self, peer: Int, job: Int) -> Bool { @calls.get(job - 1)?.holder == peer }
 
 fn PlainRelay.has_free_slot(self, worker: Worker) -> Bool {

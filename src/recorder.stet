@@ -14,10 +14,19 @@ pub const request_kept = tasks.Notify.new()
 
 data Recording { began: MonotonicTime, events: Queue<Event> = Queue(), call_count: Size = 0 }
 
-// A request that has finished.
+// A request that has finished, or a copy of a running one that was cut off at some moment.
 pub data Request { id: CallId, total: Micros, call_count: Size, events: List<Event> }
 
 pub fn Request.trace(self) -> Trace { trace.reconstruct(@events) }
+
+// How far a running request had got at one moment.
+pub data Glimpse { id: CallId, age: Micros, call_count: Size, event_count: Size }
+
+// Given the events that it had by then, returns the request as if its own call had timed out.
+pub fn Glimpse.to_request(self, take events: List<Event>) -> Request {
+  events.push(Event { at: @age, call: @id, what: :ended(:running) })
+  Request { id: @id, total: @age, call_count: @call_count, events }
+}
 
 pub type Recorder {
   pub readonly keep_from: Duration,  // A faster request than this isn't kept.
@@ -112,6 +121,26 @@ pub fn Recorder.adjust_to(edit self, has_room: Bool) -> Bool {
 }
 
 pub fn Recorder.find(self, id: CallId) -> Frozen<Request>? { copy (try @kept.get(id)) }
+
+// Returns none unless the request is running.
+pub fn Recorder.glimpse(self, id: CallId, now: MonotonicTime) -> Glimpse? {
+  recording = try @open.get(id)
+  Glimpse {
+    id,
+    age: (now - recording.began).micros(),
+    call_count: recording.call_count,
+    event_count: recording.events.size(),
+  }
+}
+
+// Copies a running request's events `from..to`, or returns none if it has ended.
+pub fn Recorder.events_of(self, id: CallId, from: Size, to: Size) -> List<Event>? {
+  recording = try @open.get(id)
+  List.filled_by(
+    to - from,
+    at => copy (recording.events.get(from + at) else panic("no such event")),
+  )
+}
 
 // How many requests have ever been kept. Observers number them in that order, and each remembers
 // its own place, so the recorder holds nothing back for one that's slow.

@@ -1,4 +1,5 @@
 import random { Rng }
+import ./hold_up
 import ./path
 import ./plain_relay { PlainCall, PlainRelay }
 
@@ -319,13 +320,13 @@ data Pair { real: Bench, plain: PlainRelay, peers: List<PeerId> = [] }
 
 // Plays random traffic, and expects each peer to hear the same from both relays after each step.
 // A generated list of steps would seldom be long enough for calls to nest deeply.
-fn play_traffic(seed: Int, body: Str = "body") -> Pair {
+fn play_traffic(seed: Int, body: Str = "body", step_count: Size = 150) -> Pair {
   var rng = random.new(seed)
   max_calls: Size = if rng.below(2) == 0 { max_calls_per_request } else { 1 + rng.below(8) }
   var pair = Pair { real: Bench {}, plain: PlainRelay { max_calls } }
   pair.real.relay.max_calls = max_calls
   for _ in 0..5 { pair.peers.push(pair.real.relay.join()) }
-  for step in 0..150 {
+  for step in 0..step_count {
     pair.take_step(edit rng, "{body} {step}")
     for peer in copy pair.peers {
       expect pair.real.receive(peer) == pair.plain.receive(Int(peer))
@@ -425,6 +426,33 @@ test "real traffic is rebuilt as it happened, and only what was waited for is bl
     for piece in path.critical_path(rebuilt) {
       expect waits.any(wait => wait.call == Int(rebuilt.calls[piece.call].id))
     }
+  }
+}
+
+test "a running request is rebuilt as if it had timed out, and is held up where it should be" (
+  seed: Int,
+  step_count: u8,
+) {
+  Pair { real, plain, .. } = play_traffic(seed, step_count: step_count)
+  for call in plain.calls {
+    glimpse = real.relay.recorder.glimpse(CallId(call.number), real.now)
+    is_request = call.order.parent is none and call.order.wants_answer
+    expect (glimpse is not none) == (is_request and call.outcome is none)
+
+    seen = glimpse else continue
+    events = real.relay.recorder.events_of(seen.id, 0, seen.event_count) else panic("it has ended")
+    snapshot = seen.to_request(events)
+    var cut_off = copy plain
+    cut_off.time_out(call.number)
+    var waits = waits_in_traffic(cut_off, call)
+    waits[0].outcome = "running"
+    expect waits_in_trace(snapshot.trace()) == waits
+    expect path.critical_path(snapshot.trace()).sum(piece => piece.length())
+      == plain.now - call.sent
+
+    (found, expected) = (hold_up.find(snapshot.events), plain.hold_up(call))
+    expect Int(found.call) == expected.number and found.service == expected.order.service
+    expect (found.phase is :work) == (expected.holder is not none)
   }
 }
 

@@ -1,6 +1,7 @@
 // The lines that observers are sent. Every time is in milliseconds, exact to the microsecond.
 import ./blame { Blame, Share }
 import ./estimate { Percent, Speedup }
+import ./hold_up
 import ./path
 import ./recorder { Page, Request }
 import ./trace { Micros, Trace }
@@ -8,6 +9,17 @@ import ./trace { Micros, Trace }
 // Deeper calls aren't indented any further, or a long chain's tree would be mostly spaces.
 const max_indent = 20
 const slowest_count = 10
+
+// A request that's asked about. A running one's copy isn't a Frozen, since that would count toward
+// the memory at which calls are refused.
+pub type Subject = ended(Frozen<Request>) | running(Request)
+
+fn Subject.request(self) -> read Request {
+  match self {
+    :ended(kept) => kept.value
+    :running(snapshot) => snapshot
+  }
+}
 
 fn ms(time: Micros) -> Text { "{time / 1000}.{(time % 1000).zero_pad(3)}" }
 
@@ -24,7 +36,14 @@ fn summary(trace: Trace) -> Text {
   }
 }
 
-fn heading(trace: Trace) -> Text { "request {summary(trace)}\n" }
+fn heading(subject: Subject, trace: Trace) -> Text { "request {summary(trace)}{now(subject)}\n" }
+
+// Says where a running request is held up.
+fn now(subject: Subject) -> Text {
+  :running(snapshot) = subject else return ""
+  found = hold_up.find(snapshot.events)
+  " now={found.service} phase={found.phase.name}"
+}
 
 pub fn watching(threshold: Duration) -> Text { "watching {ms(threshold.micros())}\n" }
 
@@ -37,11 +56,12 @@ pub fn news(page: Page) -> Text {
 
 pub fn slowest(requests: [Frozen<Request>]) -> Text {
   ranking = requests.sorted_by(request => -request.total)
-  ranking.first_items(slowest_count).map(request => heading(request.trace())).join("")
+  ranking.first_items(slowest_count).map(kept => heading(:ended(kept), kept.trace())).join("")
 }
 
-pub fn critical_path(trace: Trace) -> Text {
-  var text = heading(trace)
+pub fn critical_path(subject: Subject) -> Text {
+  trace = subject.request().trace()
+  var text = heading(subject, trace)
   for piece in path.critical_path(trace) {
     call = trace.calls[piece.call]
     text.add("piece {Int(call.id)} {call.service} {piece.phase.name} ")
@@ -52,14 +72,15 @@ pub fn critical_path(trace: Trace) -> Text {
 }
 
 // Lists each call under the one that prompted it.
-pub fn tree(trace: Trace) -> Text {
+pub fn tree(subject: Subject) -> Text {
+  trace = subject.request().trace()
   var blamed = List.filled(trace.calls.size, 0)
   for piece in path.critical_path(trace) { blamed[piece.call] += piece.length() }
 
   var children = List.filled(trace.calls.size, List<Size>())
   for index in 1..trace.calls.size { children[trace.calls[index].parent].push(index) }
 
-  var text = heading(trace), pending: List<(Size, Int)> = [(0, 0)]
+  var text = heading(subject, trace), pending: List<(Size, Int)> = [(0, 0)]
   while pending.pop() is some((index, depth)) {
     call = trace.calls[index]
     text.add("  ".repeat(min(depth, max_indent)))
@@ -73,26 +94,26 @@ pub fn tree(trace: Trace) -> Text {
   text
 }
 
-pub fn blame_by_service(requests: [Frozen<Request>]) -> Text {
+pub fn blame_by_service(subjects: [Subject]) -> Text {
   var tally = Blame()
-  for request in requests { tally.add(request.trace()) }
+  for subject in subjects { tally.add(subject.request().trace()) }
 
-  var text = totals(requests)
+  var text = totals(subjects)
   for (service, share) in tally.ranking() { text.add("blame {service} {phases(share)}\n") }
   text
 }
 
 // The relay can't tell whether a faster service would have had a shorter queue, so this says both.
-pub fn what_if(requests: [Frozen<Request>], service: Str, percent: Percent) -> Text {
+pub fn what_if(subjects: [Subject], service: Str, percent: Percent) -> Text {
   var saved = 0, with_queue = 0, unknown = 0
-  for request in requests {
-    rebuilt = request.trace()
+  for subject in subjects {
+    rebuilt = subject.request().trace()
     saved += estimate.saving(rebuilt, Speedup { service, percent, cuts_queue: false })
     with_queue += estimate.saving(rebuilt, Speedup { service, percent, cuts_queue: true })
     unknown += estimate.unknown(rebuilt, service)
   }
 
-  "{totals(requests)}whatif {service} {percent} {savings(saved, with_queue, unknown)}\n"
+  "{totals(subjects)}whatif {service} {percent} {savings(saved, with_queue, unknown)}\n"
 }
 
 fn savings(saved: Int, with_queue: Int, unknown: Int) -> Text {
@@ -102,8 +123,8 @@ fn savings(saved: Int, with_queue: Int, unknown: Int) -> Text {
   if unknown > 0 { "{text} unknown={ms(unknown)}" } else { text }
 }
 
-fn totals(requests: [Frozen<Request>]) -> Text {
-  "requests {requests.size} total={ms(requests.sum(request => request.total))}\n"
+fn totals(subjects: [Subject]) -> Text {
+  "requests {subjects.size} total={ms(subjects.sum(subject => subject.request().total))}\n"
 }
 
 fn phases(share: Share) -> Text { "queue={ms(share.queue)} work={ms(share.work)}" }

@@ -1,4 +1,4 @@
-import ./stories { Turn, events_of, random_events, trace_of }
+import ./stories { Turn, events_of, random_events }
 import ./trace { Event }
 
 // Rates and fraud are called together, fraud calls maps, and nobody waits for the audit.
@@ -8,7 +8,7 @@ const quote =
     + "16000 answer 4, 19000 answer 3, 20001 answer 1"
 
 test "a path lists its pieces in order" {
-  expect critical_path(trace_of(quote)).lines() == [
+  expect critical_path(subject_of(quote)).lines() == [
     "request 1 quote answered total=20.001 most=maps queue=0.000 work=10.000",
     "piece 1 quote queue at=0.000 took=0.250",
     "piece 1 quote work at=0.250 took=0.750",
@@ -21,7 +21,7 @@ test "a path lists its pieces in order" {
 }
 
 test "a tree shows every call under its caller, with its blame" {
-  expect tree(trace_of(quote)).lines() == [
+  expect tree(subject_of(quote)).lines() == [
     "request 1 quote answered total=20.001 most=maps queue=0.000 work=10.000",
     "call 1 quote waited answered at=0.000 queued=0.250 ran=19.751 blame=2.001",
     "  call 2 rates waited answered for=1 at=1.000 queued=0.000 ran=8.000 blame=0.000",
@@ -30,6 +30,8 @@ test "a tree shows every call under its caller, with its blame" {
     "    call 4 maps waited answered for=3 at=6.000 queued=0.000 ran=10.000 blame=10.000",
   ]
 }
+
+fn subject_of(story: Str) -> Subject { :ended(request_of(story)) }
 
 fn request_of(story: Str) -> Frozen<Request> { request_with(events_of(story)) }
 
@@ -46,7 +48,7 @@ fn request_with(events: List<Event>) -> Frozen<Request> {
 const lookup = "0 call 9 maps, 500 start 9, 1000 answer 9"
 
 test "blame is added up by service, with the most first" {
-  expect blame_by_service([request_of(quote), request_of(lookup)]).lines() == [
+  expect blame_by_service([subject_of(quote), subject_of(lookup)]).lines() == [
     "requests 2 total=21.001",
     "blame maps queue=0.500 work=10.500",
     "blame fraud queue=4.000 work=4.000",
@@ -69,7 +71,7 @@ test "a watcher is told what it missed before what's new" {
 }
 
 test "an estimate is added up over the requests, without the queue and with it" {
-  expect what_if([request_of(quote), request_of(lookup)], "maps", 50)
+  expect what_if([subject_of(quote), subject_of(lookup)], "maps", 50)
     == "requests 2 total=21.001\nwhatif maps 50 saves=5.250 with_queue=5.500\n"
 }
 
@@ -86,10 +88,10 @@ test "an estimate gives as unknown just what the tree blames in and under unansw
   number: Service,
   percent: Percent,
 ) {
-  request = request_with(random_events(turns, is_answered))
+  subject: Subject = :ended(request_with(random_events(turns, is_answered)))
   service = "s{number}"
   var unanswered = Set<Text>(), blamed = 0, unknown = 0
-  for line in tree(request.trace()).lines()[1..] {
+  for line in tree(subject).lines()[1..] {
     ["call", id, name, _, outcome, caller, ..] = line.words().list() else panic("not a call")
     is_unknown = outcome != "answered" or unanswered.has(caller)
     if is_unknown { unanswered.add("for={id}") }
@@ -99,7 +101,7 @@ test "an estimate gives as unknown just what the tree blames in and under unansw
     if is_unknown { unknown += own }
   }
 
-  reply = what_if([request], service, percent)
+  reply = what_if([subject], service, percent)
   expect micros(reply, "unknown") == if unknown > 0 { unknown } else { none }
   expect (micros(reply, "with_queue") else panic("no estimate")) + unknown <= blamed
 }

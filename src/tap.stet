@@ -9,9 +9,10 @@ import server/listener
 import ./holdings { Held, Loan, Ticket }
 import ./memory
 import ./query { Query, Scope }
-import ./recorder { Page, Request }
+import ./recorder { Page }
 import ./relay { Relay, Shared }
-import ./report
+import ./report { Subject }
+import ./running { Reader }
 import ./wire { CallId }
 
 // Observers take turns at working out their reports, so that together they use at most one other
@@ -103,9 +104,14 @@ fn take_turn(line: List<u8>?, edit watch: Watch?) -> Ticket {
 
 // Returns the news and the reply, and what the observer is watching afterward.
 fn respond(line: List<u8>?, take old_watch: Watch?) -> (Frozen<Text>, Watch?) {
-  var watch = old_watch
+  var watch = old_watch, reader = Reader()
   news = if edit watch is some(current) { current.catch_up() } else { "" }
-  output = if line is some(text) { "{news}{reply_to(text, edit watch)}end\n" } else { news }
+  output = if line is some(text) {
+    "{news}{reply_to(text, edit watch, edit reader)}end\n"
+  } else {
+    news
+  }
+
   (Frozen.of(output), watch)
 }
 
@@ -115,12 +121,12 @@ fn Watch.catch_up(edit self) -> Text {
   off_core(() => report.news(page))
 }
 
-fn reply_to(line: [u8], edit watch: Watch?) -> Text {
+fn reply_to(line: [u8], edit watch: Watch?, edit reader: Reader) -> Text {
   question = query.parse(line) else return "error usage: {query.usage}\n"
-  answer(question, edit watch) catch NotKept {} { "error not_kept\n" }
+  answer(question, edit watch, edit reader) catch NotKept {} { "error not_kept\n" }
 }
 
-fn answer(question: Query, edit watch: Watch?) -> Text {
+fn answer(question: Query, edit watch: Watch?, edit reader: Reader) -> Text {
   match question {
     :watch(threshold) => {
       // A watcher keeps its place, since requests have gone on ending during this turn.
@@ -132,32 +138,32 @@ fn answer(question: Query, edit watch: Watch?) -> Text {
       ""
     }
     :slowest => {
-      requests = select(:all)
+      requests = read_from(0, 0s).requests
       off_core(() => report.slowest(requests))
     }
     :path(id) => {
-      request = find(id)
-      off_core(() => report.critical_path(request.trace()))
+      subject = find(id, edit reader)
+      off_core(() => report.critical_path(subject))
     }
     :tree(id) => {
-      request = find(id)
-      off_core(() => report.tree(request.trace()))
+      subject = find(id, edit reader)
+      off_core(() => report.tree(subject))
     }
     :blame(scope) => {
-      requests = select(scope)
-      off_core(() => report.blame_by_service(requests))
+      subjects = select(scope, edit reader)
+      off_core(() => report.blame_by_service(subjects))
     }
     :what_if(scope, service, percent) => {
-      requests = select(scope)
-      off_core(() => report.what_if(requests, service, percent))
+      subjects = select(scope, edit reader)
+      off_core(() => report.what_if(subjects, service, percent))
     }
   }
 }
 
-fn select(scope: Scope) -> List<Frozen<Request>> {
+fn select(scope: Scope, edit reader: Reader) -> List<Subject> {
   match scope {
-    :one(id) => [find(id)]
-    :all => read_from(0, 0s).requests
+    :one(id) => [find(id, edit reader)]
+    :all => read_from(0, 0s).requests.map(kept => Subject.ended(kept))
   }
 }
 
@@ -180,8 +186,12 @@ fn kept_count() -> Size {
   shared_state.read(Shared, state => state.recorder.kept_count())
 }
 
-fn find(id: CallId) -> Frozen<Request> {
-  shared_state.read(Shared, state => state.recorder.find(id)) else fail NotKept {}
+fn find(id: CallId, edit reader: Reader) -> Subject {
+  if running.glimpse(id) is some(seen) and reader.snapshot(seen) is some(snapshot) {
+    return :running(snapshot)
+  }
+
+  :ended(shared_state.read(Shared, state => state.recorder.find(id)) else fail NotKept {})
 }
 
 fn off_core(write: pure fn() -> Text) -> Text {

@@ -16,14 +16,16 @@ pub type Happening =
   | ended(Outcome)
   | canceled  // This can follow the call's end, if the cancel and the answer crossed.
 
-// A call is `unfinished` if it was still open when the request, or the wait for it, was cut off.
-pub type Outcome = answered | failed(Failure) | unfinished
+// A call is `unfinished` if it was still open when the request, or the wait for it, was cut off. A
+// request's own call is `running` if it was only cut off for an observer to look at.
+pub type Outcome = answered | failed(Failure) | unfinished | running
 
 pub fn Outcome.word(self) -> Str {
   match self {
     :answered => "answered"
     :failed(reason) => reason.name
     :unfinished => "unfinished"
+    :running => "running"
   }
 }
 

@@ -1,0 +1,50 @@
+// Reads running requests for an observer. That has to be done on the traffic's core, so it's done a
+// little at a time. A request's events are only ever added to, so those that it had at one moment
+// can be read later.
+import shared_state
+import tasks
+import server/listener
+import ./recorder { Glimpse, Request }
+import ./relay { Shared }
+import ./trace { Event }
+import ./wire { CallId }
+
+const events_per_pause = 1024
+const pause = 1ms
+
+// Counts what one turn has read, to know when to pause.
+pub type Reader { unpaused_count: Size = 0 }
+
+pub fn Reader.new() -> Reader { Reader {} }
+
+pub fn glimpse(id: CallId) -> Glimpse? {
+  now = Clock.monotonic()
+  shared_state.read(Shared, state => state.recorder.glimpse(id, now))
+}
+
+// The request as it was when it was glimpsed, or none if it ends before it has all been read.
+pub fn Reader.snapshot(edit self, seen: Glimpse) -> Request? {
+  var events = List<Event>()
+  events.reserve(seen.event_count + 1)
+  if not @read_events(seen, event => events.push(event)) { return none }
+  seen.to_request(events)
+}
+
+// Returns false if the request ends first.
+fn Reader.read_events(edit self, seen: Glimpse, visit: fn(Event)) -> Bool {
+  for from in 0..seen.event_count by events_per_pause {
+    to = min(from + events_per_pause, seen.event_count)
+    page = shared_state.read(Shared, state => state.recorder.events_of(seen.id, from, to))
+    for event in (page else return false) { visit(event) }
+    @pace(to - from)
+  }
+
+  true
+}
+
+fn Reader.pace(edit self, count: Size) {
+  @unpaused_count += count
+  if @unpaused_count < events_per_pause { return }
+  @unpaused_count = 0
+  if tasks.sleep(pause) is not :woke { fail listener.EndReason.aborted }  // The turn was canceled.
+}
