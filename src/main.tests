@@ -389,6 +389,28 @@ test "a running request moves on as its calls are canceled and answered" {
     _ = send("quote", "reply 1\n")
     heading = ask("tree 1")[0]
     expect heading.starts_with("request 1 quote answered ") and not heading.contains("now=")
+    expect ask("running") == ["running 0"]
+  })
+}
+
+// The numbers of the requests in the lines that begin with this word.
+fn ids_in(lines: [Text], word: Str) -> List<Int> {
+  lines.filter_map(line => line.strip_prefix("{word} ")?.cut(' ').0.to_int())
+}
+
+test "the running requests are counted, and the ten oldest are listed" {
+  with_relay(() => {
+    _ = send("ann", "call t archive timeout=600000\n".repeat(12))
+    listed = ask("running")
+    expect listed[0] == "running 12" and listed.size == 11
+    expect ids_in(listed, "request") == List.filled_by(10, n => n + 1)
+    expect listed[1..].all(line => line.ends_with(" work=0.000 now=archive phase=queue"))
+
+    _ = send("bob", "cast t archive\ncall t archive timeout=1\ncall t maps\n")
+    close("ann")
+    wait(10ms)
+    later = ask("running")
+    expect later[0] == "running 1" and later.size == 2 and ids_in(later, "request") == [15]
   })
 }
 

@@ -4,8 +4,8 @@ import ./wire { CallId, Name }
 
 pub const max_line_size = 256
 
-pub const usage = "watch MS | unwatch | slowest | path ID | tree ID | blame ID|all | "
-  + "whatif ID|all SERVICE PERCENT"
+pub const usage = "watch MS | unwatch | slowest | running | path ID | tree ID | "
+  + "blame ID|all | whatif ID|all SERVICE PERCENT"
 
 pub type Scope = one(CallId) | all
 
@@ -13,6 +13,7 @@ pub type Query =
   | watch(threshold: Duration)
   | unwatch
   | slowest
+  | running
   | path(CallId)
   | tree(CallId)
   | blame(Scope)
@@ -23,6 +24,7 @@ pub fn parse(line: [u8]) -> Query? {
     ["watch", ms] => :watch(Duration.from_ms(try wire.parse_number(ms)))
     ["unwatch"] => :unwatch
     ["slowest"] => :slowest
+    ["running"] => :running
     ["path", id] => :path(try wire.parse_id(id))
     ["tree", id] => :tree(try wire.parse_id(id))
     ["blame", scope] => :blame(try parse_scope(scope))

@@ -2,6 +2,7 @@
 // is all the work that observing adds to the traffic. It knows nothing of who is watching.
 import shared_state { Queue, Table, Tx, Visitor }
 import tasks
+import ./id_set { IdSet }
 import ./trace { Event, Happening, Micros, Trace }
 import ./wire { CallId }
 
@@ -31,6 +32,7 @@ pub fn Glimpse.to_request(self, take events: List<Event>) -> Request {
 pub type Recorder {
   pub readonly keep_from: Duration,  // A faster request than this isn't kept.
   open: Table<CallId, Recording> = Table(),
+  open_order: IdSet = IdSet(),  // The lower a request's ID, the older it is.
   kept: Table<CallId, Frozen<Request>> = Table(),
   kept_order: Queue<CallId> = Queue(),  // by when they finished
   kept_calls: Size = 0,
@@ -42,6 +44,7 @@ pub fn Recorder.new(keep_from: Duration) -> Recorder { Recorder { keep_from } }
 
 pub fn Recorder.visit_tables(edit self, edit visitor: Visitor) {
   @open.visit_with_rows(edit visitor, Recording.visit_tables)
+  @open_order.visit_tables(edit visitor)
   @kept.visit(edit visitor)
   @kept_order.visit(edit visitor)
 }
@@ -50,6 +53,7 @@ fn Recording.visit_tables(edit self, edit visitor: Visitor) { @events.visit(edit
 
 pub fn Recorder.begin(edit self, request: CallId, now: MonotonicTime) {
   @open.put(request, Recording { began: now })
+  @open_order.add(request)
 }
 
 // Does nothing unless the request is open, since what happens afterward can't have delayed it.
@@ -94,6 +98,7 @@ pub fn Recorder.finish(edit self, edit tx: Tx, id: CallId, now: MonotonicTime) {
   }
 
   @open.remove(id)
+  @open_order.remove(id)
 }
 
 fn Recorder.keep(edit self, take request: Request) {
@@ -121,6 +126,14 @@ pub fn Recorder.adjust_to(edit self, has_room: Bool) -> Bool {
 }
 
 pub fn Recorder.find(self, id: CallId) -> Frozen<Request>? { copy (try @kept.get(id)) }
+
+pub fn Recorder.running_count(self) -> Size { @open.size() }
+
+// The oldest running request after this ID, if it had been running for `age` by `moment`.
+pub fn Recorder.next_running(self, after: CallId, age: Duration, moment: MonotonicTime) -> CallId? {
+  id = try @open_order.first_after(after)
+  if moment - @open.at(id).began >= age { id } else { none }
+}
 
 // Returns none unless the request is running.
 pub fn Recorder.glimpse(self, id: CallId, now: MonotonicTime) -> Glimpse? {

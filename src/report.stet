@@ -56,8 +56,12 @@ pub fn news(page: Page) -> Text {
 
 pub fn slowest(requests: [Frozen<Request>]) -> Text {
   ranking = requests.sorted_by(request => -request.total)
-  ranking.first_items(slowest_count).map(kept => heading(:ended(kept), kept.trace())).join("")
+  ranking.first_items(slowest_count).map(kept => request_line(:ended(kept))).join("")
 }
+
+pub fn running_count(count: Size) -> Text { "running {count}\n" }
+
+pub fn request_line(subject: Subject) -> Text { heading(subject, subject.request().trace()) }
 
 pub fn critical_path(subject: Subject) -> Text {
   trace = subject.request().trace()

@@ -22,6 +22,20 @@ pub fn glimpse(id: CallId) -> Glimpse? {
   shared_state.read(Shared, state => state.recorder.glimpse(id, now))
 }
 
+// Goes through the running requests, oldest first. It leaves out any that are under `min_age` old
+// at `moment`, so it comes to an end however many more begin.
+pub data Cursor { moment: MonotonicTime, min_age: Duration = 0s, after: CallId = CallId(0) }
+
+pub fn Cursor.next(edit self) -> Glimpse? {
+  @after =
+    try shared_state.read(Shared, state => state.recorder.next_running(@after, @min_age, @moment))
+  glimpse(@after)
+}
+
+pub fn count() -> Size {
+  shared_state.read(Shared, state => state.recorder.running_count())
+}
+
 // The request as it was when it was glimpsed, or none if it ends before it has all been read.
 pub fn Reader.snapshot(edit self, seen: Glimpse) -> Request? {
   var events = List<Event>()

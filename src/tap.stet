@@ -12,7 +12,7 @@ import ./query { Query, Scope }
 import ./recorder { Page }
 import ./relay { Relay, Shared }
 import ./report { Subject }
-import ./running { Reader }
+import ./running { Cursor, Reader }
 import ./wire { CallId }
 
 // Observers take turns at working out their reports, so that together they use at most one other
@@ -22,6 +22,8 @@ pub shared port Turns = Semaphore
 // The pauses keep observers' share of the traffic's own core small.
 const turn_pause = 20ms
 const page_pause = 1ms
+
+const oldest_count = 10
 
 pub const options: listener.Options = listener.Options {
   max_connections: 32,
@@ -141,6 +143,7 @@ fn answer(question: Query, edit watch: Watch?, edit reader: Reader) -> Text {
       requests = read_from(0, 0s).requests
       off_core(() => report.slowest(requests))
     }
+    :running => list_running(edit reader)
     :path(id) => {
       subject = find(id, edit reader)
       off_core(() => report.critical_path(subject))
@@ -158,6 +161,19 @@ fn answer(question: Query, edit watch: Watch?, edit reader: Reader) -> Text {
       off_core(() => report.what_if(subjects, service, percent))
     }
   }
+}
+
+fn list_running(edit reader: Reader) -> Text {
+  count = running.count()
+  var cursor = Cursor { moment: Clock.monotonic() }, lines = List<Text>()
+  while lines.size < oldest_count and cursor.next() is some(seen) {
+    subject: Subject = :running(reader.snapshot(seen) else continue)
+    lines.push(off_core(() => report.request_line(subject)))
+  }
+
+  // If there are too few lines, the rest of the requests have ended meanwhile.
+  total = if lines.size < oldest_count { lines.size } else { count }
+  "{report.running_count(total)}{lines.join("")}"
 }
 
 fn select(scope: Scope, edit reader: Reader) -> List<Subject> {
