@@ -253,7 +253,7 @@ test "an observer asks what a faster service would have saved" {
   })
 }
 
-// The time in a field such as `work=1.250`, in microseconds.
+// The time in a field such as `work=1.250`, in microseconds, or the count in one such as `slots=2`.
 fn micros(line: Str, field: Str) -> Int {
   (_, rest) = line.cut_text(" {field}=")
   rest?.cut(' ').0.replace(".", "").to_int() else panic("no such field")
@@ -414,6 +414,49 @@ test "the running requests are counted, and the ten oldest are listed" {
   })
 }
 
+test "running requests are counted by the service that each is stuck at" {
+  with_relay(() => {
+    serve("quote", slots: 9)
+    serve("fraud", slots: 2)
+    for job in [1, 3, 5, 7, 9] {
+      _ = send("ann", "call q quote\n")
+      _ = send("quote", "call f fraud for={job}\n")
+    }
+
+    _ = send("ann", "call a archive\ncall a archive\ncast a archive\n")
+    wait(1s)
+    _ = send("ann", "call a archive\n")
+    fraud = "stuck fraud in_queue=3 at_work=2 oldest=1 slots=2"
+    expect ask("stuck 500")
+      == ["running 7", fraud, "stuck archive in_queue=2 at_work=0 oldest=11 slots=0"]
+    expect ask("stuck 0")
+      == ["running 8", fraud, "stuck archive in_queue=3 at_work=0 oldest=11 slots=0"]
+    for ms in [60_000, Int.max_value()] { expect ask("stuck {ms}") == ["running 0"] }
+
+    listed = ask("running")
+    expect listed[0] == "running 8" and ids_in(listed, "request") == [1, 3, 5, 7, 9, 11, 12, 14]
+    for call in [2, 13] { expect ask("path {call}") == ["error not_kept"] }
+    for line in ["stuck", "stuck -1", "running 1"] {
+      expect ask(line)[0].starts_with("error usage: ")
+    }
+  })
+}
+
+test "stuck services tie by name, and have the slots of the workers that are still connected" {
+  with_relay(() => {
+    for slots in [1, 2, 4] { _ = send("worker-{slots}", "serve maps {slots}\n") }
+    close("worker-2")
+    wait(10ms)
+    _ = send("ann", "call t rates\ncall t maps\ncall t tiles\ncall t tiles\n")
+    expect ask("stuck 0") == [
+      "running 4",
+      "stuck tiles in_queue=2 at_work=0 oldest=3 slots=0",
+      "stuck maps in_queue=0 at_work=1 oldest=2 slots=5",
+      "stuck rates in_queue=1 at_work=0 oldest=1 slots=0",
+    ]
+  })
+}
+
 type Delay = Int where 0 <= it <= 6
 
 // Reading this request takes three pauses, during which it makes another call, or ends.
@@ -439,6 +482,29 @@ test "an answer is of one moment, even if the request goes on while it's being r
     expect tree.count(line => line.contains(" rates ") and line.contains("call ")) == 3100
     expect tree[0].contains(" running ") == tree[0].ends_with(" now=rates phase=queue")
     expect tree[0].contains(" running ") == tree[2].contains(" waited ")
+  })
+}
+
+// Counting these takes five pauses. Meanwhile Ann's requests all end, and Cat's begin.
+test "a request that begins or ends during a count is counted once or not at all" {
+  with_relay(() => {
+    delay = each(0..=6) * 1ms
+    _ = send("ann", "call t rates\n".repeat(1500))
+    _ = send("bob", "call t maps\n".repeat(1100))
+    (lines, _) = tasks.all(
+      () => ask("stuck 0"),
+      () => {
+        wait(delay)
+        tasks.all(() => close("ann"), () => send("cat", "call t tiles\n".repeat(50)))
+      },
+    )
+
+    expect lines.has("stuck maps in_queue=1100 at_work=0 oldest=1501 slots=0")
+    for line in lines[1..] {
+      expect micros(line, "in_queue") <= if line.contains(" tiles ") { 50 } else { 1500 }
+    }
+
+    expect lines[0] == "running {lines[1..].sum(line => micros(line, "in_queue"))}"
   })
 }
 

@@ -38,6 +38,10 @@ pub fn PlainRelay.receive(edit self, peer: Int) -> Text { @outputs.swap_remove(p
 
 pub fn PlainRelay.is_worker(self, peer: Int) -> Bool { @workers.any(worker => worker.peer == peer) }
 
+pub fn PlainRelay.slots_of(self, service: Str) -> Int {
+  @workers.filter(worker => worker.service == service).sum(worker => worker.slots)
+}
+
 // The command mustn't be one that would end the connection.
 pub fn PlainRelay.send(edit self, peer: Int, command: Command) {
   match command {

@@ -4,7 +4,7 @@ import ./wire { CallId, Name }
 
 pub const max_line_size = 256
 
-pub const usage = "watch MS | unwatch | slowest | running | path ID | tree ID | "
+pub const usage = "watch MS | unwatch | slowest | running | stuck MS | path ID | tree ID | "
   + "blame ID|all | whatif ID|all SERVICE PERCENT"
 
 pub type Scope = one(CallId) | all
@@ -14,6 +14,7 @@ pub type Query =
   | unwatch
   | slowest
   | running
+  | stuck(min_age: Duration)
   | path(CallId)
   | tree(CallId)
   | blame(Scope)
@@ -21,10 +22,11 @@ pub type Query =
 
 pub fn parse(line: [u8]) -> Query? {
   match (try line.utf8()).words().list() {
-    ["watch", ms] => :watch(Duration.from_ms(try wire.parse_number(ms)))
+    ["watch", ms] => :watch(try parse_ms(ms))
     ["unwatch"] => :unwatch
     ["slowest"] => :slowest
     ["running"] => :running
+    ["stuck", ms] => :stuck(try parse_ms(ms))
     ["path", id] => :path(try wire.parse_id(id))
     ["tree", id] => :tree(try wire.parse_id(id))
     ["blame", scope] => :blame(try parse_scope(scope))
@@ -36,6 +38,8 @@ pub fn parse(line: [u8]) -> Query? {
     else => none
   }
 }
+
+fn parse_ms(word: Str) -> Duration? { Duration.from_ms(try wire.parse_number(word)) }
 
 fn parse_scope(word: Str) -> Scope? {
   if word == "all" { :all } else { :one(try wire.parse_id(word)) }

@@ -103,6 +103,7 @@ pub type Relay {
   max_calls: Size = max_calls_per_request,  // Tests lower it.
   peers: Table<PeerId, Peer> = Table(),
   services: Table<Text, Service> = Table(),
+  slots: Table<Text, Size> = Table(),  // for each service that has workers, over all of them
   calls: Table<CallId, Call> = Table(),
   jobs: Table<CallId, Job> = Table(),
   tallies: Tallies = Tallies(),  // held by each row of those two
@@ -133,6 +134,7 @@ fn Relay.visit_tables(edit self, edit visitor: Visitor) {
   @recorder.visit_tables(edit visitor)
   @peers.visit_with_rows(edit visitor, Peer.visit_tables)
   @services.visit_with_rows(edit visitor, Service.visit_tables)
+  @slots.visit(edit visitor)
   @calls.visit(edit visitor)
   @jobs.visit_with_rows(edit visitor, Job.visit_tables)
   @tallies.visit_tables(edit visitor)
@@ -179,8 +181,15 @@ pub fn Relay.step_out(edit self, edit tx: Tx, id: PeerId, now: MonotonicTime) {
     @dispatch(edit tx, service, now)
   }
 
+  if post is some(Post { service, slots }) {
+    @slots.at_to_edit(service) -= slots
+    if @slots.at(service) == 0 { @slots.remove(service) }
+  }
+
   @peers.remove(id)
 }
+
+pub fn Relay.slots_of(self, service: Str) -> Size { @slots.get(service) else 0 }
 
 pub fn Relay.apply(edit self, edit tx: Tx, peer: PeerId, command: Command, now: MonotonicTime)
     fails Misuse {
@@ -206,6 +215,7 @@ fn Relay.serve(edit self, edit tx: Tx, worker: PeerId, post: Post, now: Monotoni
   edit peer = @peers.at_to_edit(worker)
   if peer.post is not none { fail Misuse.already_serving }
   peer.post = post
+  @slots.get_or_insert(post.service, 0) += post.slots
   @tell(edit tx, worker, :serving(post.service), proof_only(none))
   @offer_slot(edit tx, worker, now)
 }

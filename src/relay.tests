@@ -313,6 +313,7 @@ test "each call gets one outcome, its own, and nothing is left behind" (steps: L
     and bench.relay.jobs.is_empty()
     and bench.relay.tallies.is_empty()
   expect bench.relay.services.is_empty() and bench.relay.peers.is_empty()
+  expect bench.relay.slots.is_empty()
 }
 
 // The real relay and the plain one, which are given the same traffic.
@@ -330,6 +331,10 @@ fn play_traffic(seed: Int, body: Str = "body", step_count: Size = 150) -> Pair {
     pair.take_step(edit rng, "{body} {step}")
     for peer in copy pair.peers {
       expect pair.real.receive(peer) == pair.plain.receive(Int(peer))
+    }
+
+    for service in ["s0", "s1"] {
+      expect pair.real.relay.slots_of(service) == pair.plain.slots_of(service)
     }
   }
 
@@ -456,7 +461,7 @@ test "a running request is rebuilt as if it had timed out, and is held up where 
   }
 }
 
-// The recorder is the only part of the relay that the tap reads.
+// Besides the counts of slots, the recorder is the only part of the relay that the tap reads.
 test "what observers can read doesn't depend on what calls and answers say" (seed: Int) {
   one = play_traffic(seed, "a secret").real.relay.recorder
   other = play_traffic(seed, "a different one").real.relay.recorder

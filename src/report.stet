@@ -4,6 +4,7 @@ import ./estimate { Percent, Speedup }
 import ./hold_up
 import ./path
 import ./recorder { Page, Request }
+import ./stuck { Pileups }
 import ./trace { Micros, Trace }
 
 // Deeper calls aren't indented any further, or a long chain's tree would be mostly spaces.
@@ -62,6 +63,17 @@ pub fn slowest(requests: [Frozen<Request>]) -> Text {
 pub fn running_count(count: Size) -> Text { "running {count}\n" }
 
 pub fn request_line(subject: Subject) -> Text { heading(subject, subject.request().trace()) }
+
+pub fn stuck(pileups: Pileups) -> Text {
+  ranking = pileups.ranking()
+  var text = running_count(ranking.sum(((_, pileup)) => pileup.count()))
+  for (service, pileup) in ranking {
+    text.add("stuck {service} in_queue={pileup.in_queue} at_work={pileup.at_work} ")
+    text.add("oldest={Int(pileup.oldest)} slots={pileup.slots}\n")
+  }
+
+  text
+}
 
 pub fn critical_path(subject: Subject) -> Text {
   trace = subject.request().trace()

@@ -4,8 +4,10 @@
 import shared_state
 import tasks
 import server/listener
+import ./hold_up { HoldUp, Search }
 import ./recorder { Glimpse, Request }
 import ./relay { Shared }
+import ./stuck { Pileups }
 import ./trace { Event }
 import ./wire { CallId }
 
@@ -42,6 +44,25 @@ pub fn Reader.snapshot(edit self, seen: Glimpse) -> Request? {
   events.reserve(seen.event_count + 1)
   if not @read_events(seen, event => events.push(event)) { return none }
   seen.to_request(events)
+}
+
+// Counts the requests that are at least this old. It holds none of their events, so it works for
+// the largest even when memory is short.
+pub fn Reader.pileups(edit self, min_age: Duration) -> Pileups {
+  var cursor = Cursor { moment: Clock.monotonic(), min_age }, pileups = Pileups()
+  while cursor.next() is some(seen) {
+    now = @hold_up(seen) else continue
+    pileups.add(seen.id, now, shared_state.read(Shared, state => state.slots_of(now.service)))
+  }
+
+  pileups
+}
+
+fn Reader.hold_up(edit self, seen: Glimpse) -> HoldUp? {
+  var search = Search()
+  if not @read_events(seen, event => search.note_end(event)) { return none }
+  if not @read_events(seen, event => search.follow(event)) { return none }
+  search.hold_up()
 }
 
 // Returns false if the request ends first.

@@ -144,6 +144,10 @@ fn answer(question: Query, edit watch: Watch?, edit reader: Reader) -> Text {
       off_core(() => report.slowest(requests))
     }
     :running => list_running(edit reader)
+    :stuck(min_age) => {
+      pileups = reader.pileups(min_age)
+      off_core(() => report.stuck(pileups))
+    }
     :path(id) => {
       subject = find(id, edit reader)
       off_core(() => report.critical_path(subject))
