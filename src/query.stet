@@ -4,13 +4,13 @@ import ./wire { CallId, Name }
 
 pub const max_line_size = 256
 
-pub const usage = "watch MS | unwatch | slowest | running | stuck MS | path ID | tree ID | "
-  + "blame ID|all | whatif ID|all SERVICE PERCENT"
+pub const usage = "watch MS | watch MS live | unwatch | slowest | running | stuck MS | "
+  + "path ID | tree ID | blame ID|all | whatif ID|all SERVICE PERCENT"
 
 pub type Scope = one(CallId) | all
 
 pub type Query =
-  | watch(threshold: Duration)
+  | watch(threshold: Duration, is_live: Bool)
   | unwatch
   | slowest
   | running
@@ -22,7 +22,8 @@ pub type Query =
 
 pub fn parse(line: [u8]) -> Query? {
   match (try line.utf8()).words().list() {
-    ["watch", ms] => :watch(try parse_ms(ms))
+    ["watch", ms] => :watch(try parse_ms(ms), false)
+    ["watch", ms, "live"] => :watch(try parse_ms(ms), true)
     ["unwatch"] => :unwatch
     ["slowest"] => :slowest
     ["running"] => :running

@@ -11,7 +11,8 @@ const max_kept_requests = 10_000
 const max_kept_calls = 200_000
 const max_page_size = 256
 
-pub const request_kept = tasks.Notify.new()
+// Is woken when there may be something to tell a watcher.
+pub const news = tasks.Notify.new()
 
 data Recording { began: MonotonicTime, events: Queue<Event> = Queue(), call_count: Size = 0 }
 
@@ -94,7 +95,7 @@ pub fn Recorder.finish(edit self, edit tx: Tx, id: CallId, now: MonotonicTime) {
       @keep(Request { id, total: total.micros(), call_count: recording.call_count, events })
     }
 
-    tx.wake_all(request_kept)
+    tx.wake_all(news)
   }
 
   @open.remove(id)

@@ -37,22 +37,29 @@ fn summary(trace: Trace) -> Text {
   }
 }
 
-fn heading(subject: Subject, trace: Trace) -> Text { "request {summary(trace)}{now(subject)}\n" }
+fn heading(subject: Subject, trace: Trace) -> Text {
+  "request {summary(trace)}{if subject is :running(snapshot) { now(snapshot) } else { "" }}\n"
+}
 
 // Says where a running request is held up.
-fn now(subject: Subject) -> Text {
-  :running(snapshot) = subject else return ""
+fn now(snapshot: Request) -> Text {
   found = hold_up.find(snapshot.events)
   " now={found.service} phase={found.phase.name}"
 }
 
-pub fn watching(threshold: Duration) -> Text { "watching {ms(threshold.micros())}\n" }
+pub fn watching(threshold: Duration, is_live: Bool) -> Text {
+  "watching {ms(threshold.micros())}{if is_live { " live" } else { "" }}\n"
+}
 
 // What a watcher is told about the requests that have ended since it last heard.
 pub fn news(page: Page) -> Text {
   var text = if page.missed > 0 { "missed {page.missed}\n" } else { "" }
   for request in page.requests { text.add("slow {summary(request.trace())}\n") }
   text
+}
+
+pub fn late(snapshots: [Request]) -> Text {
+  snapshots.map(snapshot => "late {summary(snapshot.trace())}{now(snapshot)}\n").join("")
 }
 
 pub fn slowest(requests: [Frozen<Request>]) -> Text {

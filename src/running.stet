@@ -13,6 +13,7 @@ import ./wire { CallId }
 
 const events_per_pause = 1024
 const pause = 1ms
+const events_per_batch = 8192
 
 // Counts what one turn has read, to know when to pause.
 pub type Reader { unpaused_count: Size = 0 }
@@ -44,6 +45,17 @@ pub fn Reader.snapshot(edit self, seen: Glimpse) -> Request? {
   events.reserve(seen.event_count + 1)
   if not @read_events(seen, event => events.push(event)) { return none }
   seen.to_request(events)
+}
+
+// The cursor's next requests, or as many of them as one turn should tell a watcher of.
+pub fn Reader.batch(edit self, edit cursor: Cursor) -> List<Request> {
+  var batch = List<Request>(), event_count = 0
+  while event_count < events_per_batch and cursor.next() is some(seen) {
+    event_count += seen.event_count
+    batch.push(@snapshot(seen) else continue)
+  }
+
+  batch
 }
 
 // Counts the requests that are at least this old. It holds none of their events, so it works for

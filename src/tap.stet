@@ -9,7 +9,7 @@ import server/listener
 import ./holdings { Held, Loan, Ticket }
 import ./memory
 import ./query { Query, Scope }
-import ./recorder { Page }
+import ./recorder { Page, Request }
 import ./relay { Relay, Shared }
 import ./report { Subject }
 import ./running { Cursor, Reader }
@@ -23,6 +23,7 @@ pub shared port Turns = Semaphore
 const turn_pause = 20ms
 const page_pause = 1ms
 
+const late_check_interval = 25ms
 const oldest_count = 10
 
 pub const options: listener.Options = listener.Options {
@@ -35,8 +36,19 @@ pub const options: listener.Options = listener.Options {
   limits: tasks.Limits { cpu: :per_slice(10s) },
 }
 
-// Which requests an observer wants to hear of, and the number of the first that it hasn't seen.
-data Watch { threshold: Duration, next: Size }
+// Which requests an observer wants to hear of, and the number of the first ended one that it hasn't
+// seen. Requests become late in order of ID, so a live watcher only has to remember the last.
+data Watch { threshold: Duration, next: Size, last_late: CallId? }
+
+// Goes through the requests that were late by this moment, and that the watcher hasn't heard of.
+fn Watch.untold(self, moment: MonotonicTime) -> Cursor? {
+  Cursor { moment, min_age: @threshold, after: try @last_late }
+}
+
+fn Watch.is_owed_late(self, moment: MonotonicTime) -> Bool {
+  var cursor = @untold(moment) else return false
+  cursor.next() is not none
+}
 
 data NotKept {}
 
@@ -51,6 +63,7 @@ pub fn handle_connection(edit connection: listener.Connection) {
   var watch: Watch? = none
   loop {
     line = next_line(edit connection, watch)
+    began = Clock.monotonic()
     ticket = semaphore.with_permit(
       Turns,
       () => take_turn(line, edit watch),
@@ -61,7 +74,10 @@ pub fn handle_connection(edit connection: listener.Connection) {
     // Reports can pile up while there's no traffic to drop them.
     memory.drop_unread_reports()
     tasks.cancel_on_wake(ticket.dropped(), () => send_report(edit connection, ticket))
-    _ = tasks.sleep(turn_pause)
+
+    // A watcher that has more late requests than one turn could tell of goes straight on.
+    is_behind = watch is some(current) and current.is_owed_late(began)
+    _ = tasks.sleep(if is_behind { page_pause } else { turn_pause })
   }
 }
 
@@ -73,12 +89,26 @@ fn send_report(edit connection: listener.Connection, ticket: Ticket) {
   }
 }
 
-// Waits for a line. For a watcher, it returns none if there's a new request first.
+// Waits for a line. For a watcher, it returns none if there's news first.
 fn next_line(edit connection: listener.Connection, watch: Watch?) -> List<u8>? {
   connection.mark_idle()
   connection.idle_timeout = if watch is none { options.idle_timeout } else { forever }
-  Watch { next, .. } = watch else return connection.read_line(query.max_line_size)
-  connection.read_line_or(query.max_line_size, recorder.request_kept, () => next < kept_count())
+  current = watch else return connection.read_line(query.max_line_size)
+  tasks.cancel_when(
+    () => connection.read_line_or(
+      query.max_line_size,
+      recorder.news,
+      () => current.next < kept_count() or current.is_owed_late(Clock.monotonic()),
+    ),
+    () => wake_when_late(current),
+  )
+}
+
+// The traffic does nothing for a request that becomes late, so a live watcher has to keep checking.
+fn wake_when_late(watch: Watch) {
+  while tasks.sleep(if watch.last_late is none { forever } else { late_check_interval }) is :woke {
+    if watch.is_owed_late(Clock.monotonic()) { recorder.news.wake_all() }
+  }
 }
 
 // If the traffic needs the memory of the requests that it's reading, it starts again without them.
@@ -107,7 +137,7 @@ fn take_turn(line: List<u8>?, edit watch: Watch?) -> Ticket {
 // Returns the news and the reply, and what the observer is watching afterward.
 fn respond(line: List<u8>?, take old_watch: Watch?) -> (Frozen<Text>, Watch?) {
   var watch = old_watch, reader = Reader()
-  news = if edit watch is some(current) { current.catch_up() } else { "" }
+  news = if edit watch is some(current) { current.catch_up(edit reader) } else { "" }
   output = if line is some(text) {
     "{news}{reply_to(text, edit watch, edit reader)}end\n"
   } else {
@@ -117,10 +147,19 @@ fn respond(line: List<u8>?, take old_watch: Watch?) -> (Frozen<Text>, Watch?) {
   (Frozen.of(output), watch)
 }
 
-fn Watch.catch_up(edit self) -> Text {
+// A request is only late if it's still running once the ended ones have been read. So its `late`
+// can't come after its `slow`.
+fn Watch.catch_up(edit self, edit reader: Reader) -> Text {
   page = read_from(@next, @threshold)
   @next = page.next
-  off_core(() => report.news(page))
+  var batch = List<Request>()
+  var untold = @untold(Clock.monotonic())
+  if edit untold is some(cursor) {
+    batch = reader.batch(edit cursor)
+    @last_late = cursor.after
+  }
+
+  off_core(() => "{report.news(page)}{report.late(batch)}")
 }
 
 fn reply_to(line: [u8], edit watch: Watch?, edit reader: Reader) -> Text {
@@ -130,10 +169,13 @@ fn reply_to(line: [u8], edit watch: Watch?, edit reader: Reader) -> Text {
 
 fn answer(question: Query, edit watch: Watch?, edit reader: Reader) -> Text {
   match question {
-    :watch(threshold) => {
+    :watch(asked, is_live) => {
+      threshold = max(asked, shared_state.read(Shared, state => state.recorder.keep_from))
+      last_late: CallId? = if is_live { watch?.last_late else CallId(0) } else { none }
+
       // A watcher keeps its place, since requests have gone on ending during this turn.
-      watch = Watch { threshold, next: watch?.next else kept_count() }
-      report.watching(max(threshold, shared_state.read(Shared, state => state.recorder.keep_from)))
+      watch = Watch { threshold, next: watch?.next else kept_count(), last_late }
+      report.watching(threshold, is_live)
     }
     :unwatch => {
       watch = none
