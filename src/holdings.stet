@@ -3,7 +3,7 @@
 import tasks
 
 // A report is sent, and freed, a part at a time. To keep up, an observer has this long for each.
-const part_size = 64 << 10
+pub const part_size = 64 << 10
 const part_time = 100ms
 
 const report_dropped = tasks.Notify.new()

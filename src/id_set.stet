@@ -54,8 +54,12 @@ pub fn IdSet.first_after(self, id: CallId) -> CallId? {
 
 // The first ID that this level's bit `at` stands for.
 fn IdSet.first_under(self, level: Int, at: Int) -> CallId {
-  if level == 0 { return CallId(at) }
-  @first_under(level - 1, at * word_size + @words.at((level - 1, at)).trailing_zeros())
+  var first = at
+  for below in reverse 0..level {
+    first = first * word_size + @words.at((below, first)).trailing_zeros()
+  }
+
+  CallId(first)
 }
 
 fn bit(at: Int) -> u64 { u64(1) << (at % word_size) }

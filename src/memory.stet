@@ -1,13 +1,17 @@
 // Says how short of memory the relay is, and drops the unread reports that are in the way.
+import runtime
 import serving
 import shared_state
-import ./holdings { Held }
+import ./holdings { Held, part_size }
 import ./relay { Shared }
 
 // Calls are refused at the first of these percentages of the limit. At 75% a change panics.
 const full = 70
 const nearly_out = 74
 const page_size = 4096
+
+// The percentage of the limit that a turn may use for running requests, however full the memory is.
+const turn_share = 2
 
 // Whether these bytes fit under that percentage, besides what the next call could need.
 fn fits(bytes: Int, percent: Int) -> Bool {
@@ -23,6 +27,17 @@ pub fn is_short() -> Bool {
 }
 
 pub fn is_nearly_out() -> Bool { serving.lasts_past(nearly_out, 0) }
+
+// Whether the current turn may use this much while it works. That doesn't count toward refusing a
+// call, but too much of it would get a service's connection stopped. So beyond its share, a turn
+// only gets what's free, and only while it can be recalled.
+pub fn has_room_for_turn(bytes: Int) -> Bool {
+  limit = runtime.read(:memory_limit) else return true
+  bytes <= limit / 100 * turn_share or (Held.lending() is :lent and fits(bytes, nearly_out))
+}
+
+// Whether a report could be sent without being dropped at once. It's copied as it's handed over.
+pub fn has_room_for_report(size: Size) -> Bool { size <= part_size or fits(2 * size, nearly_out) }
 
 // When the memory is full, an observer that isn't keeping up loses its report, and so its
 // connection. The others only do when it's nearly out.

@@ -4,7 +4,7 @@ import shared_state { Queue, Table, Tx, Visitor }
 import tasks
 import ./id_set { IdSet }
 import ./trace { Event, Happening, Micros, Trace }
-import ./wire { CallId }
+import ./wire { CallId, Name }
 
 // Beyond either limit, the oldest requests are dropped.
 const max_kept_requests = 10_000
@@ -145,6 +145,13 @@ pub fn Recorder.glimpse(self, id: CallId, now: MonotonicTime) -> Glimpse? {
     call_count: recording.call_count,
     event_count: recording.events.size(),
   }
+}
+
+// The request has to be running.
+pub fn Recorder.service_of(self, id: CallId) -> Name {
+  :sent(service, _, _) =
+    @open.at(id).events.first()?.what else panic("a request begins as it's sent")
+  service
 }
 
 // Copies a running request's events `from..to`, or returns none if it has ended.

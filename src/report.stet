@@ -4,6 +4,7 @@ import ./estimate { Percent, Speedup }
 import ./hold_up
 import ./path
 import ./recorder { Page, Request }
+import ./running { Late }
 import ./stuck { Pileups }
 import ./trace { Micros, Trace }
 
@@ -58,8 +59,16 @@ pub fn news(page: Page) -> Text {
   text
 }
 
-pub fn late(snapshots: [Request]) -> Text {
-  snapshots.map(snapshot => "late {summary(snapshot.trace())}{now(snapshot)}\n").join("")
+pub fn late(batch: [Late]) -> Text {
+  var text = ""
+  for request in batch {
+    text.add(match request {
+      :whole(snapshot) => "late {summary(snapshot.trace())}{now(snapshot)}\n"
+      :bare(seen, service) => "late {Int(seen.id)} {service} running total={ms(seen.age)}\n"
+    })
+  }
+
+  text
 }
 
 pub fn slowest(requests: [Frozen<Request>]) -> Text {

@@ -5,20 +5,46 @@ import shared_state
 import tasks
 import server/listener
 import ./hold_up { HoldUp, Search }
+import ./memory
 import ./recorder { Glimpse, Request }
 import ./relay { Shared }
 import ./stuck { Pileups }
 import ./trace { Event }
-import ./wire { CallId }
+import ./wire { CallId, Name }
 
 const events_per_pause = 1024
 const pause = 1ms
-const events_per_batch = 8192
 
-// Counts what one turn has read, to know when to pause.
-pub type Reader { unpaused_count: Size = 0 }
+// About the most that a report takes for each call of a request, or for each service in `stuck`.
+const memory_per_item = 1 << 10
 
-pub fn Reader.new() -> Reader { Reader {} }
+// The runtime never stops a task for needing this many.
+const few_items = 64
+
+// A batch ends once it has this many events. A small one's lines fit in one part of a report.
+const large_batch_size = 8192
+const small_batch_size = 128
+
+pub data OutOfMemory {}
+
+// A request that has become late. It's `bare` if there isn't the memory to work out its line.
+pub type Late = whole(Request) | bare(Glimpse, service: Name)
+
+// Counts what it has read, to know when to pause.
+pub type Reader {
+  is_starved: Bool,  // The runtime has already stopped this turn once, for lack of memory.
+  unpaused_count: Size = 0,
+  pub readonly has_read: Bool = false,
+}
+
+pub fn Reader.new(is_starved: Bool) -> Reader { Reader { is_starved } }
+
+fn Reader.check_room(self, item_count: Size) fails OutOfMemory {
+  if item_count <= few_items { return }
+  if @is_starved or not memory.has_room_for_turn(item_count * memory_per_item) {
+    fail OutOfMemory {}
+  }
+}
 
 pub fn glimpse(id: CallId) -> Glimpse? {
   now = Clock.monotonic()
@@ -41,6 +67,7 @@ pub fn count() -> Size {
 
 // The request as it was when it was glimpsed, or none if it ends before it has all been read.
 pub fn Reader.snapshot(edit self, seen: Glimpse) -> Request? {
+  @check_room(seen.call_count)
   var events = List<Event>()
   events.reserve(seen.event_count + 1)
   if not @read_events(seen, event => events.push(event)) { return none }
@@ -48,11 +75,19 @@ pub fn Reader.snapshot(edit self, seen: Glimpse) -> Request? {
 }
 
 // The cursor's next requests, or as many of them as one turn should tell a watcher of.
-pub fn Reader.batch(edit self, edit cursor: Cursor) -> List<Request> {
-  var batch = List<Request>(), event_count = 0
-  while event_count < events_per_batch and cursor.next() is some(seen) {
-    event_count += seen.event_count
-    batch.push(@snapshot(seen) else continue)
+pub fn Reader.batch(edit self, edit cursor: Cursor) -> List<Late> {
+  has_room = not @is_starved and memory.has_room_for(large_batch_size * memory_per_item)
+  var batch = List<Late>(), events_left = if has_room { large_batch_size } else { small_batch_size }
+  while events_left > 0 and cursor.next() is some(seen) {
+    events_left -= seen.event_count
+    snapshot = @snapshot(seen) catch OutOfMemory {} {
+      batch.push(
+        :bare(seen, shared_state.read(Shared, state => state.recorder.service_of(seen.id)))
+      )
+      continue
+    }
+
+    batch.push(:whole(snapshot else continue))
   }
 
   batch
@@ -65,6 +100,7 @@ pub fn Reader.pileups(edit self, min_age: Duration) -> Pileups {
   while cursor.next() is some(seen) {
     now = @hold_up(seen) else continue
     pileups.add(seen.id, now, shared_state.read(Shared, state => state.slots_of(now.service)))
+    @check_room(pileups.service_count())
   }
 
   pileups
@@ -90,6 +126,7 @@ fn Reader.read_events(edit self, seen: Glimpse, visit: fn(Event)) -> Bool {
 }
 
 fn Reader.pace(edit self, count: Size) {
+  @has_read = true
   @unpaused_count += count
   if @unpaused_count < events_per_pause { return }
   @unpaused_count = 0

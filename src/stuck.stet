@@ -10,6 +10,8 @@ pub type Pileups { by_service: Map<Text, Pileup> = Map() }
 
 pub fn Pileups.new() -> Pileups { Pileups {} }
 
+pub fn Pileups.service_count(self) -> Size { @by_service.size }
+
 // Requests have to be added oldest first.
 pub fn Pileups.add(edit self, request: CallId, now: HoldUp, slots: Size) {
   edit pileup = @by_service.get_or_insert(now.service, Pileup { oldest: request, slots })

@@ -9,10 +9,10 @@ import server/listener
 import ./holdings { Held, Loan, Ticket }
 import ./memory
 import ./query { Query, Scope }
-import ./recorder { Page, Request }
+import ./recorder { Page }
 import ./relay { Relay, Shared }
 import ./report { Subject }
-import ./running { Cursor, Reader }
+import ./running { Cursor, Late, OutOfMemory, Reader }
 import ./wire { CallId }
 
 // Observers take turns at working out their reports, so that together they use at most one other
@@ -25,6 +25,7 @@ const page_pause = 1ms
 
 const late_check_interval = 25ms
 const oldest_count = 10
+const out_of_memory = "error out_of_memory\n"
 
 pub const options: listener.Options = listener.Options {
   max_connections: 32,
@@ -112,10 +113,12 @@ fn wake_when_late(watch: Watch) {
 }
 
 // If the traffic needs the memory of the requests that it's reading, it starts again without them.
+// If it's stopped for memory, it starts again once, and reads no large running request.
 fn take_turn(line: List<u8>?, edit watch: Watch?) -> Ticket {
   // A turn never waits for a socket.
   claim never uses Net
 
+  var is_starved = false
   loop {
     has_requests = not shared_state.read(Shared, state => state.recorder.is_paused)
     loan: Loan? = if has_requests { Held.lend_requests() } else { none }
@@ -123,10 +126,13 @@ fn take_turn(line: List<u8>?, edit watch: Watch?) -> Ticket {
     // Unless it's isolated, the connection keeps some memory for each request that it has held.
     (output, next_watch) = tasks.cancel_on_wake(
       holdings.requests_recalled,
-      () => tasks.isolated(() => respond(line, watch)),
-    ) catch _ {
+      () => tasks.isolated(() => respond(line, watch, is_starved)),
+    ) catch why {
       if Held.lending() is :recalled { continue }
-      fail listener.EndReason.aborted
+      is_out_of_memory = why is tasks.StopReport(stop) and stop.reason is :memory
+      if is_starved or not is_out_of_memory { fail listener.EndReason.aborted }
+      is_starved = true
+      continue
     }
 
     watch = next_watch
@@ -135,13 +141,13 @@ fn take_turn(line: List<u8>?, edit watch: Watch?) -> Ticket {
 }
 
 // Returns the news and the reply, and what the observer is watching afterward.
-fn respond(line: List<u8>?, take old_watch: Watch?) -> (Frozen<Text>, Watch?) {
-  var watch = old_watch, reader = Reader()
-  news = if edit watch is some(current) { current.catch_up(edit reader) } else { "" }
-  output = if line is some(text) {
-    "{news}{reply_to(text, edit watch, edit reader)}end\n"
-  } else {
-    news
+fn respond(line: List<u8>?, take old_watch: Watch?, is_starved: Bool) -> (Frozen<Text>, Watch?) {
+  var watch = old_watch, news_reader = Reader(is_starved), reader = Reader(is_starved)
+  var output = if edit watch is some(current) { current.catch_up(edit news_reader) } else { "" }
+  if line is some(text) {
+    reply = "{reply_to(text, edit watch, edit reader)}end\n"
+    fits = not reader.has_read or memory.has_room_for_report(output.size + reply.size)
+    output.add(if fits { reply[..] } else { "{out_of_memory}end\n" })
   }
 
   (Frozen.of(output), watch)
@@ -152,7 +158,7 @@ fn respond(line: List<u8>?, take old_watch: Watch?) -> (Frozen<Text>, Watch?) {
 fn Watch.catch_up(edit self, edit reader: Reader) -> Text {
   page = read_from(@next, @threshold)
   @next = page.next
-  var batch = List<Request>()
+  var batch = List<Late>()
   var untold = @untold(Clock.monotonic())
   if edit untold is some(cursor) {
     batch = reader.batch(edit cursor)
@@ -164,7 +170,13 @@ fn Watch.catch_up(edit self, edit reader: Reader) -> Text {
 
 fn reply_to(line: [u8], edit watch: Watch?, edit reader: Reader) -> Text {
   question = query.parse(line) else return "error usage: {query.usage}\n"
-  answer(question, edit watch, edit reader) catch NotKept {} { "error not_kept\n" }
+  answer(question, edit watch, edit reader) catch problem {
+    match problem {
+      NotKept(_) => "error not_kept\n"
+      OutOfMemory(_) => out_of_memory
+      listener.EndReason(reason) => fail reason
+    }
+  }
 }
 
 fn answer(question: Query, edit watch: Watch?, edit reader: Reader) -> Text {

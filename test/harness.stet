@@ -63,6 +63,12 @@ pub fn Client.send_part(edit self, text: Str) {
   @connection.flush()
 }
 
+// Sends lines that get no reply, and waits until the relay has taken them.
+pub fn Client.send_all(edit self, lines: Str) {
+  @send("{lines}call last none for=0")
+  check(@receive() == "refused last unknown_job", "a call wasn't taken")
+}
+
 pub fn Client.leave(self) { Net.close(@socket) }
 
 pub fn Client.receive(edit self) -> Text { @connection.read_line(2 * max_body_size).utf8_lossy() }
@@ -147,5 +153,32 @@ pub fn run_requests(port: net.Port, count: Int, calls_each: Int) -> Int {
     check(caller.receive_number("answer", at: 2) == job, "a call got the wrong answer")
   }
 
+  job
+}
+
+// Asks again and again, until it's canceled.
+pub fn keep_asking(port: net.Port, questions: [Text], count: Size) {
+  _ = tasks.map_index(count, _ => {
+    var observer = Client(port)
+    loop {
+      for question in questions { _ = observer.ask(question) }
+    }
+  }) catch _ {
+    check(tasks.is_canceled(), "an observer that kept up was dropped")
+  }
+}
+
+// The peers of running requests, which end if it's dropped.
+pub type Outage { caller: Client, pub worker: Client, service: Text }
+
+pub fn Outage.new(port: net.Port, service: Str) -> Outage {
+  Outage { caller: Client(port), worker: new_worker(port, service), service }
+}
+
+// Begins a request whose job makes `count` calls to a service with no worker. Returns its number.
+pub fn Outage.begin(edit self, dead_service: Str, count: Size) -> Int {
+  @caller.send("call t {@service} timeout=600000")
+  job = @worker.receive_number("job")
+  @worker.send_all("call t {dead_service} for={job} timeout=600000\n".repeat(count))
   job
 }

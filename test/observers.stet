@@ -3,7 +3,7 @@
 import net
 import tasks
 import ./harness {
-  Client, Relay, check, fill_with_casts, max_calls, run_requests, with_small_relay,
+  Client, Relay, check, fill_with_casts, keep_asking, max_calls, run_requests, with_small_relay,
 }
 
 // How many observers there are with each habit.
@@ -18,16 +18,6 @@ data Crowd {
 
 // The requests that have run before the memory is filled.
 data History { requests: Size = 1, calls_each: Size = max_calls }
-
-// Asks again and again, until it's canceled.
-fn keep_asking(port: net.Port, question: Str, count: Size) {
-  _ = tasks.map_index(count, _ => {
-    var observer = Client(port)
-    loop { _ = observer.ask(question) }
-  }) catch _ {
-    check(tasks.is_canceled(), "an observer that kept up was dropped")
-  }
-}
 
 fn trickle(port: net.Port, question: Str) {
   var observer = Client(port)
@@ -80,8 +70,8 @@ fn casts_taken(memory: Setting, history: History, crowd: Crowd) -> Int {
         _ = tasks.all(
           // These may be dropped.
           () => tasks.map_index(crowd.trickling, _ => trickle(relay.tap_port, tree) catch _ {}),
-          () => keep_asking(relay.tap_port, tree, crowd.reading),
-          () => keep_asking(relay.tap_port, "whatif all hub 50", crowd.busy),
+          () => keep_asking(relay.tap_port, [tree], crowd.reading),
+          () => keep_asking(relay.tap_port, ["whatif all hub 50"], crowd.busy),
           () => tasks.sleep(forever),
         )
       },
