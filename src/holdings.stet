@@ -25,7 +25,12 @@ pub shared port Held = Holdings {
 
 // The system's buffers take another part now and then for an observer that reads nothing. So a part
 // only moves `kept_up_until` on by its own time.
-data Report { parts: Deque<List<u8>>, kept_up_until: MonotonicTime }
+data Report { parts: Deque<List<u8>>, kept_up_until: MonotonicTime, shows_running: Bool }
+
+// All of the reports, or those that show running requests.
+pub type Selection = all | running
+
+fn Report.is_in(self, selection: Selection) -> Bool { selection is :all or @shows_running }
 
 // Whether the current turn may be holding requests, and whether it has been told to let go.
 pub type Lending = idle | lent | recalled
@@ -45,12 +50,12 @@ pub unique type Ticket { pub readonly id: Int, pub readonly part_count: Size }
 // Is woken if the report is dropped.
 pub fn Ticket.dropped(self) -> tasks.Notify { report_dropped.derive(@id) }
 
-fn Holdings.add_report(edit self, text: [u8], now: MonotonicTime) -> Ticket {
+fn Holdings.add_report(edit self, text: [u8], shows_running: Bool, now: MonotonicTime) -> Ticket {
   var parts = Deque<List<u8>>()
   for part in text.chunks(part_size) { parts.push_back(copy part) }
   @report_count += 1
   part_count = parts.size
-  @reports[@report_count] = Report { parts, kept_up_until: now }
+  @reports[@report_count] = Report { parts, kept_up_until: now, shows_running }
   Ticket { id: @report_count, part_count }
 }
 
@@ -65,9 +70,9 @@ fn Holdings.remove_report(edit self, id: Int) { _ = @reports.swap_remove(id) }
 
 // Drops the report of the observer that's furthest behind, unless it has kept up past `since`, and
 // returns whether it dropped one. A report of just one part isn't worth a connection.
-fn Holdings.drop_slowest(edit self, since: MonotonicTime) -> Bool {
+fn Holdings.drop_slowest(edit self, selection: Selection, since: MonotonicTime) -> Bool {
   behind = @reports.filter_map((id, report) => {
-    is_behind = report.kept_up_until <= since and report.parts.size > 1
+    is_behind = report.is_in(selection) and report.kept_up_until <= since and report.parts.size > 1
     if is_behind { (report.kept_up_until, id) } else { none }
   })
 
@@ -78,8 +83,10 @@ fn Holdings.drop_slowest(edit self, since: MonotonicTime) -> Bool {
 }
 
 // In whole parts, counting the one that each observer is being sent.
-fn Holdings.unread_size(self) -> Int {
-  @reports.map((_, report) => report.parts.size + 1).sum() * part_size
+fn Holdings.unread_size(self, selection: Selection) -> Int {
+  parts =
+    @reports.map((_, report) => if report.is_in(selection) { report.parts.size + 1 } else { 0 })
+  parts.sum() * part_size
 }
 
 // A turn has one of these for as long as it may be holding requests.

@@ -21,9 +21,27 @@ fn fits(bytes: Int, percent: Int) -> Bool {
 
 pub fn has_room_for(bytes: Int) -> Bool { fits(bytes, full) }
 
+// The same, as if nobody were looking at running requests.
+pub fn has_room_unobserved(bytes: Int) -> Bool {
+  has_room_for(bytes) or has_room_for(bytes - Held.unread_size(:running))
+}
+
+// Whether a request that needs these bytes can be kept when it ends. Looking at running requests
+// mustn't change that, so those reports may go as far as `nearly_out`, and then the ones that
+// aren't being read are dropped.
+pub fn make_room_to_keep(bytes: Int) -> Bool {
+  if has_room_for(bytes) { return true }
+  while has_room_unobserved(bytes) {
+    if fits(bytes, nearly_out) { return true }
+    if not Held.drop_slowest(:running, Clock.monotonic() - relay.stall_time) { break }
+  }
+
+  false
+}
+
 // Whether calls have to be refused. Unread reports don't count, since they can be dropped.
 pub fn is_short() -> Bool {
-  not has_room_for(0) and not has_room_for(-Held.unread_size())
+  not has_room_for(0) and not has_room_for(-Held.unread_size(:all))
 }
 
 pub fn is_nearly_out() -> Bool { serving.lasts_past(nearly_out, 0) }
@@ -43,6 +61,6 @@ pub fn has_room_for_report(size: Size) -> Bool { size <= part_size or fits(2 * s
 // connection. The others only do when it's nearly out.
 pub fn drop_unread_reports() {
   now = Clock.monotonic()
-  while not fits(0, full) and Held.drop_slowest(now - relay.stall_time) {}
-  while not fits(0, nearly_out) and Held.drop_slowest(now) {}
+  while not fits(0, full) and Held.drop_slowest(:all, now - relay.stall_time) {}
+  while not fits(0, nearly_out) and Held.drop_slowest(:all, now) {}
 }

@@ -174,14 +174,14 @@ fn waits_for_backlogs() -> Bool {
 // call.
 fn make_room() {
   loop {
-    has_room = memory.has_room_for(memory_to_keep_request)
+    has_room = memory.make_room_to_keep(memory_to_keep_request)
     if has_room and not shared_state.read(Shared, state => state.recorder.is_paused) { return }
     if not shared_state.change(Shared, (state, _) => state.adjust_recorder(has_room)) { break }
   }
 
   // Dropping a request frees nothing while a turn holds it. The turn is told early, so that it has
   // usually let go before the memory is needed.
-  if not memory.has_room_for(memory_to_keep_request / 2) { Held.recall_requests() }
+  if not memory.has_room_unobserved(memory_to_keep_request / 2) { Held.recall_requests() }
   memory.drop_unread_reports()
 }
 

@@ -51,6 +51,9 @@ fn Watch.is_owed_late(self, moment: MonotonicTime) -> Bool {
   cursor.next() is not none
 }
 
+// A turn's news and reply, and what the observer is watching afterward.
+data Response { output: Frozen<Text>, shows_running: Bool, watch: Watch? }
+
 data NotKept {}
 
 pub fn handle_connection(edit connection: listener.Connection) {
@@ -124,7 +127,7 @@ fn take_turn(line: List<u8>?, edit watch: Watch?) -> Ticket {
     loan: Loan? = if has_requests { Held.lend_requests() } else { none }
 
     // Unless it's isolated, the connection keeps some memory for each request that it has held.
-    (output, next_watch) = tasks.cancel_on_wake(
+    response = tasks.cancel_on_wake(
       holdings.requests_recalled,
       () => tasks.isolated(() => respond(line, watch, is_starved)),
     ) catch why {
@@ -135,13 +138,12 @@ fn take_turn(line: List<u8>?, edit watch: Watch?) -> Ticket {
       continue
     }
 
-    watch = next_watch
-    return Held.add_report(output.value, Clock.monotonic())
+    watch = response.watch
+    return Held.add_report(response.output.value, response.shows_running, Clock.monotonic())
   }
 }
 
-// Returns the news and the reply, and what the observer is watching afterward.
-fn respond(line: List<u8>?, take old_watch: Watch?, is_starved: Bool) -> (Frozen<Text>, Watch?) {
+fn respond(line: List<u8>?, take old_watch: Watch?, is_starved: Bool) -> Response {
   var watch = old_watch, news_reader = Reader(is_starved), reader = Reader(is_starved)
   var output = if edit watch is some(current) { current.catch_up(edit news_reader) } else { "" }
   if line is some(text) {
@@ -150,7 +152,11 @@ fn respond(line: List<u8>?, take old_watch: Watch?, is_starved: Bool) -> (Frozen
     output.add(if fits { reply[..] } else { "{out_of_memory}end\n" })
   }
 
-  (Frozen.of(output), watch)
+  Response {
+    output: Frozen.of(output),
+    shows_running: news_reader.has_read or reader.has_read,
+    watch,
+  }
 }
 
 // A request is only late if it's still running once the ended ones have been read. So its `late`

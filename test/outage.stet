@@ -1,8 +1,8 @@
 // Looks at running requests while an outage fills the memory.
 import tasks
 import ./harness {
-  Client, Outage, Relay, check, fill_with_casts, keep_asking, longest_name, max_calls,
-  with_small_relay,
+  Client, Outage, Relay, check, fill_with_casts, keep_asking, longest_name, max_body_size,
+  max_calls, with_small_relay,
 }
 
 // README.md's limit with 64 MB, in calls of one request and in services of a `stuck`.
@@ -122,10 +122,44 @@ fn ask_when_crowded(relay: Relay) {
   }
 }
 
+// Returns how many casts it takes until a request that ends isn't kept, while these observers have
+// stopped reading the tree of the largest running request.
+fn casts_until_not_kept(stalled_count: Size) -> Int {
+  var taken = 0
+  with_small_relay(memory: "160M", relay => {
+    var outage = Outage(relay.port, "hub"), observer = Client(relay.tap_port)
+    var sender = Client(relay.port), stalled = List<Client>()
+    largest = outage.begin(longest_name, max_calls - 1)
+    for _ in 0..stalled_count { stalled.push(Client(relay.tap_port)) }
+    for edit client in stalled { client.send_part("tree {largest}\n".repeat(20)) }
+    for edit client in stalled { _ = client.receive_number("request") }
+    _ = tasks.sleep(2s)
+    _ = observer.ask("watch 0")
+    cast = "timeout=600000 :{"x".repeat(max_body_size)}"
+    loop {
+      for service in 0..10 { sender.send("cast t idle{service} {cast}") }
+      for _ in 0..10 {
+        check(sender.receive() == "accepted t", "a cast was refused")
+      }
+
+      sender.send("call t none timeout=1")
+      _ = sender.receive_number("failed", at: 2)
+      if observer.receive() == "missed 1" { break }
+      taken += 10
+    }
+  })
+
+  taken
+}
+
 fn main() {
   (alone, observed) = (fill_while_asked(0), fill_while_asked(4))
   Log.line("{observed} casts, against {alone} alone")
   check(observed * 100 >= alone * 98, "observers got calls refused")
+
+  (kept_alone, kept_observed) = (casts_until_not_kept(0), casts_until_not_kept(9))
+  Log.line("requests were kept for {kept_observed} casts, against {kept_alone} alone")
+  check(kept_observed * 100 >= kept_alone * 98, "observers kept a request from being reported")
 
   with_small_relay(relay => ask_about_large_requests(relay))
   for count in [40, 10_000] {
