@@ -114,11 +114,11 @@ fn Reader.hold_up(edit self, seen: Glimpse) -> HoldUp? {
 }
 
 // Returns false if the request ends first.
-fn Reader.read_events(edit self, seen: Glimpse, visit: fn(Event)) -> Bool {
+fn Reader.read_events(edit self, seen: Glimpse, visit: fn(take Event)) -> Bool {
   for from in 0..seen.event_count by events_per_pause {
     to = min(from + events_per_pause, seen.event_count)
     page = shared_state.read(Shared, state => state.recorder.events_of(seen.id, from, to))
-    for event in (page else return false) { visit(event) }
+    for event in take (page else return false) { visit(event) }
     @pace(to - from)
   }
 

@@ -145,15 +145,15 @@ fn take_turn(line: List<u8>?, edit watch: Watch?) -> Ticket {
 
 fn respond(line: List<u8>?, take old_watch: Watch?, is_starved: Bool) -> Response {
   var watch = old_watch, news_reader = Reader(is_starved), reader = Reader(is_starved)
-  var output = if edit watch is some(current) { current.catch_up(edit news_reader) } else { "" }
-  if line is some(text) {
-    reply = "{reply_to(text, edit watch, edit reader)}end\n"
-    fits = not reader.has_read or memory.has_room_for_report(output.size + reply.size)
-    output.add(if fits { reply[..] } else { "{out_of_memory}end\n" })
+  news = if edit watch is some(current) { current.catch_up(edit news_reader) } else { "" }
+  var reply = if line is some(text) { reply_to(text, edit watch, edit reader) } else { "" }
+  end = if line is none { "" } else { "end\n" }
+  if reader.has_read and not memory.has_room_for_report(news.size + reply.size + end.size) {
+    reply = out_of_memory
   }
 
   Response {
-    output: Frozen.of(output),
+    output: Frozen.of("{news}{reply}{end}"),
     shows_running: news_reader.has_read or reader.has_read,
     watch,
   }

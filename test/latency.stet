@@ -2,7 +2,7 @@
 // no time in a scene, so only the built relay can show that.
 import net
 import tasks
-import ./harness { Client, Relay, check, new_worker }
+import ./harness { Client, Outage, Relay, check, max_calls, new_worker }
 
 // The worker calls its own service, and answers itself.
 fn make_call(edit worker: Client, service: Str) {
@@ -12,10 +12,10 @@ fn make_call(edit worker: Client, service: Str) {
 }
 
 // Whether calls went on being answered while a long report was worked out.
-fn calls_overtake(edit observer: Client, edit probe: Client) -> Bool {
+fn calls_overtake(edit observer: Client, question: Str, edit probe: Client) -> Bool {
   _ = tasks.sleep(50ms)  // The observer's pause after its last turn mustn't count as work.
   began = Clock.monotonic()
-  observer.send("whatif all spoke 50")
+  observer.send(question)
   var last = began, longest_gap = 0s, is_reported = false
   while not is_reported {
     make_call(edit probe, "probe")
@@ -26,7 +26,7 @@ fn calls_overtake(edit observer: Client, edit probe: Client) -> Bool {
   }
 
   while observer.receive() != "end" {}
-  Log.line("a report took {last - began}, and the longest gap between calls was {longest_gap}")
+  Log.line("{question} took {last - began}, and the longest gap between calls was {longest_gap}")
   longest_gap < (last - began) / 2
 }
 
@@ -62,17 +62,49 @@ fn newcomers_keep_up(port: net.Port) -> Bool {
   first < 2 * second + 300ms
 }
 
-fn check_reports(relay: Relay) {
-  // That's about as many calls as the relay keeps.
-  for _ in 0..19 { _ = harness.run_widest_request(relay.port) }
-
-  // A noisy machine can spoil any one try, but a report on the traffic's core spoils them all.
-  var observer = Client(relay.tap_port), probe = new_worker(relay.port, "probe")
+// A noisy machine can spoil any one try, but a report on the traffic's core spoils them all.
+fn check_overtaking(edit observer: Client, question: Str, edit probe: Client) {
   for _ in 0..30 {
-    if calls_overtake(edit observer, edit probe) { return }
+    if calls_overtake(edit observer, question, edit probe) { return }
   }
 
   check(false, "calls waited for a report")
+}
+
+fn check_reports(relay: Relay, edit probe: Client) {
+  // That's about as many calls as the relay keeps.
+  for _ in 0..19 { _ = harness.run_widest_request(relay.port) }
+
+  var observer = Client(relay.tap_port)
+  check_overtaking(edit observer, "whatif all spoke 50", edit probe)
+}
+
+// Ten services have full queues, and one more request has made as many calls as it can.
+fn check_outage(relay: Relay, edit probe: Client) {
+  var caller = Client(relay.port), outage = Outage(relay.port, "outage")
+  for service in 0..10 {
+    caller.send_all("call t dead{service} timeout=600000\n".repeat(10_000))
+  }
+
+  largest = outage.begin("archive", max_calls - 1)
+
+  var observer = Client(relay.tap_port), stalled = List<Client>()
+  began = Clock.monotonic()
+  stuck = observer.ask("stuck 0")
+  check(stuck[0] == "running 100001" and stuck.size == 12, "the count is wrong")
+  check(Clock.monotonic() - began < 10s, "the count took too long")
+
+  for _ in 0..16 { stalled.push(Client(relay.tap_port)) }
+  for edit watcher in stalled { watcher.send("watch 0 live") }
+  _ = observer.ask("watch 0 live")
+  for id in largest - 100_000..=largest {
+    check(observer.receive_number("late") == id, "a late line is missing or out of order")
+  }
+
+  check(observer.ask("unwatch").is_empty(), "there were too many late lines")
+  for question in ["stuck 0", "tree {largest}"] {
+    check_overtaking(edit observer, question, edit probe)
+  }
 }
 
 // A listener that queues new callers holds up about every other crowd, for seconds. One slow crowd
@@ -87,7 +119,9 @@ fn check_new_connections(port: net.Port) {
 
 fn main() {
   relay = Relay.start()
-  check_reports(relay)
+  var probe = new_worker(relay.port, "probe")
+  check_reports(relay, edit probe)
   check_new_connections(relay.port)
+  check_outage(relay, edit probe)
   relay.stop()
 }
