@@ -3,6 +3,7 @@
 import shared_state { Queue, Table, Tx, Visitor }
 import tasks
 import ./id_set { IdSet }
+import ./path { critical_path }
 import ./trace { Event, Happening, Micros, Trace }
 import ./wire { CallId, Name }
 
@@ -28,6 +29,18 @@ pub data Glimpse { id: CallId, age: Micros, call_count: Size, event_count: Size 
 pub fn Glimpse.to_request(self, take events: List<Event>) -> Request {
   events.push(Event { at: @age, call: @id, what: :ended(:running) })
   Request { id: @id, total: @age, call_count: @call_count, events }
+}
+
+// The pieces of a running request's path add up to its age, with no gap or overlap.
+pub proof fn path_adds_up_to_age(seen: Glimpse, events: List<Event>) {
+  require events.size > 0 and events[0].call == seen.id
+  claim if seen.to_request(events).trace() returns request {
+    if critical_path(request) returns pieces {
+      pieces.sum(piece => piece.to - piece.from) == seen.age
+        and (every piece in pieces { 0 <= piece.from < piece.to })
+        and every at in 1..pieces.size { pieces[at - 1].to == pieces[at].from }
+    }
+  }
 }
 
 pub type Recorder {

@@ -91,6 +91,12 @@ pub fn reconstruct(events: [Event]) -> Trace {
     agrees_with(events, call, result.calls[call.parent])
   }
 
+  // The request lasts until its own call ends.
+  claim if events[events.size - 1] is Event { at, call, what: :ended(_) }
+      and call == events[0].call {
+    result.total() == at
+  }
+
   last = events.last() else panic("a request has events")
   end_of_events = End { position: events.size, at: last.at, outcome: :unfinished }
   var calls = List<Call>(), ends = List<End>()
@@ -101,6 +107,7 @@ pub fn reconstruct(events: [Event]) -> Trace {
       calls[at].id == sightings[at].id and calls[at].ended == ends[at].at
     }
 
+    invariant if index > 0 { ends[0] == (sightings[0].end else end_of_events) }
     invariant every end in ends {
       end.position <= events.size and events[min(end.position, events.size - 1)].at == end.at
     }
@@ -133,6 +140,7 @@ pub fn reconstruct(events: [Event]) -> Trace {
 }
 
 fn gather(events: [Event]) -> List<Sighting> {
+  claim if events.size > 0 { result.size > 0 and result[0].id == events[0].call }
   claim every event in events {
     any seen in result { seen.id == event.call }
   }
@@ -143,6 +151,12 @@ fn gather(events: [Event]) -> List<Sighting> {
 
   var sightings = List<Sighting>(), indexes = Map<CallId, Size>()
   for position, Event { at, call, what } in events {
+    invariant if position == 0 {
+      sightings.size == 0
+    } else {
+      sightings.get(0)?.id == events[0].call
+    }
+
     invariant every index, seen in sightings { indexes.get(seen.id) == index }
     invariant every id, index in indexes { index < sightings.size and sightings[index].id == id }
     invariant every earlier in 0..position { indexes.has(events[earlier].call) }
