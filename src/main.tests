@@ -742,8 +742,34 @@ test "a report starts again without its requests if the traffic needs their memo
   })
 }
 
+test "running requests are still counted and told of, once each, if the memory fills meanwhile" {
+  with_relay(() => {
+    _ = send("ann", "call t rates\n".repeat(1500))
+    question = each("stuck 0", "watch 0 live")
+    (reply, _) = tasks.all(
+      () => send("observer", "{question}\n"),
+      () => {
+        wait(each(0..=3) * 1ms)
+        runtime.simulate_memory_shortage(true)
+        send("ann", "cancel 0 t\n")
+      },
+    )
+
+    runtime.simulate_memory_shortage(false)
+    lines = reply.lines().map(line => Text(line))
+    if question == "stuck 0" {
+      expect lines
+        == ["running 1500", "stuck rates in_queue=1500 at_work=0 oldest=1 slots=0", "end"]
+    } else {
+      expect ids_in(lines, "late") == List.filled_by(1500, n => n + 1)
+      expect lines[2..].all(line => line.ends_with(" now=rates phase=queue"))
+    }
+  })
+}
+
 test "an observer's mistake is explained, and it can't make calls" {
   with_relay(() => {
+    for form in ["watch MS live", "running", "stuck MS"] { expect ask("help")[0].contains(form) }
     serve("rates")
     expect send("observer", "call t rates\n").starts_with("error usage: ")
     expect send("observer", "path 1\n") == "error not_kept\nend\n"
