@@ -1,5 +1,9 @@
 # Notes
 
+## Open question
+- Should a request that was `late` get its `slow` even when the memory is full? No ended request is
+  kept then, so the watcher gets `missed` in its place, as it did before `watch MS live`.
+
 ## Rules that must always hold
 1. The pieces of a request's critical path add up exactly to its total time, and no moment is
    counted twice. For a running request, that total is its age.
@@ -37,8 +41,9 @@ Running requests:
 - A job whose call has failed still takes a slot, so `at_work` can be under `slots` while others
   queue. So can the jobs of casts, and of calls that aren't a request's `now`.
 - `slow` goes by the threshold when a request ends. So after raising it, a watcher may get no `slow`
-  for a request that was `late`. When memory is short, `missed` stands in for that `slow`.
+  for a request that was `late`.
 - A long run of `late` lines comes in batches, and other lines and replies may come between those.
+  Each line waits for the older ones, and the largest request's takes about 80 ms.
 
 Estimates:
 - They assume that whatever a job did needed every answer that it had by then, and that it did no
