@@ -10,6 +10,8 @@ const full = 70
 const nearly_out = 74
 const page_size = 4096
 
+pub const memory_to_keep_request = 8 << 20  // for the largest, which is copied twice as it ends
+
 // The percentage of the limit that a turn may use for running requests, however full the memory is.
 const turn_share = 2
 
@@ -26,14 +28,13 @@ pub fn has_room_unobserved(bytes: Int) -> Bool {
   has_room_for(bytes) or has_room_for(bytes - Held.unread_size(:running))
 }
 
-// Whether a request that needs these bytes can be kept when it ends. Looking at running requests
-// mustn't change that, so those reports may go as far as `nearly_out`, and then the ones that
-// aren't being read are dropped.
-pub fn make_room_to_keep(bytes: Int) -> Bool {
-  if has_room_for(bytes) { return true }
-  while has_room_unobserved(bytes) {
-    if fits(bytes, nearly_out) { return true }
-    if not Held.drop_slowest(:running, Clock.monotonic() - relay.stall_time) { break }
+// Whether a request can be kept when it ends. Looking at running requests mustn't change that, so
+// those reports may go as far as `nearly_out`, and are then dropped.
+pub fn make_room_to_keep() -> Bool {
+  if has_room_for(memory_to_keep_request) { return true }
+  while has_room_unobserved(memory_to_keep_request) {
+    if fits(memory_to_keep_request, nearly_out) { return true }
+    if not Held.drop_slowest(:running, Clock.monotonic()) { break }
   }
 
   false
@@ -54,8 +55,13 @@ pub fn has_room_for_turn(bytes: Int) -> Bool {
   bytes <= limit / 100 * turn_share or (Held.lending() is :lent and fits(bytes, nearly_out))
 }
 
-// Whether a report could be sent without being dropped at once. It's copied as it's handed over.
-pub fn has_room_for_report(size: Size) -> Bool { size <= part_size or fits(2 * size, nearly_out) }
+// Whether a report on running requests could be sent without being dropped at once. It's copied as
+// it's handed over, and then has to leave room to keep a request.
+pub fn has_room_for_report(size: Size) -> Bool {
+  is_keeping = not shared_state.read(Shared, state => state.recorder.is_paused)
+  besides = if is_keeping { max(size, memory_to_keep_request) } else { size }
+  size <= part_size or fits(size + besides, nearly_out)
+}
 
 // When the memory is full, an observer that isn't keeping up loses its report, and so its
 // connection. The others only do when it's nearly out.

@@ -4,7 +4,7 @@ import shared_state
 import tasks
 import server/listener
 import ./holdings { Held }
-import ./memory
+import ./memory { memory_to_keep_request }
 import ./relay { PeerId, Shared }
 import ./tap { Turns }
 import ./wire { Misuse }
@@ -13,7 +13,6 @@ const read_timeout = 30s
 const write_timeout = 30s
 const large_line_size = 4 << 10
 const max_burst_size = 16 << 10
-const memory_to_keep_request = 8 << 20  // for the largest, which is copied twice as it ends
 
 pub const options: listener.Options = listener.Options {
   shutdown_timeout: 4s,
@@ -174,7 +173,7 @@ fn waits_for_backlogs() -> Bool {
 // call.
 fn make_room() {
   loop {
-    has_room = memory.make_room_to_keep(memory_to_keep_request)
+    has_room = memory.make_room_to_keep()
     if has_room and not shared_state.read(Shared, state => state.recorder.is_paused) { return }
     if not shared_state.change(Shared, (state, _) => state.adjust_recorder(has_room)) { break }
   }

@@ -124,7 +124,7 @@ fn ask_when_crowded(relay: Relay) {
 
 // Returns how many casts it takes until a request that ends isn't kept, while these observers have
 // stopped reading the tree of the largest running request.
-fn casts_until_not_kept(stalled_count: Size) -> Int {
+fn casts_until_not_kept(stalled_count: Size, head_start: Duration) -> Int {
   var taken = 0
   with_small_relay(memory: "160M", relay => {
     var outage = Outage(relay.port, "hub"), observer = Client(relay.tap_port)
@@ -133,7 +133,7 @@ fn casts_until_not_kept(stalled_count: Size) -> Int {
     for _ in 0..stalled_count { stalled.push(Client(relay.tap_port)) }
     for edit client in stalled { client.send_part("tree {largest}\n".repeat(20)) }
     for edit client in stalled { _ = client.receive_number("request") }
-    _ = tasks.sleep(2s)
+    _ = tasks.sleep(head_start)
     _ = observer.ask("watch 0")
     cast = "timeout=600000 :{"x".repeat(max_body_size)}"
     loop {
@@ -157,9 +157,12 @@ fn main() {
   Log.line("{observed} casts, against {alone} alone")
   check(observed * 100 >= alone * 98, "observers got calls refused")
 
-  (kept_alone, kept_observed) = (casts_until_not_kept(0), casts_until_not_kept(9))
-  Log.line("requests were kept for {kept_observed} casts, against {kept_alone} alone")
-  check(kept_observed * 100 >= kept_alone * 98, "observers kept a request from being reported")
+  kept_alone = casts_until_not_kept(0, 0s)
+  for head_start in [0s, 2s] {
+    kept = casts_until_not_kept(9, head_start)
+    Log.line("requests were kept for {kept} casts, against {kept_alone} alone")
+    check(kept * 100 >= kept_alone * 98, "observers kept a request from being reported")
+  }
 
   with_small_relay(relay => ask_about_large_requests(relay))
   for count in [40, 10_000] {
