@@ -38,8 +38,8 @@ Running requests:
 - One that ends while it's being read is answered as an ended request, or is `not_kept`.
 - `running` and `stuck` go by the requests that were running, and old enough, when they were asked.
   Each request is shown as it was when its turn came, so two lines may be of different moments.
-- A job whose call has failed still takes a slot, so `at_work` can be under `slots` while others
-  queue. So can the jobs of casts, and of calls that aren't a request's `now`.
+- `at_work` only counts a request at its `now`. Other jobs take slots too, such as casts, so it can
+  be under `slots` while calls queue.
 - `slow` goes by the threshold when a request ends. So after raising it, a watcher may get no `slow`
   for a request that was `late`.
 - A long run of `late` lines comes in batches, and other lines and replies may come between those.

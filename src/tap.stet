@@ -116,7 +116,7 @@ fn wake_when_late(watch: Watch) {
 }
 
 // If the traffic needs the memory of the requests that it's reading, it starts again without them.
-// If it's stopped for memory, it starts again once, and reads no large running request.
+// If it's stopped for memory, it tries once more, and copies no large running request.
 fn take_turn(line: List<u8>?, edit watch: Watch?) -> Ticket {
   // A turn never waits for a socket.
   claim never uses Net
@@ -133,7 +133,11 @@ fn take_turn(line: List<u8>?, edit watch: Watch?) -> Ticket {
     ) catch why {
       if Held.lending() is :recalled { continue }
       is_out_of_memory = why is tasks.StopReport(stop) and stop.reason is :memory
-      if is_starved or not is_out_of_memory { fail listener.EndReason.aborted }
+      if not is_out_of_memory or (is_starved and line is none) { fail listener.EndReason.aborted }
+      if is_starved {
+        return Held.add_report("{out_of_memory}end\n", false, Clock.monotonic())
+      }
+
       is_starved = true
       continue
     }

@@ -107,6 +107,9 @@ fn ask_about_many_requests(relay: Relay, service_count: Int) {
 fn ask_when_crowded(relay: Relay) {
   var outage = Outage(relay.port, "hub"), observer = Client(relay.tap_port), crowd = List<Client>()
   large = outage.begin(longest_name, limit_when_full - 1)
+  var spoke = harness.new_worker(relay.port, "spoke")
+  largest = outage.begin("spoke", 0)
+  harness.fan_out(edit outage.worker, largest, edit spoke, "spoke", max_calls - 1)
   for _ in 0..48 { crowd.push(Client(relay.port)) }
   for edit client in crowd { client.send_all("") }
   _ = fill_with_casts(relay.port)
@@ -115,7 +118,9 @@ fn ask_when_crowded(relay: Relay) {
 
   tree = observer.ask("tree {large}")
   check(is_out_of_memory(tree) or tree.size == 1 + limit_when_full, "an answer is partial")
-  check(watch_live(edit observer, 1)[0].starts_with("late {large} "), "the request wasn't late")
+  stuck = observer.ask("stuck 0")
+  check(is_out_of_memory(stuck) or stuck.size == 3, "a count is partial")
+  check(watch_live(edit observer, 2)[0].starts_with("late {large} "), "the request wasn't late")
   for edit client in crowd {
     client.send("")
     check(client.receive() == "refused t out_of_memory", "a connection was dropped")
