@@ -1,8 +1,8 @@
 # Notes
 
 ## Open question
-- Should a request that was `late` get its `slow` even when the memory is full? No ended request is
-  kept then, so the watcher gets `missed` in its place, as it did before `watch MS live`.
+- Should `bye retired` wait for the calls that the worker itself still has open? It comes straight
+  after the last reply, as the ticket says, so those calls end as they do when any caller leaves.
 
 ## Rules that must always hold
 1. The pieces of a request's critical path add up exactly to its total time, and no moment is
@@ -19,6 +19,8 @@
    threshold, and never after its `slow`.
 8. However many requests are running, looking at them never delays my traffic, gets it refused, or
    changes what's reported once they end.
+9. Once I've been told `retiring`, I'm given no new job.
+10. If I retire and reply to each job that I was given, none of their callers gets `worker_left`.
 
 ## Other rules
 Blame:
@@ -63,6 +65,15 @@ Traffic:
 - A cancel for a job or a tag that the connection doesn't have does nothing. If a job has used a tag
   twice, it cancels the later call, or nothing if that was a cast or was refused.
 
+Retiring:
+- It can't be undone, and it has no time limit. A worker that never replies stays connected.
+- A retiring worker's call to its own service needs another worker.
+- Lines that follow the last reply, or a `retire` with no jobs, are ignored. The worker is still
+  sent all that it was owed before `bye retired`.
+- A retiring worker can be dropped as any service can, such as for a bad line or for not reading,
+  and its jobs then fail. But being behind with `retiring` itself, and up to 15 other short lines,
+  doesn't get it cut off when memory is short.
+
 Connections:
 - Closing the sending side counts as leaving, so keep it open until the answers have come.
 - A service is dropped if it's silent for 60 s before its first line, stalls for 30 s in a line or
@@ -84,7 +95,3 @@ Connections:
   when its connection ends, or its reply to an old one may answer someone else's call.
 - There's no sign-in: whoever reaches the relay can call or serve any name. Observers have a port of
   their own, and never see what a call or an answer says.
-
-A known limit, which the owner wants lifted later:
-- A worker can't retire. Each reply frees a slot, which is filled at once, so it can't leave a busy
-  service without failing some calls.
