@@ -457,6 +457,118 @@ test "stuck services tie by name, and have the slots of the workers that are sti
   })
 }
 
+// A line that calls the service, with a timeout that no test reaches.
+fn long_call(tag: Str, service: Str) -> Text { "call {tag} {service} timeout=600000\n" }
+
+fn call_fraud(tags: [Text]) {
+  _ = send("ann", tags.map(tag => long_call(tag, "fraud")).join(""))
+}
+
+// Sends text that has to end the connection, and returns all that arrives before it does.
+fn send_last(connection: Str, text: Str) -> Text {
+  reply = write_bytes(connection, text, 100ms)
+  expect reply.is_closed()
+  reply.bytes().utf8_lossy()
+}
+
+test "a worker that retires finishes its jobs, and the other calls wait for the next worker" {
+  with_relay(() => {
+    _ = send("a", "serve fraud 2\n")
+    call_fraud(["a", "b", "c", "d"])
+    expect receive("a") == "job 1 :\njob 2 :\n"
+    expect send("a", "retire\n") == "retiring fraud\n"
+    expect ask("stuck 0") == ["running 4", "stuck fraud in_queue=2 at_work=2 oldest=1 slots=0"]
+    expect send("a", "reply 1 :one\n") == ""
+    expect receive("ann") == "answer a 1 :one\n"
+    wait(each(0s, 5m))
+    expect send_last("a", "reply 2 :two\n") == "bye retired\n"
+    expect receive("ann") == "answer b 2 :two\n"
+    expect ask("stuck 0") == ["running 2", "stuck fraud in_queue=2 at_work=0 oldest=3 slots=0"]
+    expect send("b", "serve fraud 1\n") == "serving fraud\njob 3 :\n"
+    expect send("b", "reply 3\n") == "job 4 :\n"
+  })
+}
+
+test "a worker with no jobs retires at once, and the others keep their turns" {
+  with_relay(() => {
+    for worker in ["a", "b", "c"] { _ = send(worker, "serve fraud 4\n") }
+    expect send_last("b", "retire\n") == "retiring fraud\nbye retired\n"
+    call_fraud(["a", "b", "c", "d"])
+    expect receive("a") == "job 1 :\njob 3 :\n"
+    expect receive("c") == "job 2 :\njob 4 :\n"
+    expect ask("stuck 0") == ["running 4", "stuck fraud in_queue=0 at_work=4 oldest=1 slots=8"]
+  })
+}
+
+test "a retiring worker can call and cast for its jobs" {
+  with_relay(() => {
+    serve("quote")
+    serve("fraud")
+    _ = send("ann", long_call("q", "quote"))
+    expect send("quote", "retire\ncall f fraud for=1\n") == "job 1 :\nretiring quote\n"
+    _ = send("fraud", "reply 2 :ok\n")
+    expect send("quote", "cast n audit for=1\n") == "answer f 1 :ok\naccepted n\n"
+    expect send_last("quote", "reply 1 :done\n") == "bye retired\n"
+    expect receive("ann") == "answer q 1 :done\n"
+    expect ask("tree 1")[1..].map(line => line.words().list()[1..5].join(" "))
+      == ["1 quote waited answered", "2 fraud waited answered", "3 audit cast unfinished"]
+    expect send("audit", "serve audit 1\n") == "serving audit\njob 3 :\n"
+  })
+}
+
+test "a retiring worker can cancel, and what it leaves open or sends too late goes with it" {
+  with_relay(() => {
+    serve("quote")
+    _ = send("ann", long_call("q", "quote"))
+    _ = send("quote", "retire\ncall a rates for=1\ncall b rates for=1\ncall c rates\n")
+    expect send_last("quote", "cancel 1 a\nreply 1\ncast d rates\n")
+      == "failed a 1 canceled\nbye retired\n"
+    expect receive("ann") == "answer q 1 :\n"
+    expect blame_of("rates") == 0 and ask("running") == ["running 0"]
+    serve("rates")  // It's given none of them.
+  })
+}
+
+test "a retiring worker still has to reply to a job whose call has failed" {
+  with_relay(() => {
+    serve("fraud")
+    _ = send("ann", "call a fraud timeout=200\n")
+    expect send("fraud", "retire\n") == "job 1 :\nretiring fraud\n"
+    wait(1s)
+    expect receive("ann") == "failed a 1 timed_out\n"
+    expect receive("fraud") == ""
+    expect send_last("fraud", "reply 1\n") == "bye retired\n"
+    expect receive("ann") == ""
+  })
+}
+
+test "a worker that retires twice and then leaves fails its job, and only takes its own slots" {
+  with_relay(() => {
+    _ = send("a", "serve fraud 2\n")
+    call_fraud(["a"])
+    _ = send("b", "serve fraud 3\n")
+    expect send("a", "retire\nretire\n") == "job 1 :\nretiring fraud\nretiring fraud\n"
+    close("a")
+    expect receive("ann") == "failed a 1 worker_left\n"
+    call_fraud(["b"])
+    expect receive("b") == "job 2 :\n"
+    expect ask("stuck 0") == ["running 1", "stuck fraud in_queue=0 at_work=1 oldest=2 slots=3"]
+  })
+}
+
+test "only a worker can retire, with nothing after the word, and it can't serve again" {
+  with_relay(() => {
+    expect send_last("eve", "retire\n") == "bye not_serving\n"
+    serve("rates")
+    expect send_last("rates", each("retire now\n", "retire :now\n")) == "bye bad_line\n"
+    serve("fraud")
+    call_fraud(["a"])
+    expect send_last("fraud", "retire\nserve fraud 2\n")
+      == "job 1 :\nretiring fraud\nbye already_serving\n"
+    expect receive("ann") == "failed a 1 worker_left\n"
+  })
+}
+
 type Delay = Int where 0 <= it <= 6
 
 // Reading this request takes three pauses, during which it makes another call, or ends.

@@ -30,19 +30,22 @@ pub data PlainRelay {
   now: Int = 0,
   calls: List<PlainCall> = [],
   tag_uses: List<TagUse> = [],
-  workers: List<Worker> = [],  // in the order of their turns
+  workers: List<Worker> = [],        // in the order of their turns
+  retiring: Map<Int, Text> = Map(),  // those that have stopped taking turns, and their services
   outputs: Map<Int, Text> = Map(),
 }
 
 pub fn PlainRelay.receive(edit self, peer: Int) -> Text { @outputs.swap_remove(peer) else "" }
 
-pub fn PlainRelay.is_worker(self, peer: Int) -> Bool { @workers.any(worker => worker.peer == peer) }
+pub fn PlainRelay.is_worker(self, peer: Int) -> Bool {
+  @workers.any(worker => worker.peer == peer) or @retiring.has(peer)
+}
 
 pub fn PlainRelay.slots_of(self, service: Str) -> Int {
   @workers.filter(worker => worker.service == service).sum(worker => worker.slots)
 }
 
-// The command mustn't be one that would end the connection.
+// The command mustn't be a mistake that would end the connection.
 pub fn PlainRelay.send(edit self, peer: Int, command: Command) {
   match command {
     :serve(service, slots) => {
@@ -52,9 +55,18 @@ pub fn PlainRelay.send(edit self, peer: Int, command: Command) {
     :call(order) => @call(peer, order)
     :reply(job, body) => @reply(peer, Int(job), body)
     :cancel(job, tag) => @cancel(peer, Int(job), tag)
+    :retire => @retire(peer)
   }
 
   @start_jobs()
+}
+
+fn PlainRelay.retire(edit self, peer: Int) {
+  if @workers.find_where(worker => worker.peer == peer) is some(at) {
+    @retiring[peer] = @workers.remove(at).service
+  }
+
+  @tell(peer, "retiring {@retiring.get(peer) else panic("only a worker retires")}")
 }
 
 fn PlainRelay.call(edit self, peer: Int, order: Order) {
@@ -75,8 +87,11 @@ fn PlainRelay.call(edit self, peer: Int, order: Order) {
 }
 
 fn PlainRelay.reply(edit self, peer: Int, job: Int, body: Str) {
-  at = @workers.find_where(worker => worker.peer == peer) else panic("only a worker replies")
-  if not @has_free_slot(@workers[at]) { @send_to_back(at) }
+  if not @retiring.has(peer) {
+    at = @workers.find_where(worker => worker.peer == peer) else panic("only a worker replies")
+    if not @has_free_slot(@workers[at]) { @send_to_back(at) }
+  }
+
   @calls[job - 1].holder = none
   for call in @calls.filter(call => call.is_for(job) and call.outcome is none) {
     @do_without(call.number)

@@ -64,6 +64,6 @@ spec fn is_meant_for_its_peer(told: Told, history: History) -> Bool {
       and tag == order.tag
       and order.wants_answer == (told.message is not :accepted(_))
     :job(id, body) => told.about is none and history.taken.get(id)?.order.body == body.value
-    :serving(_) | :refused(_, _) => told.about is none
+    :serving(_) | :retiring(_) | :refused(_, _) => told.about is none
   }
 }

@@ -48,7 +48,8 @@ data Peer {
   jobs: KeyQueue<CallId> = KeyQueue(),
 }
 
-data Post { service: Name, slots: Slots }
+// A worker that's retiring keeps its jobs, but its service no longer has its slots.
+data Post { service: Name, slots: Slots, is_retiring: Bool = false }
 
 // Between changes, at least one of the two queues is empty.
 data Service {
@@ -169,24 +170,28 @@ pub fn Relay.step_out(edit self, edit tx: Tx, id: PeerId, now: MonotonicTime) {
 
   edit peer = @peers.at_to_edit(id)
   peer.cut_off()
-  (next_call, next_job, post) = (peer.calls.first(), peer.jobs.first(), peer.post)
+  (next_call, next_job) = (peer.calls.first(), peer.jobs.first())
   if next_call is some(call) { return @end_call(edit tx, call, :failed(:caller_left), now) }
   if next_job is some(job) {
     @remove_job(job)
     return @end_call(edit tx, job, :failed(:worker_left), now)
   }
 
-  if post is some(Post { service, .. }) and @services.has(service) {
+  @withdraw_slots(edit tx, id, now)
+  @peers.remove(id)
+}
+
+// Takes the peer's slots away from its service, if it has any there, so it's given no more jobs.
+fn Relay.withdraw_slots(edit self, edit tx: Tx, id: PeerId, now: MonotonicTime) {
+  Post { service, slots, is_retiring } = copy (@peers.at(id).post else return)
+  if is_retiring { return }
+  @peers.at_to_edit(id).post = Post { service, slots, is_retiring: true }
+  @slots.at_to_edit(service) -= slots
+  if @slots.at(service) == 0 { @slots.remove(service) }
+  if @services.has(service) {
     @services.at_to_edit(service).free_workers.remove(id)
     @dispatch(edit tx, service, now)
   }
-
-  if post is some(Post { service, slots }) {
-    @slots.at_to_edit(service) -= slots
-    if @slots.at(service) == 0 { @slots.remove(service) }
-  }
-
-  @peers.remove(id)
 }
 
 pub fn Relay.slots_of(self, service: Str) -> Size { @slots.get(service) else 0 }
@@ -208,6 +213,7 @@ pub fn Relay.apply(edit self, edit tx: Tx, peer: PeerId, command: Command, now: 
     :call(order) => @call(edit tx, peer, order, now)
     :reply(job, body) => @reply(edit tx, peer, job, body, now)
     :cancel(job, tag) => @cancel(edit tx, peer, job, tag, now)
+    :retire => @retire(edit tx, peer, now)
   }
 }
 
@@ -219,6 +225,20 @@ fn Relay.serve(edit self, edit tx: Tx, worker: PeerId, post: Post, now: Monotoni
   @tell(edit tx, worker, :serving(post.service), proof_only(none))
   @offer_slot(edit tx, worker, now)
 }
+
+fn Relay.retire(edit self, edit tx: Tx, worker: PeerId, now: MonotonicTime) {
+  post = @peers.at(worker).post else fail Misuse.not_serving
+  @withdraw_slots(edit tx, worker, now)
+  @tell(edit tx, worker, :retiring(post.service), proof_only(none))
+}
+
+// Whether the peer is retiring, and has replied to its last job.
+pub fn Relay.has_retired(self, id: PeerId) -> Bool {
+  peer = @peers.at(id)
+  peer.is_retiring() and peer.jobs.is_empty()
+}
+
+fn Peer.is_retiring(self) -> Bool { @post is some(post) and post.is_retiring }
 
 fn Relay.call(edit self, edit tx: Tx, peer: PeerId, order: Order, now: MonotonicTime) {
   // A call is either refused, and that's all, or taken under a new number.
@@ -364,6 +384,7 @@ pub fn Relay.expire_call(edit self, edit tx: Tx, now: MonotonicTime) {
 
 fn Relay.offer_slot(edit self, edit tx: Tx, worker: PeerId, now: MonotonicTime) {
   post = @peers.at(worker).post else panic("only a worker has slots")
+  if post.is_retiring { return }
   @services.get_or_insert(post.service, Service {}).free_workers.push_back(worker)
   @dispatch(edit tx, post.service, now)
 }

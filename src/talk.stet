@@ -47,7 +47,7 @@ pub fn handle_connection(edit connection: listener.Connection) {
 }
 
 // Why a peer's lines stopped.
-type Parting = misuse(Misuse) | ended(listener.EndReason)
+type Parting = retired | misuse(Misuse) | ended(listener.EndReason)
 
 // Reading and writing have a task each. A line that waited for a write would be timed late, and its
 // sender blamed for that.
@@ -58,6 +58,7 @@ fn converse(edit connection: listener.Connection, peer: PeerId) {
     () => as_cleanup(() => send_output(socket, peer)),  // A shutdown lets it finish.
   )
   match parting {
+    :retired => connection.send("bye retired\n")
     :misuse(misuse) => fail misuse
     :ended(reason) => fail reason
   }
@@ -76,11 +77,14 @@ fn listen_to(edit connection: listener.Connection, peer: PeerId) -> Parting {
   parting
 }
 
-fn apply_lines(edit connection: listener.Connection, peer: PeerId) -> never {
+fn apply_lines(edit connection: listener.Connection, peer: PeerId) -> Parting {
   var burst_size = 0
   loop {
     line = read_line(edit connection)
     apply_line(peer, line)
+
+    // Only a worker's own lines free it of its jobs, so there's no need to check while it's silent.
+    if shared_state.read(Shared, state => state.has_retired(peer)) { return :retired }
 
     // Let the writers catch up, or a burst of replies would pass for their caller's backlog.
     burst_size += line.size

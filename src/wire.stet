@@ -36,6 +36,7 @@ pub type Command =
   | call(Order)
   | reply(job: CallId, body: Body)
   | cancel(job: CallId, tag: Name)
+  | retire
 
 pub fn parse_command(line: [u8]) -> Command? {
   (head, rest) = (try line.utf8()).cut(':')
@@ -47,6 +48,7 @@ pub fn parse_command(line: [u8]) -> Command? {
     ["call" | "cast", ..] => :call(try parse_order(words, body))
     ["reply", job] => :reply(try parse_id(job), body)
     ["cancel", job, tag] if rest is none => :cancel(try parse_id(job), try Name.of(tag))
+    ["retire"] if rest is none => :retire
     else => none
   }
 }
@@ -90,6 +92,7 @@ pub type Refusal = unknown_job | too_many_calls | queue_full | out_of_memory
 
 pub type Message =
   | serving(service: Name)
+  | retiring(service: Name)
   | accepted(tag: Name)
   | refused(tag: Name, reason: Refusal)
   | job(id: CallId, body: Frozen<Body>)
@@ -108,6 +111,7 @@ pub fn Message.size(self) -> Size {
 pub fn Message.line(self) -> Text {
   match self {
     :serving(service) => "serving {service}\n"
+    :retiring(service) => "retiring {service}\n"
     :accepted(tag) => "accepted {tag}\n"
     :refused(tag, reason) => "refused {tag} {reason.name}\n"
     :job(id, body) => "job {Int(id)} :{body.value}\n"
@@ -117,4 +121,4 @@ pub fn Message.line(self) -> Text {
 }
 
 // A mistake that ends the connection.
-pub type Misuse = bad_line | already_serving | unknown_job | too_slow
+pub type Misuse = bad_line | already_serving | not_serving | unknown_job | too_slow

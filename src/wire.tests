@@ -22,6 +22,9 @@ test "a line that isn't a command is rejected" {
     "call t rates for=",
     "cast t rates for=1 for=2",
     "cancel 1",
+    "retire now",
+    "retire :now",
+    "retire :",
     "reply -1",
     "reply 9223372036854775808",
   )
