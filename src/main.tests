@@ -959,6 +959,46 @@ test "the replies that a worker sends just before it leaves all count" {
   })
 }
 
+test "a worker that retires with jobs still to read is given them all first, and no others" {
+  with_relay(() => {
+    var worker = RawPeer()
+    worker.send("serve scan 5\n")
+    _ = send("ann", "call t scan :{"x".repeat(60_000)}\n".repeat(7))
+    worker.send("retire\n")
+    expect worker.receive_line() == "serving scan"
+    for job in 1..=5 {
+      expect worker.receive_line().starts_with("job {job} :")
+      worker.send("reply {job}\n")
+    }
+
+    expect worker.receive_line() == "retiring scan"
+    expect worker.receive_line() == "bye retired"
+    expect receive("ann") == List.filled_by(5, n => "answer t {n + 1} :\n").join("")
+  })
+}
+
+test "no call is lost when it arrives just as two workers retire" {
+  with_relay(() => {
+    for worker in ["a", "b", "c"] { _ = send(worker, "serve echo 2\n") }
+    simulate(only: [], () => {
+      _ = tasks.map(["a", "ann", "b", "bob"], peer => {
+        wait(each(0ms, 1ms))
+        if peer is "ann" | "bob" {
+          _ = send(peer, "call t echo\n")
+        } else {
+          heard = send(peer, "retire\n")
+          (jobs, rest) = heard.cut_text("retiring echo\n")
+          last = if jobs == "" { "" } else { send(peer, jobs.replace("job", "reply")) }
+          expect "{rest else panic("it wasn't told")}{last}" == "bye retired\n"
+        }
+      })
+    })
+
+    _ = send("c", receive("c").replace("job", "reply"))
+    for caller in ["ann", "bob"] { expect receive(caller).starts_with("answer t ") }
+  })
+}
+
 type Backlog = Int where 0 <= it <= 5
 type Action = reply | call | cancel
 

@@ -41,6 +41,11 @@ pub fn PlainRelay.is_worker(self, peer: Int) -> Bool {
   @workers.any(worker => worker.peer == peer) or @retiring.has(peer)
 }
 
+// Whether the peer has to be told `bye retired`, and leave.
+pub fn PlainRelay.has_retired(self, peer: Int) -> Bool {
+  @retiring.has(peer) and not @calls.any(call => call.holder == peer)
+}
+
 pub fn PlainRelay.slots_of(self, service: Str) -> Int {
   @workers.filter(worker => worker.service == service).sum(worker => worker.slots)
 }

@@ -208,6 +208,7 @@ type Step =
   | call(Who, ServiceName, job: Choice, is_cast: Bool)
   | reply(Who, job: Choice)
   | cancel(Who, job: Choice, call: Choice)
+  | retire(Who)
   | reconnect(Who)
   | wait(Choice)
 
@@ -215,6 +216,7 @@ type Step =
 data Client {
   id: PeerId,
   slots: Int = 0,
+  is_retiring: Bool = false,
   jobs: List<(Text, Text)> = [],  // numbers and bodies
   open_tags: List<Text> = [],
 }
@@ -238,12 +240,15 @@ fn Client.act(edit self, edit bench: Bench, step: Step, tag: Str) {
     :cancel(_, job, call) => if @jobs.get(job) is some((number, _)) {
       bench.send(@id, "cancel {number} {@open_tags.get(call) else "none"}")
     }
-    :reconnect(_) => {
-      bench.leave(@id)
-      self = Client { id: bench.relay.join() }
-    }
+    :retire(_) => if @slots > 0 { bench.send(@id, "retire") }
+    :reconnect(_) => @reconnect(edit bench)
     :wait(ms) => bench.wait(ms * 1ms)
   }
+}
+
+fn Client.reconnect(edit self, edit bench: Bench) {
+  bench.leave(@id)
+  self = Client { id: bench.relay.join() }
 }
 
 fn Client.check_output(edit self, output: Str, edit delivered: Set<Text>) {
@@ -251,7 +256,9 @@ fn Client.check_output(edit self, output: Str, edit delivered: Set<Text>) {
     (head, body) = line.cut(':')
     match head.words().list() {
       ["serving", _] => {}
+      ["retiring", _] => @is_retiring = true
       ["job", number] => {
+        expect not @is_retiring
         tag = body else panic("a job has a body")
         expect delivered.add(tag)
         @jobs.push((number, tag))
@@ -276,6 +283,7 @@ test "each call gets one outcome, its own, and nothing is left behind" (steps: L
         | :call(actor, _, _, _)
         | :reply(actor, _)
         | :cancel(actor, _, _)
+        | :retire(actor)
         | :reconnect(actor) => actor
       :wait(_) => 0
     }
@@ -283,6 +291,9 @@ test "each call gets one outcome, its own, and nothing is left behind" (steps: L
     clients[who].act(edit bench, step, "t{index}")
     for edit client in clients {
       client.check_output(bench.receive(client.id), edit delivered)
+      has_retired = bench.relay.has_retired(client.id)
+      expect has_retired == (client.is_retiring and client.jobs.is_empty())
+      if has_retired { client.reconnect(edit bench) }
     }
 
     // No call waits while a worker could take it.
@@ -329,8 +340,10 @@ fn play_traffic(seed: Int, body: Str = "body", step_count: Size = 150) -> Pair {
   for _ in 0..5 { pair.peers.push(pair.real.relay.join()) }
   for step in 0..step_count {
     pair.take_step(edit rng, "{body} {step}")
-    for peer in copy pair.peers {
+    for who, peer in copy pair.peers {
       expect pair.real.receive(peer) == pair.plain.receive(Int(peer))
+      expect pair.real.relay.has_retired(peer) == pair.plain.has_retired(Int(peer))
+      if pair.plain.has_retired(Int(peer)) { pair.reconnect(who) }
     }
 
     for service in ["s0", "s1"] {
@@ -358,17 +371,20 @@ fn Pair.take_step(edit self, edit rng: Rng, body: Str) {
       }
     }
     (0..=12, _) => @send(anyone, "{verb} {tag} {service} timeout={1 + rng.below(40)} :{body}")
-    (13, _) if rng.below(2) == 0 => {
-      @real.leave(@peers[who])
-      @plain.leave(anyone)
-      @peers[who] = @real.relay.join()
-    }
+    (13, _) if rng.below(2) == 0 => @reconnect(who)
+    (14, _) if @plain.is_worker(anyone) => @send(anyone, "retire")
     else => if not @plain.is_worker(anyone) { @send(anyone, "serve {service} {1 + rng.below(6)}") }
   }
 
   pause = rng.below(3) * 500us
   @real.wait(pause)
   @plain.wait(pause)
+}
+
+fn Pair.reconnect(edit self, who: Size) {
+  @real.leave(@peers[who])
+  @plain.leave(Int(@peers[who]))
+  @peers[who] = @real.relay.join()
 }
 
 fn Pair.send(edit self, peer: Int, line: Str) {
