@@ -21,6 +21,10 @@ const max_outbox_size = 64 << 20
 // When memory is short, there's room for 32 of the largest answers, and some lines besides.
 const max_backlog_when_short = 32 * wire.max_body_size + (256 << 10)
 
+// A worker's `retiring` waits behind all of its unread jobs. It mustn't be cut off for that line,
+// or for a few repeats of it, since those jobs would fail.
+const retiring_allowance = 1 << 10
+
 // A peer that takes none of its output for this long has stopped reading.
 pub const stall_time = 500ms
 
@@ -511,7 +515,7 @@ pub fn Relay.drop_backlogs(edit self) {
 // For when the backlogs together leave too little memory. It cuts off the peer with the largest, if
 // that one has stopped reading. Returns false if there's no backlog to wait for.
 pub fn Relay.check_backlogs(edit self, now: MonotonicTime) -> Bool {
-  behind = @peers.keys_where((_, peer) => peer.backlog > 0)
+  behind = @peers.keys_where((_, peer) => peer.is_behind())
   for id in behind {
     if @peers.at(id).behind_since is none { @peers.at_to_edit(id).behind_since = now }
   }
@@ -522,6 +526,10 @@ pub fn Relay.check_backlogs(edit self, now: MonotonicTime) -> Bool {
   }
 
   true
+}
+
+fn Peer.is_behind(self) -> Bool {
+  @backlog > if @is_retiring() { retiring_allowance } else { 0 }
 }
 
 pub fn Relay.adjust_recorder(edit self, has_room: Bool) -> Bool { @recorder.adjust_to(has_room) }

@@ -198,6 +198,22 @@ test "when backlogs are in the way, the largest is cut off once its peer has sto
   expect not bench.relay.check_backlogs(bench.now)
 }
 
+test "when backlogs are in the way, retiring doesn't get a worker cut off, unless it floods" {
+  var bench = Bench {}
+  (caller, worker) = (bench.relay.join(), bench.relay.join())
+  bench.send(worker, "serve rates 9")
+  _ = bench.receive(worker)
+  for _ in 0..9 { bench.send(caller, "call t rates :{"x".repeat(65_536)}") }
+  count = each(1, 2, 16, 17)
+  for _ in 0..count { bench.send(worker, "retire") }
+  for _ in 0..2 {
+    expect bench.relay.check_backlogs(bench.now) == (count > 16)
+    bench.wait(500ms)
+  }
+
+  expect bench.relay.is_cut_off(worker) == (count > 16)
+}
+
 // There are few of everything, so that random steps often meet.
 type Who = Int where 0 <= it < 3
 type Choice = Int where 0 <= it < 4
