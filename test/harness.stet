@@ -77,6 +77,12 @@ pub fn Client.has_input_within(edit self, time: Duration) -> Bool {
   @connection.wait_for_input_or(never_woken, time, () => false) is :input
 }
 
+// Whether the relay ends the connection within a second, with nothing more to read.
+pub fn Client.is_closed(edit self) -> Bool {
+  _ = @has_input_within(1s) catch reason { return reason is :closed }
+  false
+}
+
 // Reads a line that has to be of this kind, and returns the number that's its word at `at`.
 pub fn Client.receive_number(edit self, kind: Str, at: Int = 1) -> Int {
   line = @receive()
