@@ -67,3 +67,36 @@ spec fn is_meant_for_its_peer(told: Told, history: History) -> Bool {
     :serving(_) | :retiring(_) | :refused(_, _) => told.about is none
   }
 }
+
+// Nobody is given a job after being told `retiring`. Whoever was told that is still retiring, or
+// has left for good.
+spec fn honors_retiring(history: History, peers: Table<PeerId, Peer>, peer_count: Int) -> Bool {
+  are_still_retiring = every told in history.told {
+    if told.message is :retiring(_) { is_retiring_or_gone(told.peer, peers, peer_count) }
+  }
+
+  has_no_job_after_retiring(history.told)
+    and are_still_retiring
+    and every id: PeerId { Int(id) <= peer_count or not peers.has(id) }
+}
+
+spec fn has_no_job_after_retiring(told: [Told]) -> Bool {
+  every later in 0..told.size {
+    every earlier in 0..later {
+      if told[earlier].message is :retiring(_) and told[later].message is :job(_, _) {
+        told[earlier].peer != told[later].peer
+      }
+    }
+  }
+}
+
+spec fn is_retiring_or_gone(id: PeerId, peers: Table<PeerId, Peer>, peer_count: Int) -> Bool {
+  peer = peers.get(id) else return Int(id) <= peer_count
+  peer.post is some(post) and post.is_retiring
+}
+
+spec fn have_same_posts(peers: Table<PeerId, Peer>, earlier: Table<PeerId, Peer>) -> Bool {
+  every id: PeerId {
+    peers.has(id) == earlier.has(id) and peers.get(id)?.post == earlier.get(id)?.post
+  }
+}

@@ -125,8 +125,15 @@ pub type Relay {
     }
   }
 
+  claim every method except [tell, visit_tables] {
+    if honors_retiring(old @history, old @peers, old @peer_count) {
+      honors_retiring(@history, @peers, @peer_count)
+    }
+  }
+
 fn Relay.new(keep_from: Duration) -> Relay {
   claim keeps_promises(result.history, result.calls, result.call_count)
+  claim honors_retiring(result.history, result.peers, result.peer_count)
 
   Relay { recorder: Recorder(keep_from) }
 }
@@ -187,6 +194,8 @@ pub fn Relay.step_out(edit self, edit tx: Tx, id: PeerId, now: MonotonicTime) {
 
 // Takes the peer's slots away from its service, if it has any there, so it's given no more jobs.
 fn Relay.withdraw_slots(edit self, edit tx: Tx, id: PeerId, now: MonotonicTime) {
+  claim if (old @peers).get(id)?.post is not none { @peers.get(id)?.post?.is_retiring == true }
+
   Post { service, slots, is_retiring } = copy (@peers.at(id).post else return)
   if is_retiring { return }
   @peers.at_to_edit(id).post = Post { service, slots, is_retiring: true }
@@ -324,6 +333,9 @@ fn Relay.reply(
   claim fails == ((old @jobs).get(job)?.worker != worker)
   claim if succeeds { not @calls.has(job) }
 
+  // If the call was still open, that's its outcome, even if the worker is retiring.
+  claim if succeeds and (old @calls).get(job) is some(open) { has_told_answer(open, body) }
+
   // Even a reply that's too late is noted, since it shows what the job did without.
   claim if succeeds { has_noted((old @jobs).get(job)?.request, job, :replied, now) }
 
@@ -399,6 +411,7 @@ fn Relay.dispatch(edit self, edit tx: Tx, name: Str, now: MonotonicTime) {
   // It neither takes a call nor ends one.
   claim identical(@history.taken, old @history.taken)
   claim every other: CallId { @calls.has(other) == (old @calls).has(other) }
+  claim have_same_posts(@peers, old @peers)
 
   loop {
     edit service = @services.at_to_edit(name)
@@ -427,6 +440,7 @@ fn Relay.start_job(edit self, edit tx: Tx, id: CallId, worker: PeerId, now: Mono
   edit peer = @peers.at_to_edit(worker)
   peer.jobs.push_back(id)
   post = peer.post else panic("only a worker has slots")
+  if post.is_retiring { panic("a retiring worker isn't among the free ones") }
   if peer.jobs.size() < post.slots {
     @services.at_to_edit(post.service).free_workers.push_back(worker)
   }
@@ -445,6 +459,10 @@ fn Relay.end_call(edit self, edit tx: Tx, id: CallId, ending: Ending, now: Monot
   claim not @calls.has(id)
   claim if (old @calls).get(id) is some(open) {
     has_noted(open.request, id, :ended(ending.outcome()), now)
+  }
+
+  claim if ending is :answered(body) and (old @calls).get(id) is some(open) {
+    has_told_answer(open, body)
   }
 
   claim before Relay.tell(_, _, _, told, about) {
@@ -478,6 +496,8 @@ fn Relay.tell(edit self, edit tx: Tx, id: PeerId, message: Message, about: Proof
   claim (old @peers).get(id) is some(was)
     and @peers.get(id) is some(told)
     and (told.is_cut_off or told.outbox.get(was.outbox.size()) == message)
+
+  claim have_same_posts(@peers, old @peers)
 
   @history = proof_only(@history.with_message(id, message, about))
   edit peer = @peers.at_to_edit(id)
@@ -569,4 +589,10 @@ pub fn Relay.take_output(edit self, id: PeerId) -> Text fails Misuse {
 
 spec fn has_noted(request: CallId?, call: CallId, what: Happening, now: MonotonicTime) -> Bool {
   request is some(id) and Recorder.note(request: id, call: call, what: what, now: now) called
+}
+
+spec fn has_told_answer(call: Call, body: Body) -> Bool {
+  if call.caller is some(Caller { peer, tag }) {
+    Relay.tell(id: peer, message: :answer(tag, call.request, body)) called
+  }
 }
