@@ -28,7 +28,7 @@ blame and estimates added up on the 400 that I checked.
   and waits for the answer. Fraud replies at once, with no body.
 - Right: new calls get `out_of_memory`, and every reply reaches its caller, as in bug 1.
 - Seen: in round 64, with no call refused so far, the log has the same panic. Fraud's connection is
-  reset with no `bye`, and its four jobs fail with `worker_left`. It happened in 12 of the 17 mixes
+  reset with no `bye`, and its four jobs fail with `worker_left`. It happened in 13 of the 15 mixes
   that I tried, with 500 to 10,000 requests at 64M or 256M.
 - With retiring: give round 64 to four new workers of 250 slots, which each `retire` and then reply
   to all their jobs. The last was reset in place of `bye retired`, and 33 of its replies were lost.
