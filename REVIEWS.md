@@ -60,3 +60,52 @@ blame and estimates added up on the 400 that I checked.
 - **Are the limits on connections enough with little memory?** 64M has room for 4 observers and 56
   services' connections, and 256M for 16 and 224. The next gets `bye full`. NOTES.md says that there
   can be 32 observers, and gives no limit for services.
+
+## 2027-01-09, of ac9ca41
+A second look at the same code, where the first didn't go. Its three bugs are still open.
+
+Tried on the built program: timeouts and watchers under heavy traffic; workers that half leave; a
+shutdown in mid-answer and mid-report; a reply cut short; pipelined, partial and half-closed
+questions; odd options, and ports in use. At 64M, two runs of four minutes (11 million calls, and
+68,000 short connections) leaked no memory. At 64M and 200M, I filled the memory twice over with
+five kinds of unnested calls and casts. Each call got its outcome, and the relay recovered.
+
+### Bugs, worst first
+Neither needs a memory limit.
+
+**4. On a busy relay, timeouts come seconds late, and expired calls and casts are carried out.**
+- Input: 200 clients each keep 40 calls open to a service with 64 workers of 256 slots, which reply
+  at once. That keeps the relay busy, at about 75,000 calls a second. Another client sends 5,000 of
+  `call TAG downN timeout=200` a second, spread over ten services with no workers. After 15 s, a new
+  client sends `call x ledger timeout=200` and `cast y ledger timeout=200 :pay`. Two seconds later,
+  ledger's first worker sends `serve ledger 2`.
+- Right: `x` fails with `timed_out` at about 200 ms, and the worker gets no job. NOTES.md says that
+  a call "waits for one until its timeout", and that a cast that no worker takes by then is dropped.
+- Seen, in 5 runs of 6: the worker got both jobs. In four of those, `x` was then answered, 2.2 s
+  into its 200 ms. `running` showed calls with that timeout still queued at up to 5.6 s, and blamed
+  their services for all of it. An ordinary call took under 0.2 s meanwhile, so the relay hadn't
+  stalled. With 8,000 a second to one service, 14,886 of about 48,000 were refused, though only
+  1,600 should have been in its queue. Without the busy clients, 20,000 a second time out on time.
+
+**5. A worker that has left, or is being dropped, is still given new calls, and they all fail.**
+- Input: worker A sends `serve fraud 256`, and is given 20 jobs of 60 KB, which it hasn't read. B
+  sends `serve fraud 256`, and replies to every job at once. A closes its sending side. Half a
+  second later, the client sends 20 more calls. All calls have `timeout=600000`.
+- Right: A's jobs fail with `worker_left` at once, and B answers all 20 new calls. NOTES.md says
+  that "closing the sending side counts as leaving". That's what happens if A has 5 jobs unread.
+- Seen: `stuck 0` still gave `slots=512`. Ten of the new calls went to A, which could no longer
+  reply. They and A's 20 failed with `worker_left`, and only after 30 s.
+- A worker that keeps reading meets it too. With 100 such jobs, one takes 0.1 s over each, and has a
+  CR in its first reply. It was sent ten jobs that were called after that bad line, and did them,
+  before it heard `bye bad_line`. Their callers got `worker_left`. With 200 jobs and replies of
+  60 KB, of which the first is 70 KB, every caller waited 30 s, and A was reset with no `bye`.
+
+### For the owner to decide
+- **Should watchers that read at once lose slow requests to each other?** With 10,000 fast calls a
+  second and 32 of `watch 250 live`, I sent 30 requests that took 1 s. A watcher got 12 `late` and 19
+  `slow` lines, with `missed` for the rest, and `late` took up to 750 ms. With four watchers at
+  130,000 a second, it got 7 `slow` lines of 30. At 10,000, a lone watcher got them all, and so did
+  one of 32 with `--keep-from 250ms`. README.md puts `missed` down to falling behind.
+- **Should a few leftover calls hold most of the memory after an outage?** At 64M, I filled it with
+  calls of 100 bytes, and let all but one in 50 time out. With those 805 still queued, the relay
+  took 463 calls of 30 KB before `out_of_memory`. A fresh one with as many queued took 1,324.
