@@ -174,6 +174,16 @@ pub fn keep_asking(port: net.Port, questions: [Text], count: Size) {
   }
 }
 
+// Serves, and answers each job at once, until it's canceled.
+pub fn keep_answering(port: net.Port, service: Str, slots: Int = max_slots) {
+  {
+    var worker = new_worker(port, service, slots)
+    loop { worker.send("reply {worker.receive_number("job")}") }
+  } catch _ {
+    check(tasks.is_canceled(), "a worker that kept up was dropped")
+  }
+}
+
 // The peers of running requests, which end if it's dropped.
 pub type Outage { caller: Client, pub worker: Client, service: Text }
 
