@@ -14,7 +14,7 @@ const never_woken = tasks.Notify.new()
 
 pub type Relay { process: exec.Child, pub readonly port: net.Port, pub readonly tap_port: net.Port }
 
-pub fn Relay.start(variables: List<exec.EnvVar> = []) -> Relay {
+fn Relay.start(variables: List<exec.EnvVar>) -> Relay {
   program = Env.get("PROGRAM") else panic("PROGRAM isn't set")
   port = settings.port("PORT") else panic("PORT isn't set")
   tap_port = net.Port.of(Int(port) + 1) else panic("PORT is too high")
@@ -22,7 +22,7 @@ pub fn Relay.start(variables: List<exec.EnvVar> = []) -> Relay {
     exec.any_program(program, ["--listen", "127.0.0.1:{port}", "--tap", "127.0.0.1:{tap_port}"])
   :started(process) = exec.start(command, exec.Start {
     output: :pipe,
-    error: :inherit,
+    error: :pipe,
     settings: variables,
   }) else panic("the relay didn't start")
 
@@ -35,16 +35,34 @@ pub fn Relay.start(variables: List<exec.EnvVar> = []) -> Relay {
   Relay { process, port, tap_port }
 }
 
-pub fn Relay.stop(self) {
+// Passes the relay's log on until the relay has stopped, and checks that it has no panic.
+fn Relay.check_log(self) {
+  log = Exec.stream(@process, :error) else panic("the relay has no log")
+  while log.next() is some(part) {
+    for line in part.utf8_lossy().lines() { Log.line("{line}") }
+    check(not part.contains("Panic at"), "the relay panicked")
+  }
+}
+
+fn Relay.stop(self) {
   // On Windows, :term is a kill.
   stopped = exec.stop(@process, :term, 10s)
   check(stopped is :exited(0) or Process.system() is :windows, "the relay didn't stop cleanly")
 }
 
+pub fn with_relay<E>(variables: List<exec.EnvVar> = [], run: fn(Relay) fails E) {
+  relay = Relay.start(variables)
+  _ = tasks.all(
+    () => {
+      run(relay)
+      relay.stop()
+    },
+    () => relay.check_log() catch _ { check(tasks.is_canceled(), "the log couldn't be read") },
+  )
+}
+
 pub fn with_small_relay<E>(memory: Setting = "64M", run: fn(Relay) fails E) {
-  relay = Relay.start([exec.EnvVar { name: "STET_MEMORY", value: memory }])
-  run(relay)
-  relay.stop()
+  with_relay([exec.EnvVar { name: "STET_MEMORY", value: memory }], run)
 }
 
 pub type Client { socket: net.Conn, connection: listener.Connection }

@@ -2,7 +2,7 @@
 // no time in a scene, so only the built relay can show that.
 import net
 import tasks
-import ./harness { Client, Outage, Relay, check, max_calls, new_worker }
+import ./harness { Client, Outage, Relay, check, max_calls, new_worker, with_relay }
 
 // The worker calls its own service, and answers itself.
 fn make_call(edit worker: Client, service: Str) {
@@ -118,10 +118,10 @@ fn check_new_connections(port: net.Port) {
 }
 
 fn main() {
-  relay = Relay.start()
-  var probe = new_worker(relay.port, "probe")
-  check_reports(relay, edit probe)
-  check_new_connections(relay.port)
-  check_outage(relay, edit probe)
-  relay.stop()
+  with_relay(relay => {
+    var probe = new_worker(relay.port, "probe")
+    check_reports(relay, edit probe)
+    check_new_connections(relay.port)
+    check_outage(relay, edit probe)
+  })
 }

@@ -2,7 +2,8 @@
 import net
 import tasks
 import ./harness {
-  Client, Relay, check, fill_with_casts, max_body_size, max_slots, new_worker, with_small_relay,
+  Client, check, fill_with_casts, max_body_size, max_slots, new_worker, with_relay,
+  with_small_relay,
 }
 
 const open_calls = 16
@@ -100,9 +101,9 @@ fn retire_when_full(port: net.Port, slots: Int, body_size: Size) {
 }
 
 fn main() {
-  busy = Relay.start()
-  _ = tasks.all(() => keep_calling(busy.port), () => deploy(busy.port))
-  busy.stop()
+  with_relay(busy => {
+    _ = tasks.all(() => keep_calling(busy.port), () => deploy(busy.port))
+  })
 
   with_small_relay(relay => retire_when_full(relay.port, 1, 0))
   with_small_relay(relay => retire_when_full(relay.port, max_slots, max_body_size))

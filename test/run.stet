@@ -1,7 +1,9 @@
 // Runs the built relay on real sockets, with the largest requests and bodies that it allows, while
 // an observer that has asked for everything reads nothing.
 import net
-import ./harness { Client, Relay, check, max_body_size, max_calls, max_slots, new_worker }
+import ./harness {
+  Client, Relay, check, max_body_size, max_calls, max_slots, new_worker, with_relay,
+}
 
 // The time in a field such as `took=1.250`, in microseconds.
 fn micros(line: Str, field: Str) -> Int {
@@ -65,8 +67,7 @@ fn echo_burst(edit caller: Client, edit worker: Client, count: Int, body_size: S
   }
 }
 
-fn main() {
-  relay = Relay.start()
+fn run_largest(relay: Relay) {
   (port, tap_port) = (relay.port, relay.tap_port)
   var observer = Client(tap_port), stalled = Client(tap_port)
   deepest = run_deepest_request(port)
@@ -82,5 +83,6 @@ fn main() {
   check(observer.ask("blame all")[0].starts_with("requests 10000 "), "the wrong number is kept")
   check(observer.ask("whatif all echo 50").size == 2, "there's no estimate")
   check(observer.ask("slowest").size == 10, "there's no list of the slowest")
-  relay.stop()
 }
+
+fn main() { with_relay(relay => run_largest(relay)) }
