@@ -11,8 +11,8 @@
 3. My service isn't charged for time that it spent waiting for the answer that let it go on.
 4. A slow observer never delays my traffic, or gets it refused.
 5. While I stay connected, each of my calls gets exactly one outcome, and never someone else's
-   answer. While I keep reading, within README.md's limits, that outcome reaches me. No call is
-   given to a worker twice.
+   answer. While I keep reading, within README.md's limits, that outcome reaches me, even if
+   the memory is full. No call is given to a worker twice.
 6. An estimate never says that a faster service would have cost time, or would have saved more than
    that service is blamed for. `with_queue` and `unknown` together are never more than that blame.
 7. While I watch live and keep up, I get one `late` for each request that stays running past my

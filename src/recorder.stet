@@ -2,6 +2,7 @@
 // is all the work that observing adds to the traffic. It knows nothing of who is watching.
 import shared_state { Queue, Table, Tx, Visitor }
 import tasks
+import ./event_log { EventLog }
 import ./id_set { IdSet }
 import ./path { critical_path }
 import ./trace { Event, Happening, Micros, Trace }
@@ -12,10 +13,19 @@ const max_kept_requests = 10_000
 const max_kept_calls = 200_000
 const max_page_size = 256
 
+const max_events_per_call = 5  // one of each kind
+const memory_per_event = 80    // in bytes, measured with some to spare
+
 // Is woken when there may be something to tell a watcher.
 pub const news = tasks.Notify.new()
 
-data Recording { began: MonotonicTime, events: Queue<Event> = Queue(), call_count: Size = 0 }
+data Recording { began: MonotonicTime, events: EventLog = EventLog(), call_count: Size = 0 }
+
+// Of the request's own call, only the sending and the start count. Its other events end the
+// request.
+fn Recording.events_to_come(self) -> Int {
+  max(max_events_per_call * (@call_count - 1) + 2 - @events.size(), 0)
+}
 
 // A request that has finished, or a copy of a running one that was cut off at some moment.
 pub data Request { id: CallId, total: Micros, call_count: Size, events: List<Event> }
@@ -47,6 +57,7 @@ pub type Recorder {
   pub readonly keep_from: Duration,  // A faster request than this isn't kept.
   open: Table<CallId, Recording> = Table(),
   open_order: IdSet = IdSet(),  // The lower a request's ID, the older it is.
+  events_to_come: Int = 0,      // the most that the open requests can get without another call
   kept: Table<CallId, Frozen<Request>> = Table(),
   kept_order: Queue<CallId> = Queue(),  // by when they finished
   kept_calls: Size = 0,
@@ -63,7 +74,7 @@ pub fn Recorder.visit_tables(edit self, edit visitor: Visitor) {
   @kept_order.visit(edit visitor)
 }
 
-fn Recording.visit_tables(edit self, edit visitor: Visitor) { @events.visit(edit visitor) }
+fn Recording.visit_tables(edit self, edit visitor: Visitor) { @events.visit_tables(edit visitor) }
 
 pub fn Recorder.begin(edit self, request: CallId, now: MonotonicTime) {
   @open.put(request, Recording { began: now })
@@ -90,21 +101,25 @@ pub fn Recorder.note(
   }
 
   edit recording = @open.get_to_edit(request) else return
-  recording.events.push_back(Event { at: (now - recording.began).micros(), call, what })
+  @events_to_come -= recording.events_to_come()
+  recording.events.add(Event { at: (now - recording.began).micros(), call, what })
   if what is :sent(_, _, _) { recording.call_count += 1 }
+  @events_to_come += recording.events_to_come()
 }
+
+// How much more memory the calls that have been sent could need here.
+pub fn Recorder.growth_to_come(self) -> Int { memory_per_event * @events_to_come }
 
 // Call this once the end of the request's own call has been noted.
 pub fn Recorder.finish(edit self, edit tx: Tx, id: CallId, now: MonotonicTime) {
   recording = @open.get(id) else return
+  @events_to_come -= recording.events_to_come()
   total = now - recording.began
   if total >= @keep_from {
     if @is_paused {
       @dropped_count += 1
     } else {
-      var events = List<Event>()
-      events.reserve(recording.events.size())
-      recording.events.each(event => events.push(event))
+      events = recording.events.part(0, recording.events.size())
       @keep(Request { id, total: total.micros(), call_count: recording.call_count, events })
     }
 
@@ -163,17 +178,13 @@ pub fn Recorder.glimpse(self, id: CallId, now: MonotonicTime) -> Glimpse? {
 // The request has to be running.
 pub fn Recorder.service_of(self, id: CallId) -> Name {
   :sent(service, _, _) =
-    @open.at(id).events.first()?.what else panic("a request begins as it's sent")
+    @open.at(id).events.get(0)?.what else panic("a request begins as it's sent")
   service
 }
 
 // Copies a running request's events `from..to`, or returns none if it has ended.
 pub fn Recorder.events_of(self, id: CallId, from: Size, to: Size) -> List<Event>? {
-  recording = try @open.get(id)
-  List.filled_by(
-    to - from,
-    at => copy (recording.events.get(from + at) else panic("no such event")),
-  )
+  (try @open.get(id)).events.part(from, to)
 }
 
 // How many requests have ever been kept. Observers number them in that order, and each remembers

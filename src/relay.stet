@@ -521,8 +521,11 @@ fn backlog_size(message: Message) -> Size {
   if message is :job(_, _) { 0 } else { message.size() }
 }
 
-// How much memory one more call could need, since the tables of open calls grow in jumps.
-pub fn Relay.next_growth(self) -> Int { growth_per_call * @calls.size() }
+// How much more memory the relay could need if it took just one more call. The tables of open calls
+// grow in jumps, and what becomes of a call can't be refused, but still has to be recorded.
+pub fn Relay.next_growth(self) -> Int {
+  growth_per_call * @calls.size() + @recorder.growth_to_come()
+}
 
 // Frees memory at the cost of the peers that aren't keeping up. Otherwise it's the workers whose
 // replies don't fit that would lose their connections.

@@ -408,6 +408,28 @@ fn Pair.send(edit self, peer: Int, line: Str) {
   @plain.send(peer, wire.parse_command(line) else panic("not a command"))
 }
 
+test "a request gets no more events than there was room set aside for, until its next call" (
+  seed: Int,
+) {
+  var pair = play_traffic(seed, step_count: 40), rng = random.new(seed)
+  for _ in 0..100 {
+    before = copy pair.real.relay
+    pair.take_step(edit rng, "body")
+    after = pair.real.relay
+    if after.call_count > before.call_count { continue }
+    added = List.filled_by(after.call_count, at => {
+      now = after.recorder.glimpse(CallId(at + 1), pair.real.now) else return 0
+      now.event_count - (before.recorder.glimpse(now.id, pair.real.now)?.event_count else 0)
+    })
+
+    // An event takes at least 64 bytes.
+    expect after.recorder.growth_to_come() + 64 * added.sum() <= before.recorder.growth_to_come()
+  }
+
+  pair.real.wait(1s)
+  expect pair.real.relay.recorder.growth_to_come() == 0
+}
+
 test "every peer hears what a plain relay would tell it" (seed: Int) { _ = play_traffic(seed) }
 
 // A call that its request waited for, with its times since the request began.

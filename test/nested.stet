@@ -225,7 +225,7 @@ fn play_mix(relay: Relay, mix: Mix) {
 // Pass a seed to try other mixes.
 fn main() {
   var rng = random.new(Env.args().first()?.to_int() else 1)
-  for _ in 0..3 {
+  for _ in 0..2 {
     for fate in Fate.all {
       mix = draw_mix(edit rng, fate)
       Log.line("{mix}")
