@@ -529,6 +529,56 @@ test "a retiring worker can cancel, and what it leaves open or sends too late go
   })
 }
 
+// Quote retires, and replies to job 1 while its own call to audit is open as job 2.
+fn retire_with_open_call(timeout: Int = 600_000) {
+  serve("quote")
+  serve("audit")
+  _ = send("ann", long_call("q", "quote"))
+  expect send("quote", "retire\ncall n audit for=1 timeout={timeout}\nreply 1 :done\n")
+    == "job 1 :\nretiring quote\n"
+  expect receive("ann") == "answer q 1 :done\n"
+  expect receive("audit") == "job 2 :\n"
+}
+
+test "a retiring worker stays until its own call is answered, and its lines count until then" {
+  with_relay(() => {
+    retire_with_open_call()
+    expect send("quote", "cast m audit\n") == "accepted m\n"
+    expect send("quote", "call z audit for=1\n") == "refused z unknown_job\n"
+    expect send("audit", "reply 2 :ok\n") == "job 3 :\n"
+    expect send_last("quote", "") == "answer n 1 :ok\nbye retired\n"
+    call = ask("tree 1")[2]
+    expect call.contains("call 2 audit left_behind unfinished ") and call.ends_with(" blame=0.000")
+  })
+}
+
+test "a retiring worker hears that its own call has failed before it's told bye" {
+  with_relay(() => {
+    reason = each("worker_left", "timed_out")
+    retire_with_open_call(if reason == "timed_out" { 500 } else { 600_000 })
+
+    // Part of a line doesn't hold the bye up.
+    expect send("quote", each("", "cast m au", "cast m audit :{"x".repeat(9000)}")) == ""
+    if reason == "worker_left" { close("audit") }
+    wait(500ms)
+    expect send_last("quote", "") == "failed n 1 {reason}\nbye retired\n"
+  })
+}
+
+test "a retiring worker waits for a call that isn't for a job, and is given no job meanwhile" {
+  with_relay(() => {
+    serve("quote")
+    expect send("quote", "call r rates timeout=600000 :refresh\nretire\n") == "retiring quote\n"
+    _ = send("ann", long_call("q", "quote"))
+    wait(each(0s, 5m))
+    expect receive("quote") == ""
+    expect send("rates", "serve rates 1\n") == "serving rates\njob 1 :refresh\n"
+    _ = send("rates", "reply 1 :ok\n")
+    expect send_last("quote", "") == "answer r 1 :ok\nbye retired\n"
+    expect send("next", "serve quote 1\n") == "serving quote\njob 2 :\n"
+  })
+}
+
 test "a retiring worker still has to reply to a job whose call has failed" {
   with_relay(() => {
     serve("fraud")
