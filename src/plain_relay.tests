@@ -43,7 +43,9 @@ pub fn PlainRelay.is_worker(self, peer: Int) -> Bool {
 
 // Whether the peer has to be told `bye retired`, and leave.
 pub fn PlainRelay.has_retired(self, peer: Int) -> Bool {
-  @retiring.has(peer) and not @calls.any(call => call.holder == peer)
+  is_waiting =
+    @calls.any(call => call.sender == peer and call.order.wants_answer and call.outcome is none)
+  @retiring.has(peer) and not is_waiting and not @calls.any(call => call.holder == peer)
 }
 
 pub fn PlainRelay.slots_of(self, service: Str) -> Int {

@@ -308,7 +308,10 @@ test "each call gets one outcome, its own, and nothing is left behind" (steps: L
     for edit client in clients {
       client.check_output(bench.receive(client.id), edit delivered)
       has_retired = bench.relay.has_retired(client.id)
-      expect has_retired == (client.is_retiring and client.jobs.is_empty())
+
+      // Nobody is sent away with an outcome still to come, or kept once it has had them all.
+      expect has_retired
+        == (client.is_retiring and client.jobs.is_empty() and client.open_tags.is_empty())
       if has_retired { client.reconnect(edit bench) }
     }
 

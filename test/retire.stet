@@ -2,17 +2,18 @@
 import net
 import tasks
 import ./harness {
-  Client, check, fill_with_casts, max_body_size, max_slots, new_worker, with_relay,
+  Client, check, fill_with_casts, keep_answering, max_body_size, max_slots, new_worker, with_relay,
   with_small_relay,
 }
 
 const open_calls = 16
 const call = "call t fraud timeout=600000"
 
-// It has four slots, and replies to each job after 5 ms.
+// It has four slots. After 5 ms it calls audit for a job, and replies without waiting for that.
 type Worker {
   client: Client,
   jobs: Deque<(MonotonicTime, Int)> = Deque(),  // with when each is done
+  open_audits: Size = 0,
   is_retiring: Bool = false,
 }
 
@@ -23,24 +24,33 @@ fn Worker.work(edit self, time: Duration) -> Bool {
   end = Clock.monotonic() + time
   while Clock.monotonic() < end {
     while @jobs.first() is some((done, job)) and done <= Clock.monotonic() {
-      @client.send("reply {job}")
+      @client.send("call n audit for={job}\nreply {job}")
+      @open_audits += 1
       _ = @jobs.pop_front()
     }
 
-    if not @client.has_input_within(1ms) { continue }
-    match @client.receive().words().list() {
-      ["job", job, _] => {
-        check(not @is_retiring, "a retiring worker was given a job")
-        @jobs.push_back((Clock.monotonic() + 5ms, job.to_int() else panic("no number")))
-      }
-      ["retiring", "fraud"] => @is_retiring = true
-      ["bye", "retired"] => {
-        check(@is_retiring and @jobs.is_empty(), "a worker was retired too soon")
-        check(@client.is_closed(), "a retired worker's connection didn't end")
-        return true
-      }
-      else => check(false, "a worker got an unexpected line")
+    if @client.has_input_within(1ms) and @read_line() { return true }
+  }
+
+  false
+}
+
+// Returns whether it was the last.
+fn Worker.read_line(edit self) -> Bool {
+  match @client.receive().words().list() {
+    ["job", job, _] => {
+      check(not @is_retiring, "a retiring worker was given a job")
+      @jobs.push_back((Clock.monotonic() + 5ms, job.to_int() else panic("no number")))
     }
+    ["answer", "n", ..] => @open_audits -= 1
+    ["retiring", "fraud"] => @is_retiring = true
+    ["bye", "retired"] => {
+      check(@is_retiring and @jobs.is_empty(), "a worker was retired too soon")
+      check(@open_audits == 0, "a retiring worker's call got no outcome")
+      check(@client.is_closed(), "a retired worker's connection didn't end")
+      return true
+    }
+    else => check(false, "a worker got an unexpected line")
   }
 
   false
@@ -62,8 +72,8 @@ fn deploy(port: net.Port) {
 
   edit last = workers[0]
   for _ in 0..open_calls {
-    job = last.jobs.pop_front()?.1 else last.client.receive_number("job")
-    last.client.send("reply {job} :done")
+    while last.jobs.is_empty() { _ = last.read_line() }
+    last.client.send("reply {last.jobs.pop_front()?.1 else panic("it has a job")} :done")
   }
 }
 
@@ -102,7 +112,10 @@ fn retire_when_full(port: net.Port, slots: Int, body_size: Size) {
 
 fn main() {
   with_relay(busy => {
-    _ = tasks.all(() => keep_calling(busy.port), () => deploy(busy.port))
+    _ = tasks.cancel_when(
+      () => tasks.all(() => keep_calling(busy.port), () => deploy(busy.port)),
+      () => keep_answering(busy.port, "audit"),
+    )
   })
 
   with_small_relay(relay => retire_when_full(relay.port, 1, 0))
