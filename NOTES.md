@@ -1,9 +1,5 @@
 # Notes
 
-## Open question
-- Should `bye retired` wait for the calls that the worker itself still has open? It comes straight
-  after the last reply, as the ticket says, so those calls end as they do when any caller leaves.
-
 ## Rules that must always hold
 1. The pieces of a request's critical path add up exactly to its total time, and no moment is
    counted twice. For a running request, that total is its age.
@@ -12,7 +8,7 @@
 4. A slow observer never delays my traffic, or gets it refused.
 5. While I stay connected, each of my calls gets exactly one outcome, and never someone else's
    answer. While I keep reading, within README.md's limits, that outcome reaches me, even if
-   the memory is full. No call is given to a worker twice.
+   I'm retiring or the memory is full. No call is given to a worker twice.
 6. An estimate never says that a faster service would have cost time, or would have saved more than
    that service is blamed for. `with_queue` and `unknown` together are never more than that blame.
 7. While I watch live and keep up, I get one `late` for each request that stays running past my
@@ -68,8 +64,8 @@ Traffic:
 Retiring:
 - It can't be undone, and it has no time limit. A worker that never replies stays connected.
 - A retiring worker's call to its own service needs another worker.
-- Lines that follow the last reply, or a `retire` with no jobs, are ignored. The worker is still
-  sent all that it was owed before `bye retired`.
+- Once a retiring worker has no job and no open call, its lines are ignored. It's still sent all
+  that it was owed before `bye retired`.
 - A retiring worker can be dropped as any service can, such as for a bad line or for not reading,
   and its jobs then fail. But being behind with `retiring` itself, and up to 15 other short lines,
   doesn't get it cut off when memory is short.

@@ -516,11 +516,11 @@ test "a retiring worker can call and cast for its jobs" {
   })
 }
 
-test "a retiring worker can cancel, and what it leaves open or sends too late goes with it" {
+test "a retiring worker can cancel, and what it sends too late is ignored" {
   with_relay(() => {
     serve("quote")
     _ = send("ann", long_call("q", "quote"))
-    _ = send("quote", "retire\ncall a rates for=1\ncall b rates for=1\ncall c rates\n")
+    _ = send("quote", "retire\ncall a rates for=1\n")
     expect send_last("quote", "cancel 1 a\nreply 1\ncast d rates\n")
       == "failed a 1 canceled\nbye retired\n"
     expect receive("ann") == "answer q 1 :\n"
@@ -945,6 +945,12 @@ test "a connection that's silent for too long is dropped" {
       ("ann", "", 60s),
       ("ann", "serve rates 1\nrepl", 30s),
       ("ann", "serve rates 1\nreply 1 :{"x".repeat(60_000)}", 30s),
+      ("ann", "serve rates 1\ncall t maps timeout=99000\nretire\ncanc", 30s),
+      (
+        "ann",
+        "serve rates 1\ncall t maps timeout=99000\nretire\ncast t maps :{"x".repeat(60_000)}",
+        30s,
+      ),
       ("observer", "watch 0\nunwatch\n", 10m),
       ("observer", "watch 0 live\nslow", 30s),
     )
@@ -1132,9 +1138,10 @@ test "a shutdown lets a peer read what it's owed" {
   })
 }
 
-test "a shutdown doesn't wait for an idle worker" {
+test "a shutdown doesn't wait for an idle worker, or one that's retiring" {
   with_relay(() => {
     serve("rates")
+    _ = send("rates", each("", "call t maps\nretire\n"))
     since = checkpoint()
     send_sigterm()
     expect since.exit_codes() == [0]

@@ -245,10 +245,12 @@ fn Relay.retire(edit self, edit tx: Tx, worker: PeerId, now: MonotonicTime) {
   @tell(edit tx, worker, :retiring(post.service), proof_only(none))
 }
 
-// Whether the peer is retiring, and has replied to its last job.
+pub fn Relay.is_retiring(self, id: PeerId) -> Bool { @peers.at(id).is_retiring() }
+
+// Whether the peer is retiring, has replied to its last job, and has been told each call's outcome.
 pub fn Relay.has_retired(self, id: PeerId) -> Bool {
   peer = @peers.at(id)
-  peer.is_retiring() and peer.jobs.is_empty()
+  peer.is_retiring() and peer.jobs.is_empty() and peer.calls.is_empty()
 }
 
 fn Peer.is_retiring(self) -> Bool { @post is some(post) and post.is_retiring }

@@ -79,12 +79,8 @@ fn listen_to(edit connection: listener.Connection, peer: PeerId) -> Parting {
 
 fn apply_lines(edit connection: listener.Connection, peer: PeerId) -> Parting {
   var burst_size = 0
-  loop {
-    line = read_line(edit connection)
+  while not has_retired(peer) and read_line(edit connection, peer) is some(line) {
     apply_line(peer, line)
-
-    // Only a worker's own lines free it of its jobs, so there's no need to check while it's silent.
-    if shared_state.read(Shared, state => state.has_retired(peer)) { return :retired }
 
     // Let the writers catch up, or a burst of replies would pass for their caller's backlog.
     burst_size += line.size
@@ -96,11 +92,17 @@ fn apply_lines(edit connection: listener.Connection, peer: PeerId) -> Parting {
     // A worker may go hours without a job. TCP keepalive drops one that's dead.
     connection.idle_timeout = forever
   }
+
+  :retired
 }
 
+fn has_retired(peer: PeerId) -> Bool { shared_state.read(Shared, state => state.has_retired(peer)) }
+
+// Returns none if the peer has retired before the line comes.
+//
 // When memory is short, the listener ends connections that pause in a large line, which would drop
 // workers as they reply. So the start of one is kept here, where the listener doesn't see it.
-fn read_line(edit connection: listener.Connection) -> List<u8> {
+fn read_line(edit connection: listener.Connection, peer: PeerId) -> List<u8>? {
   var start = List<u8>()
   connection.mark_idle()
   while not connection.buffered().has('\n') {
@@ -114,7 +116,7 @@ fn read_line(edit connection: listener.Connection) -> List<u8> {
       connection.mark_idle()
     }
 
-    connection.fill_buffer()
+    if not wait_for_input(edit connection, peer) { return none }
   }
 
   if start.is_empty() { return connection.read_line(wire.max_line_size) }
@@ -122,6 +124,25 @@ fn read_line(edit connection: listener.Connection) -> List<u8> {
   if start.ends_with("\r") { _ = start.pop() }
   if start.size > wire.max_line_size { fail listener.EndReason.too_long }
   start
+}
+
+// Returns false if the peer has retired first, as it does when its last call ends.
+fn wait_for_input(edit connection: listener.Connection, peer: PeerId) -> Bool {
+  if not shared_state.read(Shared, state => state.is_retiring(peer)) {
+    connection.fill_buffer()
+    return true
+  }
+
+  timeout = connection.idle_timeout
+  match connection.wait_for_more_input_or(
+    relay.output_for(peer),
+    timeout,
+    () => has_retired(peer),
+  ) {
+    :input => true
+    :condition_met => false
+    :timed_out => fail listener.EndReason.idle
+  }
 }
 
 // Runs until the peer has gone, or has hung up and been sent all of its outbox.
