@@ -1002,6 +1002,27 @@ test "a worker's reply goes through while it has other jobs still to read" {
   })
 }
 
+test "a job whose timeout passes while it's behind others isn't sent, and frees its slot" {
+  with_relay(() => {
+    var worker = RawPeer()
+    worker.send("serve scan 12\n")
+    _ = send("ann", "call t scan :{"x".repeat(60_000)}\n".repeat(10))
+    _ = send("ann", "call x scan timeout=500\ncast y scan timeout=500 :pay\n")
+    is_retiring = each(false, true)
+    if is_retiring { worker.send("retire\n") }
+    _ = send("ann", "call z scan\n")
+    wait(1s)
+    expect receive("ann") == "failed x 11 timed_out\n"
+    expect worker.receive_line() == "serving scan"
+    for job in 1..=10 { expect worker.receive_line().starts_with("job {job} :") }
+    expect worker.receive_line() == if is_retiring { "retiring scan" } else { "job 13 :" }
+    if is_retiring {
+      worker.send(List.filled_by(10, n => "reply {n + 1}\n").join(""))
+      expect worker.receive_line() == "bye retired"
+    }
+  })
+}
+
 test "the replies that a worker sends just before it leaves all count" {
   with_relay(() => {
     _ = send("ann", "call t scan\n".repeat(20))

@@ -45,6 +45,19 @@ test "the deadlines of ended calls don't pile up, and an open call keeps its own
   expect bench.receive(caller) == "failed slow 1 timed_out\n"
 }
 
+test "a call or a cast isn't given to a worker after its timeout, even if it hasn't been ended yet" {
+  var bench = Bench {}
+  (caller, worker) = (bench.relay.join(), bench.relay.join())
+  bench.send(caller, "call x ledger timeout=200")
+  bench.send(caller, "cast y ledger timeout=200 :pay")
+  bench.send(caller, "call z ledger timeout=201")
+  bench.now += 200ms
+  bench.send(worker, "serve ledger 2")
+  expect bench.receive(worker) == "serving ledger\njob 3 :\n"
+  bench.wait(0s)
+  expect bench.receive(caller) == "accepted y\nfailed x 1 timed_out\n"
+}
+
 test "the relay times a request's calls, and records what became of each" {
   var bench = Bench {}
   (caller, quote, rates) = (bench.relay.join(), bench.relay.join(), bench.relay.join())

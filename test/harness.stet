@@ -81,6 +81,9 @@ pub fn Client.send_part(edit self, text: Str) {
   @connection.flush()
 }
 
+// Holds the line back while there's more input to read, so that a busy peer writes in batches.
+pub fn Client.send_soon(edit self, line: Str) { @connection.send("{line}\n") }
+
 // Sends lines that get no reply, and waits until the relay has taken them.
 pub fn Client.send_all(edit self, lines: Str) {
   @send("{lines}call last none for=0")
@@ -196,7 +199,7 @@ pub fn keep_asking(port: net.Port, questions: [Text], count: Size) {
 pub fn keep_answering(port: net.Port, service: Str, slots: Int = max_slots) {
   {
     var worker = new_worker(port, service, slots)
-    loop { worker.send("reply {worker.receive_number("job")}") }
+    loop { worker.send_soon("reply {worker.receive_number("job")}") }
   } catch _ {
     check(tasks.is_canceled(), "a worker that kept up was dropped")
   }
