@@ -23,6 +23,9 @@ pub fn PlainCall.is_for(self, job: Int) -> Bool { @order.parent is some(id) and 
 // A job's use of a tag. It has no call to cancel if it was a cast, or was refused.
 data TagUse { job: Int, tag: Text, call: Int? }
 
+// A line that its peer hasn't read, and the job that it gives, if any.
+data Line { text: Text, job: Int? }
+
 data Worker { peer: Int, service: Text, slots: Int }
 
 pub data PlainRelay {
@@ -32,10 +35,25 @@ pub data PlainRelay {
   tag_uses: List<TagUse> = [],
   workers: List<Worker> = [],        // in the order of their turns
   retiring: Map<Int, Text> = Map(),  // those that have stopped taking turns, and their services
-  outputs: Map<Int, Text> = Map(),
+  outputs: Map<Int, List<Line>> = Map(),
 }
 
-pub fn PlainRelay.receive(edit self, peer: Int) -> Text { @outputs.swap_remove(peer) else "" }
+// A job whose timeout has passed is left out, and no longer takes a slot.
+pub fn PlainRelay.receive(edit self, peer: Int) -> Text {
+  var text = ""
+  while @outputs.swap_remove(peer) is some(lines) {
+    for line in lines {
+      if line.job is some(job) and @calls[job - 1].deadline() <= @now {
+        if @holds(peer, job) { @free_slot(peer, job) }
+        @start_jobs()
+      } else {
+        text.add(line.text)
+      }
+    }
+  }
+
+  text
+}
 
 pub fn PlainRelay.is_worker(self, peer: Int) -> Bool {
   @workers.any(worker => worker.peer == peer) or @retiring.has(peer)
@@ -93,13 +111,17 @@ fn PlainRelay.call(edit self, peer: Int, order: Order) {
   if not order.wants_answer { @tell(peer, "accepted {order.tag}") }
 }
 
-fn PlainRelay.reply(edit self, peer: Int, job: Int, body: Str) {
+fn PlainRelay.free_slot(edit self, peer: Int, job: Int) {
   if not @retiring.has(peer) {
-    at = @workers.find_where(worker => worker.peer == peer) else panic("only a worker replies")
+    at = @workers.find_where(worker => worker.peer == peer) else panic("only a worker has jobs")
     if not @has_free_slot(@workers[at]) { @send_to_back(at) }
   }
 
   @calls[job - 1].holder = none
+}
+
+fn PlainRelay.reply(edit self, peer: Int, job: Int, body: Str) {
+  @free_slot(peer, job)
   for call in @calls.filter(call => call.is_for(job) and call.outcome is none) {
     @do_without(call.number)
   }
@@ -141,12 +163,13 @@ pub fn PlainRelay.wait(edit self, time: Duration) {
 
 fn PlainRelay.start_jobs(edit self) {
   for call in @calls.filter(call => call.started is none and call.outcome is none) {
+    if call.deadline() <= @now { continue }
     at = @workers.find_where(
       worker => worker.service == call.order.service and @has_free_slot(worker)
     ) else continue
     @calls[call.number - 1].started = @now
     @calls[call.number - 1].holder = @workers[at].peer
-    @tell(@workers[at].peer, "job {call.number} :{call.order.body}")
+    @tell(@workers[at].peer, "job {call.number} :{call.order.body}", call.number)
     @send_to_back(at)
   }
 }
@@ -201,6 +224,6 @@ fn PlainRelay.has_free_slot(self, worker: Worker) -> Bool {
 
 fn PlainRelay.send_to_back(edit self, at: Size) { @workers.push(@workers.remove(at)) }
 
-fn PlainRelay.tell(edit self, peer: Int, line: Str) {
-  @outputs.get_or_insert(peer, "").add("{line}\n")
+fn PlainRelay.tell(edit self, peer: Int, line: Str, job: Int? = none) {
+  @outputs.get_or_insert(peer, []).push(Line { text: "{line}\n", job })
 }

@@ -4,13 +4,19 @@ part of relay
 
 spec data History { taken: SpecMap<CallId, Taken>, told: List<Told> }
 
-spec data Taken { peer: PeerId, order: Order }
+spec data Taken { peer: PeerId, order: Order, at: MonotonicTime }
 
 // `about` is the call that the message is the outcome of.
 spec data Told { peer: PeerId, message: Message, about: CallId? }
 
-spec fn History.with_call(self, id: CallId, peer: PeerId, order: Order) -> History {
-  History { ..self, taken: @taken.with_entry(id, Taken { peer, order }) }
+spec fn History.with_call(
+  self,
+  id: CallId,
+  peer: PeerId,
+  order: Order,
+  at: MonotonicTime,
+) -> History {
+  History { ..self, taken: @taken.with_entry(id, Taken { peer, order, at }) }
 }
 
 spec fn History.with_message(self, peer: PeerId, message: Message, about: CallId?) -> History {
@@ -47,11 +53,13 @@ spec fn is_given_at_most_once(id: CallId, history: History, calls: Table<CallId,
 
 spec fn is_as_ordered(id: CallId, history: History, calls: Table<CallId, Call>) -> Bool {
   call = calls.get(id) else return true
-  Taken { peer, order } = history.taken.get(id) else return false
-  (call.body is none or call.body?.value == order.body) and match call.caller {
-    some(caller) => order.wants_answer and caller.peer == peer and caller.tag == order.tag
-    none => not order.wants_answer
-  }
+  Taken { peer, order, at } = history.taken.get(id) else return false
+  call.deadline == at + order.timeout
+    and (call.body is none or call.body?.value == order.body)
+    and match call.caller {
+      some(caller) => order.wants_answer and caller.peer == peer and caller.tag == order.tag
+      none => not order.wants_answer
+    }
 }
 
 // An outcome goes to the peer that made the call, with that call's tag, and a job has its call's
@@ -59,7 +67,7 @@ spec fn is_as_ordered(id: CallId, history: History, calls: Table<CallId, Call>) 
 spec fn is_meant_for_its_peer(told: Told, history: History) -> Bool {
   match told.message {
     :answer(tag, _, _) | :failed(tag, _, _) | :accepted(tag) => told.about is some(id)
-      and history.taken.get(id) is some(Taken { peer, order })
+      and history.taken.get(id) is some(Taken { peer, order, .. })
       and told.peer == peer
       and tag == order.tag
       and order.wants_answer == (told.message is not :accepted(_))

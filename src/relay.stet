@@ -260,7 +260,7 @@ fn Relay.call(edit self, edit tx: Tx, peer: PeerId, order: Order, now: Monotonic
   claim match (old self).refusal(peer, order) {
     some(reason) => @history == (old @history).with_message(peer, :refused(order.tag, reason), none)
     none => @call_count == old @call_count + 1
-      and @history.taken == (old @history).with_call(CallId(@call_count), peer, order).taken
+      and @history.taken == (old @history).with_call(CallId(@call_count), peer, order, now).taken
   }
 
   claim if (old self).refusal(peer, order) is none { Relay.refuse never called }
@@ -283,7 +283,7 @@ fn Relay.call(edit self, edit tx: Tx, peer: PeerId, order: Order, now: Monotonic
   body = Frozen.of(order.body)
   @calls.put(id, Call { request, service: order.service, caller, deadline, body })
   @tallies.add_call(request)
-  @history = proof_only(@history.with_call(id, peer, order))
+  @history = proof_only(@history.with_call(id, peer, order, now))
   @forget_tag(peer, order)
   if order.wants_answer {
     @peers.at_to_edit(peer).calls.push_back(id)
@@ -429,6 +429,8 @@ fn Relay.dispatch(edit self, edit tx: Tx, name: Str, now: MonotonicTime) {
 }
 
 fn Relay.start_job(edit self, edit tx: Tx, id: CallId, worker: PeerId, now: MonotonicTime) {
+  // No job begins after its timeout.
+  proved require if @calls.get(id) is some(call) { now < call.deadline }
   claim has_noted((old @calls).get(id)?.request, id, :started, now)
   claim identical(@history.taken, old @history.taken)
   claim every other: CallId { @calls.has(other) == (old @calls).has(other) }

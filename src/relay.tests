@@ -362,7 +362,7 @@ test "each call gets one outcome, its own, and nothing is left behind" (steps: L
 // The real relay and the plain one, which are given the same traffic.
 data Pair { real: Bench, plain: PlainRelay, peers: List<PeerId> = [] }
 
-// Plays random traffic, and expects each peer to hear the same from both relays after each step.
+// Plays random traffic, and expects each peer to hear the same from both relays whenever it reads.
 // A generated list of steps would seldom be long enough for calls to nest deeply.
 fn play_traffic(seed: Int, body: Str = "body", step_count: Size = 150) -> Pair {
   var rng = random.new(seed)
@@ -373,6 +373,7 @@ fn play_traffic(seed: Int, body: Str = "body", step_count: Size = 150) -> Pair {
   for step in 0..step_count {
     pair.take_step(edit rng, "{body} {step}")
     for who, peer in copy pair.peers {
+      if rng.below(3) == 0 { continue }  // It falls behind with its reading.
       expect pair.real.receive(peer) == pair.plain.receive(Int(peer))
       expect pair.real.relay.has_retired(peer) == pair.plain.has_retired(Int(peer))
       if pair.plain.has_retired(Int(peer)) { pair.reconnect(who) }
@@ -408,9 +409,15 @@ fn Pair.take_step(edit self, edit rng: Rng, body: Str) {
     else => if not @plain.is_worker(anyone) { @send(anyone, "serve {service} {1 + rng.below(6)}") }
   }
 
+  // On a busy relay, time passes and the overdue calls aren't ended until later.
   pause = rng.below(3) * 500us
-  @real.wait(pause)
-  @plain.wait(pause)
+  if rng.below(3) == 0 {
+    @real.now += pause
+    @plain.now += pause.micros()
+  } else {
+    @real.wait(pause)
+    @plain.wait(pause)
+  }
 }
 
 fn Pair.reconnect(edit self, who: Size) {
