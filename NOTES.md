@@ -17,6 +17,7 @@
    changes what's reported once they end.
 9. Once I've been told `retiring`, I'm given no new job.
 10. If I retire and reply to each job that I was given, none of their callers gets `worker_left`.
+11. No worker is given my call or cast after its timeout.
 
 ## Other rules
 Blame:
@@ -54,6 +55,9 @@ Traffic:
   service with no worker waits for one until its timeout.
 - A job is never retried. It holds its slot until the worker replies or leaves, even if its call has
   failed, and the worker isn't told of that.
+- If a job's timeout passes while it's still in the relay, behind output that its worker hasn't
+  read, it isn't sent, and its slot is freed when its turn comes. That wait counts as work. Up to
+  256 KB or so that the relay has begun to write is on its way, as is what the network holds.
 - A cast outlives its sender's connection. If no worker takes it before its timeout, it's dropped
   and nobody is told. A sender that needs to know uses `call`.
 - The limit of 10,000 calls in a request counts its casts, and what's sent for its jobs after it

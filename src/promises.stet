@@ -47,7 +47,7 @@ spec fn has_one_outcome(id: CallId, history: History, calls: Table<CallId, Call>
 
 spec fn is_given_at_most_once(id: CallId, history: History, calls: Table<CallId, Call>) -> Bool {
   is_queued = calls.get(id) is some(call) and call.body is not none
-  history.told.count(told => told.message is :job(job, _) and job == id)
+  history.told.count(told => told.message is :job(job, _, _) and job == id)
     <= if history.taken.has(id) and not is_queued { 1 } else { 0 }
 }
 
@@ -71,7 +71,7 @@ spec fn is_meant_for_its_peer(told: Told, history: History) -> Bool {
       and told.peer == peer
       and tag == order.tag
       and order.wants_answer == (told.message is not :accepted(_))
-    :job(id, body) => told.about is none and history.taken.get(id)?.order.body == body.value
+    :job(id, body, _) => told.about is none and history.taken.get(id)?.order.body == body.value
     :serving(_) | :retiring(_) | :refused(_, _) => told.about is none
   }
 }
@@ -91,7 +91,7 @@ spec fn honors_retiring(history: History, peers: Table<PeerId, Peer>, peer_count
 spec fn has_no_job_after_retiring(told: [Told]) -> Bool {
   every later in 0..told.size {
     every earlier in 0..later {
-      if told[earlier].message is :retiring(_) and told[later].message is :job(_, _) {
+      if told[earlier].message is :retiring(_) and told[later].message is :job(_, _, _) {
         told[earlier].peer != told[later].peer
       }
     }

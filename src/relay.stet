@@ -76,7 +76,8 @@ fn Service.dequeue(edit self, id: CallId, body: Body) {
   @waiting_size -= body.size
 }
 
-// A call that hasn't ended. It has its body until a worker takes it.
+// A call that hasn't ended. It has its body until a worker takes it. One that no worker may take
+// any more can leave its service's queue before it ends.
 data Call {
   request: CallId,  // the outermost call of those that led to this one
   service: Name,
@@ -409,6 +410,8 @@ fn Relay.offer_slot(edit self, edit tx: Tx, worker: PeerId, now: MonotonicTime) 
 
 // Gives the service's waiting calls to its free workers in turn, oldest call first. A service with
 // neither is forgotten, or every name that was ever sent would stay in memory.
+//
+// A call that's overdue is only taken out of the queue here, since there may be thousands of them.
 fn Relay.dispatch(edit self, edit tx: Tx, name: Str, now: MonotonicTime) {
   // It neither takes a call nor ends one.
   claim identical(@history.taken, old @history.taken)
@@ -416,16 +419,26 @@ fn Relay.dispatch(edit self, edit tx: Tx, name: Str, now: MonotonicTime) {
   claim have_same_posts(@peers, old @peers)
 
   loop {
-    edit service = @services.at_to_edit(name)
+    service = @services.at(name)
     match (service.waiting.first(), service.free_workers.first()) {
-      (some(call), some(worker)) => {
-        service.free_workers.remove(worker)
+      (some(call), some(worker)) => if @may_start(call, now) {
+        @services.at_to_edit(name).free_workers.remove(worker)
         @start_job(edit tx, call, worker, now)
+      } else {
+        @dequeue(call)
       }
       (none, none) => return @services.remove(name)
       else => return
     }
   }
+}
+
+fn Relay.may_start(self, id: CallId, now: MonotonicTime) -> Bool { now < @calls.at(id).deadline }
+
+fn Relay.dequeue(edit self, id: CallId) {
+  call = @calls.at(id)
+  body = call.body else panic("a waiting call has its body")
+  @services.at_to_edit(call.service).dequeue(id, body.value)
 }
 
 fn Relay.start_job(edit self, edit tx: Tx, id: CallId, worker: PeerId, now: MonotonicTime) {
@@ -449,7 +462,7 @@ fn Relay.start_job(edit self, edit tx: Tx, id: CallId, worker: PeerId, now: Mono
     @services.at_to_edit(post.service).free_workers.push_back(worker)
   }
 
-  @tell(edit tx, worker, :job(id, body), proof_only(none))
+  @tell(edit tx, worker, :job(id, body, @calls.at(id).deadline), proof_only(none))
 }
 
 fn Relay.remove_job(edit self, id: CallId) {
@@ -488,7 +501,7 @@ fn Relay.end_call(edit self, edit tx: Tx, id: CallId, ending: Ending, now: Monot
     @tell(edit tx, peer, message, proof_only(id))
   }
 
-  if call.body is some(body) {
+  if call.body is some(body) and @services.get(call.service)?.waiting.has(id) == true {
     @services.at_to_edit(call.service).dequeue(id, body.value)
     @dispatch(edit tx, call.service, now)
   }
@@ -522,7 +535,7 @@ fn Peer.cut_off(edit self) {
 
 // A worker can be given many jobs at once, however well it keeps up, and they take no new memory.
 fn backlog_size(message: Message) -> Size {
-  if message is :job(_, _) { 0 } else { message.size() }
+  if message is :job(_, _, _) { 0 } else { message.size() }
 }
 
 // How much more memory the relay could need if it took just one more call. The tables of open calls
@@ -580,18 +593,35 @@ pub fn Relay.has_output(self, peer: PeerId) -> Bool {
 
 // Removes some whole lines from the front of the peer's outbox, and returns them. It fails for a
 // peer that has lost messages.
-pub fn Relay.take_output(edit self, id: PeerId) -> Text fails Misuse {
-  edit peer = @peers.at_to_edit(id)
-  if peer.is_cut_off { fail :too_slow }
-  peer.behind_since = none
+pub fn Relay.take_output(edit self, edit tx: Tx, id: PeerId, now: MonotonicTime) -> Text
+    fails Misuse {
+  if @is_cut_off(id) { fail :too_slow }
+  @peers.at_to_edit(id).behind_since = none
   var batch = ""
-  while batch.size < max_batch_size and peer.outbox.pop_front() is some(message) {
-    batch.add(message.line())
-    peer.unsent_size -= message.size()
-    peer.backlog -= backlog_size(message)
+  while batch.size < max_batch_size and @peers.at_to_edit(id).next_message() is some(message) {
+    if message is :job(job, _, deadline) and deadline <= now {
+      @take_back(edit tx, id, job, now)
+    } else {
+      batch.add(message.line())
+    }
   }
 
   batch
+}
+
+fn Peer.next_message(edit self) -> Message? {
+  message = try @outbox.pop_front()
+  @unsent_size -= message.size()
+  @backlog -= backlog_size(message)
+  message
+}
+
+// Frees the slot of a job whose timeout passed before it could be sent.
+fn Relay.take_back(edit self, edit tx: Tx, worker: PeerId, job: CallId, now: MonotonicTime) {
+  if not @holds(worker, job) { return }
+  @remove_job(job)
+  @offer_slot(edit tx, worker, now)
+  tx.wake_all(output_for(worker))  // It may have retired.
 }
 
 spec fn has_noted(request: CallId?, call: CallId, what: Happening, now: MonotonicTime) -> Bool {

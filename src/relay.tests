@@ -23,9 +23,14 @@ fn Bench.wait(edit self, time: Duration) {
   while @relay.next_deadline() <= @now { @relay.expire_call(edit tx, @now) }
 }
 
+fn Bench.take_output(edit self, peer: PeerId) -> Text {
+  var tx = Tx.for_test()
+  @relay.take_output(edit tx, peer, @now)
+}
+
 fn Bench.receive(edit self, peer: PeerId) -> Text {
   var text = ""
-  while @relay.has_output(peer) { text.add(@relay.take_output(peer)) }
+  while @relay.has_output(peer) { text.add(@take_output(peer)) }
   text
 }
 
@@ -166,7 +171,7 @@ test "a caller that falls too far behind is cut off" {
   }
 
   expect bench.relay.peers.at(caller).outbox.is_empty() and bench.relay.has_output(caller)
-  expect bench.relay.take_output(caller) fails :too_slow
+  expect bench.take_output(caller) fails :too_slow
   expect bench.receive(worker).count("job") == 1100
 }
 
@@ -188,7 +193,7 @@ test "when memory is short, only the peers with a large backlog are cut off" {
 
   bench.answer(caller, worker, 1)
   bench.relay.drop_backlogs()
-  expect bench.relay.take_output(caller) fails :too_slow
+  expect bench.take_output(caller) fails :too_slow
   expect bench.receive(worker).count("job") == 36
 }
 
@@ -203,7 +208,7 @@ test "when backlogs are in the way, the largest is cut off once its peer has sto
     bench.wait(499ms)
     expect bench.relay.check_backlogs(bench.now)
     expect not [reader, stalled, worker].any(peer => bench.relay.is_cut_off(peer))
-    expect bench.relay.take_output(reader).count("answer") == 4
+    expect bench.take_output(reader).count("answer") == 4
   }
 
   expect bench.relay.check_backlogs(bench.now) and bench.relay.is_cut_off(stalled)

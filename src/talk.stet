@@ -82,6 +82,10 @@ fn apply_lines(edit connection: listener.Connection, peer: PeerId) -> Parting {
   while not has_retired(peer) and read_line(edit connection, peer) is some(line) {
     apply_line(peer, line)
 
+    // The timer has only one task's share of a busy core. A line adds at most one deadline, so if
+    // each line deals with one too, timeouts can't fall behind.
+    if is_overdue() { expire_call() }
+
     // Let the writers catch up, or a burst of replies would pass for their caller's backlog.
     burst_size += line.size
     if burst_size >= max_burst_size {
@@ -150,7 +154,10 @@ fn send_output(socket: net.ConnId, peer: PeerId) {
   loop {
     _ = relay.output_for(peer).wait_until(forever, () => has_output(peer) or has_hung_up(peer))
     if not has_output(peer) { return }
-    batch = shared_state.change(Shared, (state, _) => state.take_output(peer))
+    batch = shared_state.change(
+      Shared,
+      (state, tx) => state.take_output(edit tx, peer, Clock.monotonic()),
+    )
     match tasks.idle_write_timeout(write_timeout, () => Net.write(socket, batch)) {
       :sent => {}
       :closed => return  // The lines that it sent before it left still count.
@@ -227,11 +234,15 @@ pub fn enforce_timeouts() {
 }
 
 fn expire_calls() {
-  while next_deadline() <= Clock.monotonic() and tasks.yield_now() {
-    make_room()
-    shared_state.change(Shared, (state, tx) => state.expire_call(edit tx, Clock.monotonic()))
-  }
+  while is_overdue() and tasks.yield_now() { expire_call() }
 }
+
+fn expire_call() {
+  make_room()
+  shared_state.change(Shared, (state, tx) => state.expire_call(edit tx, Clock.monotonic()))
+}
+
+fn is_overdue() -> Bool { next_deadline() <= Clock.monotonic() }
 
 fn next_deadline() -> MonotonicTime { shared_state.read(Shared, state => state.next_deadline()) }
 

@@ -95,14 +95,14 @@ pub type Message =
   | retiring(service: Name)
   | accepted(tag: Name)
   | refused(tag: Name, reason: Refusal)
-  | job(id: CallId, body: Frozen<Body>)
+  | job(id: CallId, body: Frozen<Body>, deadline: MonotonicTime)
   | answer(tag: Name, request: CallId, body: Body)
   | failed(tag: Name, request: CallId, reason: Failure)
 
 // About how many bytes it takes, to hold or to send.
 pub fn Message.size(self) -> Size {
   64 + match self {
-    :job(_, body) => body.value.size
+    :job(_, body, _) => body.value.size
     :answer(_, _, body) => body.size
     else => 0
   }
@@ -114,7 +114,7 @@ pub fn Message.line(self) -> Text {
     :retiring(service) => "retiring {service}\n"
     :accepted(tag) => "accepted {tag}\n"
     :refused(tag, reason) => "refused {tag} {reason.name}\n"
-    :job(id, body) => "job {Int(id)} :{body.value}\n"
+    :job(id, body, _) => "job {Int(id)} :{body.value}\n"
     :answer(tag, request, body) => "answer {tag} {Int(request)} :{body}\n"
     :failed(tag, request, reason) => "failed {tag} {Int(request)} {reason.name}\n"
   }
