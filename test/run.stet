@@ -2,13 +2,7 @@
 // an observer that has asked for everything reads nothing.
 import net
 import ./harness {
-  Client, Relay, check, max_body_size, max_calls, max_slots, new_worker, with_relay,
-}
-
-// The time in a field such as `took=1.250`, in microseconds.
-fn micros(line: Str, field: Str) -> Int {
-  (_, rest) = line.cut_text(" {field}=")
-  rest?.cut(' ').0.replace(".", "").to_int() else panic("no such field")
+  Client, Relay, check, max_body_size, max_calls, max_slots, micros, new_worker, with_relay,
 }
 
 // Asks everything about a request with the most calls allowed, and checks that the times add up.
