@@ -92,6 +92,8 @@ pub fn Client.send_all(edit self, lines: Str) {
 
 pub fn Client.leave(self) { Net.close(@socket) }
 
+pub fn Client.stop_sending(self) { Net.shutdown(@socket) }
+
 pub fn Client.receive(edit self) -> Text { @connection.read_line(2 * max_body_size).utf8_lossy() }
 
 pub fn Client.has_input_within(edit self, time: Duration) -> Bool {
@@ -209,6 +211,13 @@ pub fn keep_answering(port: net.Port, service: Str, slots: Int = max_slots) {
   } catch _ {
     check(tasks.is_canceled(), "a worker that kept up was dropped")
   }
+}
+
+// The worker calls its own service, and answers itself.
+pub fn make_call(edit worker: Client, service: Str) {
+  worker.send("call t {service}")
+  worker.send("reply {worker.receive_number("job")}")
+  _ = worker.receive_number("answer", at: 2)
 }
 
 // The peers of running requests, which end if it's dropped.

@@ -2,14 +2,7 @@
 // no time in a scene, so only the built relay can show that.
 import net
 import tasks
-import ./harness { Client, Outage, Relay, check, max_calls, new_worker, with_relay }
-
-// The worker calls its own service, and answers itself.
-fn make_call(edit worker: Client, service: Str) {
-  worker.send("call t {service}")
-  worker.send("reply {worker.receive_number("job")}")
-  _ = worker.receive_number("answer", at: 2)
-}
+import ./harness { Client, Outage, Relay, check, make_call, max_calls, new_worker, with_relay }
 
 // Whether calls went on being answered while a long report was worked out.
 fn calls_overtake(edit observer: Client, question: Str, edit probe: Client) -> Bool {
