@@ -75,6 +75,11 @@ Retiring:
   doesn't get it cut off when memory is short.
 
 Connections:
+- A departed caller's calls end one at a time, oldest first. Until a call's turn, it holds its
+  memory and its wait is blamed as usual, and it may still be recorded as answered or timed out.
+  Its requests are kept like any others, so 10,000 of them push out one that ended meanwhile.
+- A departed worker's own calls end before its jobs, unless it has over 1,000 open. Then its jobs
+  fail first, and their requests show those calls as `unfinished`.
 - Closing the sending side counts as leaving, so keep it open until the answers have come.
 - A service is dropped if it's silent for 60 s before its first line, stalls for 30 s in a line or
   in reading, or has 64 MB unread, counting each line as 64 bytes and its body. README.md has

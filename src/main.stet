@@ -49,7 +49,7 @@ fn serve_services(address: net.Address) {
     port => Console.line("listening on {address.line_with_port(port)}"),
     connection => talk.handle_connection(edit connection),
     talk.send_goodbye,
-    background: talk.enforce_timeouts,
+    background: talk.keep_doing_chores,
   )
   if not has_listened { tasks.quit(1) }
 }

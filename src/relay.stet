@@ -28,12 +28,16 @@ const retiring_allowance = 1 << 10
 // A peer that takes none of its output for this long has stopped reading.
 pub const stall_time = 500ms
 
+// A leaving worker's own calls end before its jobs, so that its requests show what became of them.
+// With more than this, its callers would wait too long.
+const max_calls_before_jobs = 1000
+
 const growth_per_call = 256       // in bytes, measured with some to spare
 const max_batch_size = 256 << 10  // about how much of an outbox is sent at a time
 const output_added = tasks.Notify.new()
 
-// Is woken when there's a deadline that comes before all the others.
-pub const deadline_added = tasks.Notify.new()
+// Is woken when a peer is leaving, or there's a deadline that comes before all the others.
+pub const chore_added = tasks.Notify.new()
 
 pub shared port Shared = SharedState<Relay>
 
@@ -60,6 +64,7 @@ data Service {
   waiting: KeyQueue<CallId> = KeyQueue(),
   waiting_size: Size = 0,
   free_workers: KeyQueue<PeerId> = KeyQueue(),
+  weeded_at: Int = 0,  // the `departure_count` when `weed_queue` last went through it
 }
 
 fn Service.has_room_for(self, body: Body) -> Bool {
@@ -114,6 +119,8 @@ pub type Relay {
   jobs: Table<CallId, Job> = Table(),
   tallies: Tallies = Tallies(),  // held by each row of those two
   deadlines: PriorityQueue<(MonotonicTime, CallId)> = PriorityQueue(),  // some of ended calls too
+  leavers: KeyQueue<PeerId> = KeyQueue(),  // those that have left with calls or jobs still open
+  departure_count: Int = 0,
   peer_count: Int = 0,
   call_count: Int = 0,
   history: ProofOnly<History> = proof_only(History { taken: SpecMap(), told: [] }),
@@ -152,6 +159,7 @@ fn Relay.visit_tables(edit self, edit visitor: Visitor) {
   @jobs.visit_with_rows(edit visitor, Job.visit_tables)
   @tallies.visit_tables(edit visitor)
   @deadlines.visit(edit visitor)
+  @leavers.visit(edit visitor)
 }
 
 fn Job.visit_tables(edit self, edit visitor: Visitor) { @calls_made.visit(edit visitor) }
@@ -173,24 +181,46 @@ pub fn Relay.join(edit self) -> PeerId {
   PeerId(@peer_count)
 }
 
-pub fn Relay.has_peer(self, id: PeerId) -> Bool { @peers.has(id) }
+// Says that the peer's connection has ended. `step_out` then ends what it had open, a little at a
+// time. It's safe to repeat.
+pub fn Relay.leave(edit self, edit tx: Tx, id: PeerId, now: MonotonicTime) {
+  if not @peers.has(id) { return }
+  @peers.at_to_edit(id).cut_off()
+  @withdraw_slots(edit tx, id, now)
+  @departure_count += 1
+  @line_up(edit tx, id)
+}
 
-// Ends one of the calls that a leaving peer was waiting for or working on, or removes the peer if
-// there are none. A job isn't given to another worker, since this one may have done it.
-pub fn Relay.step_out(edit self, edit tx: Tx, id: PeerId, now: MonotonicTime) {
-  claim before Relay.tell(_, _, _, message, _) { message is not :answer(_, _, _) }
-
-  edit peer = @peers.at_to_edit(id)
-  peer.cut_off()
-  (next_call, next_job) = (peer.calls.first(), peer.jobs.first())
-  if next_call is some(call) { return @end_call(edit tx, call, :failed(:caller_left), now) }
-  if next_job is some(job) {
-    @remove_job(job)
-    return @end_call(edit tx, job, :failed(:worker_left), now)
+// Gives a leaving peer its next turn, or forgets it if it has nothing open. Those with jobs go
+// first, since others are waiting to hear of those.
+fn Relay.line_up(edit self, edit tx: Tx, id: PeerId) {
+  peer = @peers.at(id)
+  if peer.calls.is_empty() and peer.jobs.is_empty() {
+    @leavers.remove(id)
+    return @peers.remove(id)
   }
 
-  @withdraw_slots(edit tx, id, now)
-  @peers.remove(id)
+  if @leavers.is_empty() { tx.wake_all(chore_added) }
+  if peer.jobs.is_empty() { @leavers.push_back(id) } else { @leavers.push_front(id) }
+}
+
+pub fn Relay.has_leavers(self) -> Bool { not @leavers.is_empty() }
+
+// Ends one of the calls that a leaving peer was waiting for or working on. A job isn't given to
+// another worker, since this one may have done it.
+pub fn Relay.step_out(edit self, edit tx: Tx, now: MonotonicTime) {
+  claim before Relay.tell(_, _, _, message, _) { message is not :answer(_, _, _) }
+
+  id = @leavers.pop_front() else return
+  peer = @peers.at(id)
+  if peer.jobs.first() is some(job) and not (0 < peer.calls.size() <= max_calls_before_jobs) {
+    @remove_job(job)
+    @end_call(edit tx, job, :failed(:worker_left), now)
+  } else if peer.calls.first() is some(call) {
+    @end_call(edit tx, call, :failed(:caller_left), now)
+  }
+
+  @line_up(edit tx, id)
 }
 
 // Takes the peer's slots away from its service, if it has any there, so it's given no more jobs.
@@ -224,7 +254,10 @@ pub fn Relay.apply(edit self, edit tx: Tx, peer: PeerId, command: Command, now: 
 
   match command {
     :serve(service, slots) => @serve(edit tx, peer, Post { service, slots }, now)
-    :call(order) => @call(edit tx, peer, order, now)
+    :call(order) => {
+      @weed_queue(edit tx, order, now)
+      @call(edit tx, peer, order, now)
+    }
     :reply(job, body) => @reply(edit tx, peer, job, body, now)
     :cancel(job, tag) => @cancel(edit tx, peer, job, tag, now)
     :retire => @retire(edit tx, peer, now)
@@ -255,6 +288,19 @@ pub fn Relay.has_retired(self, id: PeerId) -> Bool {
 }
 
 fn Peer.is_retiring(self) -> Bool { @post is some(post) and post.is_retiring }
+
+// Keeps the calls of peers that have left from getting this order refused for a full queue.
+fn Relay.weed_queue(edit self, edit tx: Tx, order: Order, now: MonotonicTime) {
+  if @leavers.is_empty() { return }
+  service = @services.get(order.service) else return
+  if service.has_room_for(order.body) or service.weeded_at == @departure_count { return }
+  for id in service.waiting.keys() {
+    if not @may_start(id, now) { @dequeue(id) }
+  }
+
+  @services.at_to_edit(order.service).weeded_at = @departure_count
+  @dispatch(edit tx, order.service, now)
+}
 
 fn Relay.call(edit self, edit tx: Tx, peer: PeerId, order: Order, now: MonotonicTime) {
   // A call is either refused, and that's all, or taken under a new number.
@@ -377,14 +423,15 @@ fn Relay.cancel(
 fn Relay.holds(self, worker: PeerId, job: CallId) -> Bool { @jobs.get(job)?.worker == worker }
 
 fn Relay.add_deadline(edit self, edit tx: Tx, deadline: MonotonicTime, id: CallId) {
-  // Most calls end long before their deadlines, which are dropped once they're the majority.
-  if @deadlines.size() > 2 * @calls.size() + 1000 {
+  // Most calls end long before their deadlines, which are dropped once they're the majority. That
+  // takes time for each open call, so it waits for any departure to finish.
+  if @deadlines.size() > 2 * @calls.size() + 1000 and @leavers.is_empty() {
     var open = PriorityQueue<(MonotonicTime, CallId)>()
     @calls.each((open_id, call) => open.push((call.deadline, open_id)))
     @deadlines = open
   }
 
-  if deadline < @next_deadline() { tx.wake_all(deadline_added) }
+  if deadline < @next_deadline() { tx.wake_all(chore_added) }
   @deadlines.push((deadline, id))
 }
 
@@ -411,7 +458,7 @@ fn Relay.offer_slot(edit self, edit tx: Tx, worker: PeerId, now: MonotonicTime) 
 // Gives the service's waiting calls to its free workers in turn, oldest call first. A service with
 // neither is forgotten, or every name that was ever sent would stay in memory.
 //
-// A call that's overdue is only taken out of the queue here, since there may be thousands of them.
+// A call that mayn't start is only taken out of the queue here, since there may be thousands.
 fn Relay.dispatch(edit self, edit tx: Tx, name: Str, now: MonotonicTime) {
   // It neither takes a call nor ends one.
   claim identical(@history.taken, old @history.taken)
@@ -433,7 +480,10 @@ fn Relay.dispatch(edit self, edit tx: Tx, name: Str, now: MonotonicTime) {
   }
 }
 
-fn Relay.may_start(self, id: CallId, now: MonotonicTime) -> Bool { now < @calls.at(id).deadline }
+fn Relay.may_start(self, id: CallId, now: MonotonicTime) -> Bool {
+  call = @calls.at(id)
+  now < call.deadline and not (call.caller is some(caller) and @is_cut_off(caller.peer))
+}
 
 fn Relay.dequeue(edit self, id: CallId) {
   call = @calls.at(id)

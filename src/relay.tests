@@ -12,9 +12,20 @@ fn Bench.send(edit self, peer: PeerId, line: Str) {
   @relay.apply(edit tx, peer, command, @now)
 }
 
-fn Bench.leave(edit self, peer: PeerId) {
+// What the peer had open is left for `step_out`.
+fn Bench.begin_to_leave(edit self, peer: PeerId) {
   var tx = Tx.for_test()
-  while @relay.has_peer(peer) { @relay.step_out(edit tx, peer, @now) }
+  @relay.leave(edit tx, peer, @now)
+}
+
+fn Bench.step_out(edit self) {
+  var tx = Tx.for_test()
+  @relay.step_out(edit tx, @now)
+}
+
+fn Bench.leave(edit self, peer: PeerId) {
+  @begin_to_leave(peer)
+  while @relay.has_leavers() { @step_out() }
 }
 
 fn Bench.wait(edit self, time: Duration) {
@@ -159,13 +170,41 @@ test "a service with a full queue refuses calls until there's room, and others d
   expect bench.receive(caller) == "refused over queue_full\n"
 }
 
+test "the calls of a caller that has left take no room in a full queue, but its casts do" {
+  var bench = Bench {}
+  (leaver, caller, worker) = (bench.relay.join(), bench.relay.join(), bench.relay.join())
+  for number in 1..=10_000 {
+    bench.send(leaver, if number is 5 | 9000 { "call t rates" } else { "cast t rates" })
+  }
+
+  bench.begin_to_leave(leaver)
+  for tag in ["a", "b", "over"] { bench.send(caller, "call {tag} rates") }
+  expect bench.receive(caller) == "refused over queue_full\n"
+  bench.send(worker, "serve rates 5")
+  expect bench.receive(worker).ends_with("job 4 :\njob 6 :\n")
+}
+
+test "a departed worker's job doesn't wait behind many calls, its own or another's" {
+  var bench = Bench {}
+  (other, caller, worker) = (bench.relay.join(), bench.relay.join(), bench.relay.join())
+  bench.send(worker, "serve rates 1")
+  bench.send(caller, "call q rates")
+  for _ in 0..1001 {
+    for peer in [other, worker] { bench.send(peer, "call t maps") }
+  }
+
+  for peer in each([other, worker], [worker, other]) { bench.begin_to_leave(peer) }
+  bench.step_out()
+  expect bench.receive(caller) == "failed q 1 worker_left\n"
+}
+
 test "a caller that falls too far behind is cut off" {
   var bench = Bench {}, tx = Tx.for_test()
   (caller, worker) = (bench.relay.join(), bench.relay.join())
   body: Body = "x".repeat(65_536)
-  bench.send(worker, "serve rates 1")
+  bench.send(worker, "serve rates 100")
+  for _ in 1..=1100 { bench.send(caller, "call t rates") }
   for id in 1..=1100 {
-    bench.send(caller, "call t rates")
     bench.relay.apply(edit tx, worker, :reply(CallId(id), body), bench.now)
     expect bench.relay.peers.at(caller).is_cut_off == (id >= 1024)
   }
@@ -244,6 +283,7 @@ type Step =
   | cancel(Who, job: Choice, call: Choice)
   | retire(Who)
   | reconnect(Who)
+  | step_out
   | wait(Choice)
 
 // A peer as it sees itself. Each call's body is its tag, and workers echo the bodies.
@@ -255,7 +295,7 @@ data Client {
   open_tags: List<Text> = [],
 }
 
-fn Client.act(edit self, edit bench: Bench, step: Step, tag: Str) {
+fn Client.act(edit self, edit bench: Bench, step: Step, tag: Str, edit spent: Set<Text>) {
   match step {
     :serve(_, service, is_double) => if @slots == 0 {
       @slots = if is_double { 2 } else { 1 }
@@ -275,17 +315,19 @@ fn Client.act(edit self, edit bench: Bench, step: Step, tag: Str) {
       bench.send(@id, "cancel {number} {@open_tags.get(call) else "none"}")
     }
     :retire(_) => if @slots > 0 { bench.send(@id, "retire") }
-    :reconnect(_) => @reconnect(edit bench)
+    :reconnect(_) => @reconnect(edit bench, edit spent)
+    :step_out => bench.step_out()
     :wait(ms) => bench.wait(ms * 1ms)
   }
 }
 
-fn Client.reconnect(edit self, edit bench: Bench) {
-  bench.leave(@id)
+fn Client.reconnect(edit self, edit bench: Bench, edit spent: Set<Text>) {
+  spent.extend(@open_tags)
+  bench.begin_to_leave(@id)
   self = Client { id: bench.relay.join() }
 }
 
-fn Client.check_output(edit self, output: Str, edit delivered: Set<Text>) {
+fn Client.check_output(edit self, output: Str, edit spent: Set<Text>) {
   for line in output.lines() {
     (head, body) = line.cut(':')
     match head.words().list() {
@@ -294,7 +336,7 @@ fn Client.check_output(edit self, output: Str, edit delivered: Set<Text>) {
       ["job", number] => {
         expect not @is_retiring
         tag = body else panic("a job has a body")
-        expect delivered.add(tag)
+        expect spent.add(tag)
         @jobs.push((number, tag))
         expect @jobs.size <= @slots
       }
@@ -309,7 +351,8 @@ fn Client.check_output(edit self, output: Str, edit delivered: Set<Text>) {
 }
 
 test "each call gets one outcome, its own, and nothing is left behind" (steps: List<Step>) {
-  var bench = Bench {}, clients = List<Client>(), delivered = Set<Text>()
+  var bench = Bench {}, clients = List<Client>()
+  var spent = Set<Text>()  // the tags of calls that a worker has had, or whose callers have left
   for _ in 0..3 { clients.push(Client { id: bench.relay.join() }) }
   for index, step in steps {
     who = match step {
@@ -319,18 +362,18 @@ test "each call gets one outcome, its own, and nothing is left behind" (steps: L
         | :cancel(actor, _, _)
         | :retire(actor)
         | :reconnect(actor) => actor
-      :wait(_) => 0
+      :step_out | :wait(_) => 0
     }
 
-    clients[who].act(edit bench, step, "t{index}")
+    clients[who].act(edit bench, step, "t{index}", edit spent)
     for edit client in clients {
-      client.check_output(bench.receive(client.id), edit delivered)
+      client.check_output(bench.receive(client.id), edit spent)
       has_retired = bench.relay.has_retired(client.id)
 
       // Nobody is sent away with an outcome still to come, or kept once it has had them all.
       expect has_retired
         == (client.is_retiring and client.jobs.is_empty() and client.open_tags.is_empty())
-      if has_retired { client.reconnect(edit bench) }
+      if has_retired { client.reconnect(edit bench, edit spent) }
     }
 
     // No call waits while a worker could take it.
@@ -341,7 +384,7 @@ test "each call gets one outcome, its own, and nothing is left behind" (steps: L
 
   bench.wait(9ms)
   for edit client in clients {
-    client.check_output(bench.receive(client.id), edit delivered)
+    client.check_output(bench.receive(client.id), edit spent)
     expect client.open_tags.is_empty()
 
     // Nothing adds up against a peer that stays connected.

@@ -29,11 +29,8 @@ pub const options: listener.Options = listener.Options {
 unique type Member { peer: PeerId } cleanup leave(peer)
 
 fn leave(peer: PeerId) {
-  now = Clock.monotonic()
-  while shared_state.read(Shared, state => state.has_peer(peer)) {
-    make_room()
-    shared_state.change(Shared, (state, tx) => state.step_out(edit tx, peer, now))
-  }
+  make_room()
+  shared_state.change(Shared, (state, tx) => state.leave(edit tx, peer, Clock.monotonic()))
 }
 
 pub fn handle_connection(edit connection: listener.Connection) {
@@ -82,9 +79,9 @@ fn apply_lines(edit connection: listener.Connection, peer: PeerId) -> Parting {
   while not has_retired(peer) and read_line(edit connection, peer) is some(line) {
     apply_line(peer, line)
 
-    // The timer has only one task's share of a busy core. A line adds at most one deadline, so if
-    // each line deals with one too, timeouts can't fall behind.
-    if is_overdue() { expire_call() }
+    // The background task has only one task's share of a busy core. A line adds at most one call,
+    // so if each line helps, the chores can't fall behind.
+    _ = do_chores()
 
     // Let the writers catch up, or a burst of replies would pass for their caller's backlog.
     burst_size += line.size
@@ -216,33 +213,44 @@ fn make_room() {
   memory.drop_unread_reports()
 }
 
-// Fails each call that's still open at its deadline. It runs until it's canceled.
-pub fn enforce_timeouts() {
+// Ends each call that's still open at its deadline, or whose caller or worker has left. It runs
+// until it's canceled.
+pub fn keep_doing_chores() {
   while tasks.yield_now() {
     deadline = next_deadline()
-    _ = relay.deadline_added.wait_until(
+    _ = relay.chore_added.wait_until(
       deadline - Clock.monotonic(),
-      () => next_deadline() < deadline,
+      () => next_deadline() < deadline or has_leavers(),
     )
 
     // A change panics when memory is nearly full, and in this task that would end the relay.
-    tasks.isolated(expire_calls) catch why {
-      Log.line("timeouts have to wait: {why}")
+    tasks.isolated(() => {
+      while tasks.yield_now() and do_chores() {}
+    }) catch why {
+      Log.line("timeouts and departures have to wait: {why}")
       _ = tasks.sleep(1s)
     }
   }
 }
 
-fn expire_calls() {
-  while is_overdue() and tasks.yield_now() { expire_call() }
+// Does one chore of each kind, so that neither waits for a flood of the other. Returns false if
+// there was none.
+fn do_chores() -> Bool {
+  (is_overdue, is_anyone_leaving) = (next_deadline() <= Clock.monotonic(), has_leavers())
+  if is_overdue {
+    make_room()
+    shared_state.change(Shared, (state, tx) => state.expire_call(edit tx, Clock.monotonic()))
+  }
+
+  if is_anyone_leaving {
+    make_room()
+    shared_state.change(Shared, (state, tx) => state.step_out(edit tx, Clock.monotonic()))
+  }
+
+  is_overdue or is_anyone_leaving
 }
 
-fn expire_call() {
-  make_room()
-  shared_state.change(Shared, (state, tx) => state.expire_call(edit tx, Clock.monotonic()))
-}
-
-fn is_overdue() -> Bool { next_deadline() <= Clock.monotonic() }
+fn has_leavers() -> Bool { shared_state.read(Shared, state => state.has_leavers()) }
 
 fn next_deadline() -> MonotonicTime { shared_state.read(Shared, state => state.next_deadline()) }
 

@@ -16,13 +16,25 @@ fn check_some_try<E>(is_prompt: fn(Relay) -> Bool fails E) {
   check(false, "other traffic waited for a peer that left")
 }
 
-fn ends_within(edit observer: Client, time: Duration) -> Bool {
-  end = Clock.monotonic() + time
-  while Clock.monotonic() < end {
-    if observer.ask("running") == ["running 0"] { return true }
+// Whether all the requests end within this time, and no call to ping takes 100 ms meanwhile.
+fn others_go_on(edit ping: Client, edit observer: Client, time: Duration) -> Bool {
+  var last = Clock.monotonic(), longest_gap = 0s
+  end = last + time
+  while last < end and longest_gap < 100ms {
+    observer.send("running")
+    while not observer.has_input_within(1ms) {
+      make_call(edit ping, "ping")
+      longest_gap = max(longest_gap, Clock.monotonic() - last)
+      last = Clock.monotonic()
+    }
+
+    is_over = observer.receive() == "running 0"
+    while observer.receive() != "end" {}
+    if is_over { break }
   }
 
-  false
+  Log.line("the longest gap between calls was {longest_gap}")
+  last < end and longest_gap < 100ms
 }
 
 fn ping_while_caller_leaves(relay: Relay, service_count: Size, time_to_end: Duration) -> Bool {
@@ -43,12 +55,13 @@ fn ping_while_caller_leaves(relay: Relay, service_count: Size, time_to_end: Dura
   Log.line("with {service_count} full queues, {outcome} came after {took}")
   if outcome != "answer p {job} :" or took >= 100ms { return false }
 
-  // A busy relay soon drops the request, as the others end.
+  // The request is only kept until 10,000 of the others have ended.
   path = observer.ask("path {job}")[0]
-  check(path == "error not_kept" or micros(path, "work") < 100_000, "ping was blamed")
+  if path == "error not_kept" { return false }
+  check(micros(path, "work") < 100_000, "ping was blamed")
   var worker = new_worker(relay.port, "dead{service_count - 1}")
   worker.send_all("")  // It's given no job.
-  ends_within(edit observer, time_to_end)
+  others_go_on(edit ping, edit observer, time_to_end)
 }
 
 type Exit = close | half_close | bad_line
@@ -80,10 +93,10 @@ fn Departure.prepare(self, port: net.Port, edit caller: Client) -> Client {
 }
 
 // Whether everyone else was served within 100 ms, until all that the peer left had ended.
-fn others_go_on(relay: Relay, departure: Departure) -> Bool {
-  var caller = Client(relay.port), probe = new_worker(relay.port, "probe")
+fn play_departure(relay: Relay, departure: Departure) -> Bool {
+  var caller = Client(relay.port), ping = new_worker(relay.port, "ping")
   var leaver = departure.prepare(relay.port, edit caller), observer = Client(relay.tap_port)
-  var last = Clock.monotonic()
+  began = Clock.monotonic()
   match departure.exit {
     :close => leaver.leave()
     :half_close => leaver.stop_sending()
@@ -104,16 +117,9 @@ fn others_go_on(relay: Relay, departure: Departure) -> Bool {
   check(worker.receive().ends_with(" :live"), "a worker was given a departed caller's call")
   caller.leave()
 
-  var longest_gap = Clock.monotonic() - last
-  for _ in 0..500 {
-    last = Clock.monotonic()
-    make_call(edit probe, "probe")
-    _ = tasks.sleep(1ms)
-    longest_gap = max(longest_gap, Clock.monotonic() - last)
-  }
-
-  Log.line("the longest wait was {longest_gap}, for {departure}")
-  longest_gap < 100ms and ends_within(edit observer, 5s)
+  took = Clock.monotonic() - began
+  Log.line("that took {took}, for {departure}")
+  took < 100ms and others_go_on(edit ping, edit observer, 5s)
 }
 
 fn main() {
@@ -121,7 +127,7 @@ fn main() {
   for exit in Exit.all {
     for is_worker in [false, true] {
       departure = draw_departure(edit rng, exit, is_worker)
-      check_some_try(relay => others_go_on(relay, departure))
+      check_some_try(relay => play_departure(relay, departure))
     }
   }
 
