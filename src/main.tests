@@ -1036,6 +1036,69 @@ test "the replies that a worker sends just before it leaves all count" {
   })
 }
 
+// A worker for fraud that has been given this many large jobs, and has read none of them.
+fn worker_with_backlog(count: Size) -> RawPeer {
+  var worker = RawPeer()
+  worker.send("serve fraud 256\n")
+  _ = send("ann", "call t fraud timeout=600000 :{"x".repeat(60_000)}\n".repeat(count))
+  expect worker.receive_line() == "serving fraud"
+  worker
+}
+
+// Ann makes 20 more calls, and the worker named fraud is given them all and answers them.
+fn expect_healthy_worker_answers() {
+  _ = send("ann", long_call("t", "fraud").repeat(20))
+  _ = send("fraud", receive("fraud").replace("job", "reply"))
+  expect receive("ann").count("answer t ") == 20
+}
+
+test "a worker that leaves with jobs unread fails them at once, and is given no more" {
+  with_relay(() => {
+    var worker = worker_with_backlog(20)
+    serve("fraud", slots: 256)
+    if each(true, false) { Net.shutdown(worker.socket) } else { worker.send("nonsense\n") }
+    wait(300ms)
+    expect receive("ann").count(" worker_left\n") == 20
+    expect_healthy_worker_answers()
+    call_fraud(["held"])
+    expect ask("stuck 0") == ["running 1", "stuck fraud in_queue=0 at_work=1 oldest=41 slots=256"]
+  })
+}
+
+// Reads a job every 0.1 s, and replies with this body. Returns the first line that isn't a job.
+fn RawPeer.work_through(edit self, jobs: Size, body: Str) -> Text {
+  loop {
+    line = @receive_line()
+    job = line.strip_prefix("job ")?.cut(' ').0.to_int() else return line
+    expect job <= jobs
+    wait(90ms)
+    @send("reply {job} :{body}\n")
+  }
+}
+
+test "a worker that goes on after a bad reply is sent no new job, and hears why in the end" {
+  with_relay(() => {
+    (count, first, body, last_line) = each(
+      (100, "a\rb", "", "bye bad_line"),
+      (20, "x".repeat(70_000), "x".repeat(60_000), "bye too_long"),
+    )
+    var worker = worker_with_backlog(count)
+    serve("fraud", slots: 256)
+    expect worker.receive_line().starts_with("job 1 :")
+    worker.send("reply 1 :{first}\n")
+    (heard, _) = tasks.all(
+      () => worker.work_through(count, body),
+      () => {
+        wait(300ms)
+        expect receive("ann").count(" worker_left\n") == count
+        expect_healthy_worker_answers()
+      },
+    )
+
+    expect heard == last_line
+  })
+}
+
 test "a worker that retires with jobs still to read is given them all first, and no others" {
   with_relay(() => {
     var worker = RawPeer()
