@@ -1076,6 +1076,31 @@ fn RawPeer.work_through(edit self, jobs: Size, body: Str) -> Text {
   }
 }
 
+table Exit        | line: Str       | bye: Str {
+  half_close      | ""              | ""
+  bad_line        | "nonsense"      | "bye bad_line"
+  unknown_job     | "reply 99"      | "bye unknown_job"
+  already_serving | "serve fraud 1" | "bye already_serving"
+}
+
+test "however a worker's lines end, its replies count, its other jobs fail, and it gets no more" (
+  backlog: Backlog,
+  replies: Backlog,
+  exit: Exit,
+) {
+  with_relay(() => {
+    var worker = worker_with_backlog(backlog + replies)
+    serve("fraud", slots: 256)
+    worker.send(List.filled_by(replies, n => "reply {n + 1}\n").join(""))
+    if exit is :half_close { Net.shutdown(worker.socket) } else { worker.send("{exit.line}\n") }
+    outcomes = receive("ann")
+    expect outcomes.count("answer t ") == replies and outcomes.count(" worker_left\n") == backlog
+    expect_healthy_worker_answers()
+    for job in 1..=backlog + replies { expect worker.receive_line().starts_with("job {job} :") }
+    expect (worker.receive_line() catch :closed { "" }) == exit.bye
+  })
+}
+
 test "a worker that goes on after a bad reply is sent no new job, and hears why in the end" {
   with_relay(() => {
     (count, first, body, last_line) = each(

@@ -35,6 +35,7 @@ pub data PlainRelay {
   tag_uses: List<TagUse> = [],
   workers: List<Worker> = [],        // in the order of their turns
   retiring: Map<Int, Text> = Map(),  // those that have stopped taking turns, and their services
+  gone: Set<Int> = Set(),
   outputs: Map<Int, List<Line>> = Map(),
 }
 
@@ -142,7 +143,9 @@ fn PlainRelay.do_without(edit self, number: Int) {
   if @calls[request - 1].outcome is none { @calls[number - 1].is_unwanted = true }
 }
 
+// The peer can still read what it had been told, but is told no more.
 pub fn PlainRelay.leave(edit self, peer: Int) {
+  _ = @gone.add(peer)
   @workers.retain(worker => worker.peer != peer)
   for call in @calls.filter(call => call.sender == peer and call.order.wants_answer) {
     @end(call.number, "caller_left")
@@ -225,5 +228,6 @@ fn PlainRelay.has_free_slot(self, worker: Worker) -> Bool {
 fn PlainRelay.send_to_back(edit self, at: Size) { @workers.push(@workers.remove(at)) }
 
 fn PlainRelay.tell(edit self, peer: Int, line: Str, job: Int? = none) {
+  if @gone.has(peer) { return }
   @outputs.get_or_insert(peer, []).push(Line { text: "{line}\n", job })
 }

@@ -23,9 +23,20 @@ fn Bench.step_out(edit self) {
   @relay.step_out(edit tx, @now)
 }
 
+fn Bench.finish_departures(edit self) {
+  while @relay.has_leavers() { @step_out() }
+}
+
+// Its lines have ended, but its connection stays until it has read what it's owed.
+fn Bench.hang_up(edit self, peer: PeerId) {
+  var tx = Tx.for_test()
+  @relay.hang_up(edit tx, peer)
+  @finish_departures()
+}
+
 fn Bench.leave(edit self, peer: PeerId) {
   @begin_to_leave(peer)
-  while @relay.has_leavers() { @step_out() }
+  @finish_departures()
 }
 
 fn Bench.wait(edit self, time: Duration) {
@@ -271,6 +282,39 @@ test "when backlogs are in the way, retiring doesn't get a worker cut off, unles
   expect bench.relay.is_cut_off(worker) == (count > 16)
 }
 
+type Drop = full_outbox | large_backlog | stalled
+
+test "however a worker comes to be cut off, its slots go and its job fails, before it has left" {
+  var bench = Bench {}
+  (caller, slow, rates) = (bench.relay.join(), bench.relay.join(), bench.relay.join())
+  bench.send(slow, "serve fraud 9")
+  bench.send(rates, "serve rates 1")
+  bench.send(caller, "call a fraud")
+  match each(Drop.all) {
+    :full_outbox => {
+      bench.relay.peers.at_to_edit(slow).unsent_size = max_outbox_size
+      bench.answer(slow, rates, 1)
+    }
+    :large_backlog => {
+      bench.answer(slow, rates, 36)
+      bench.relay.drop_backlogs()
+    }
+    :stalled => for _ in 0..2 {
+      _ = bench.receive(rates)
+      _ = bench.relay.check_backlogs(bench.now)
+      bench.wait(500ms)
+    }
+  }
+
+  expect bench.relay.is_cut_off(slow) and bench.relay.slots_of("fraud") == 0
+  bench.send(caller, "call b fraud")
+  bench.finish_departures()
+  expect bench.receive(caller) == "failed a 1 worker_left\n"
+  expect bench.take_output(slow) fails :too_slow
+  bench.send(caller, "serve fraud 1")
+  expect bench.receive(caller) == "serving fraud\njob {bench.relay.call_count} :\n"
+}
+
 // There are few of everything, so that random steps often meet.
 type Who = Int where 0 <= it < 3
 type Choice = Int where 0 <= it < 4
@@ -407,8 +451,9 @@ test "each call gets one outcome, its own, and nothing is left behind" (steps: L
   expect bench.relay.slots.is_empty()
 }
 
-// The real relay and the plain one, which are given the same traffic.
-data Pair { real: Bench, plain: PlainRelay, peers: List<PeerId> = [] }
+// The real relay and the plain one, which are given the same traffic. A lingering peer has hung up,
+// and has yet to read the last of its output.
+data Pair { real: Bench, plain: PlainRelay, peers: List<PeerId> = [], lingering: List<PeerId> = [] }
 
 // Plays random traffic, and expects each peer to hear the same from both relays whenever it reads.
 // A generated list of steps would seldom be long enough for calls to nest deeply.
@@ -425,6 +470,11 @@ fn play_traffic(seed: Int, body: Str = "body", step_count: Size = 150) -> Pair {
       expect pair.real.receive(peer) == pair.plain.receive(Int(peer))
       expect pair.real.relay.has_retired(peer) == pair.plain.has_retired(Int(peer))
       if pair.plain.has_retired(Int(peer)) { pair.reconnect(who) }
+    }
+
+    if rng.below(8) == 0 and pair.lingering.pop() is some(peer) {
+      expect pair.real.receive(peer) == pair.plain.receive(Int(peer))
+      pair.real.leave(peer)
     }
 
     for service in ["s0", "s1"] {
@@ -469,7 +519,8 @@ fn Pair.take_step(edit self, edit rng: Rng, body: Str) {
 }
 
 fn Pair.reconnect(edit self, who: Size) {
-  @real.leave(@peers[who])
+  @real.hang_up(@peers[who])
+  @lingering.push(@peers[who])
   @plain.leave(Int(@peers[who]))
   @peers[who] = @real.relay.join()
 }
