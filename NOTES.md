@@ -1,5 +1,10 @@
 # Notes
 
+## Open question
+- Should a worker that has left still be sent the jobs that it was given before? It is, if it keeps
+  reading and their timeouts haven't passed, though their callers have had `worker_left`. Leaving
+  them out would do fewer jobs twice, but would lose the casts among them.
+
 ## Rules that must always hold
 1. The pieces of a request's critical path add up exactly to its total time, and no moment is
    counted twice. For a running request, that total is its age.
@@ -18,6 +23,7 @@
 9. Once I've been told `retiring`, I'm given no new job.
 10. If I retire and reply to each job that I was given, none of their callers gets `worker_left`.
 11. No worker is given my call or cast after its timeout.
+12. My call is never given to a worker that the relay knows has left or is dropping.
 
 ## Other rules
 Blame:
@@ -78,9 +84,14 @@ Connections:
 - A departed caller's calls end one at a time, oldest first. Until a call's turn, it holds its
   memory and its wait is blamed as usual, and it may still be recorded as answered or timed out.
   Its requests are kept like any others, so 10,000 of them push out one that ended meanwhile.
-- A departed worker's own calls end before its jobs, unless it has over 1,000 open. Then its jobs
-  fail first, and their requests show those calls as `unfinished`.
+- A peer that's `too_slow` loses its jobs at once, but its own calls go on until its next line, or
+  until its connection ends.
+- Any other worker's own calls end before its jobs, unless it leaves with over 1,000 open. Where the
+  jobs fail first, their requests show those calls as `unfinished`.
 - Closing the sending side counts as leaving, so keep it open until the answers have come.
+- A peer that has left is sent what was waiting for it by then, unless it's `too_slow`, and nothing
+  new but its `bye`. Whatever else it sends is read and ignored.
+- A worker that can't be written to gets no new job, but the lines that it had sent still count.
 - A service is dropped if it's silent for 60 s before its first line, stalls for 30 s in a line or
   in reading, or has 64 MB unread, counting each line as 64 bytes and its body. README.md has
   the limits for when memory is short.

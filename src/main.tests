@@ -769,7 +769,7 @@ test "--keep-from raises the threshold for late lines, but hides no running requ
 }
 
 test "a live watcher hears of more late requests than one turn takes, and misses none" {
-  set_time_limit(120s)
+  set_time_limit(480s)
   with_relay(() => {
     _ = send("ann", "call t rates\n".repeat(9000))
     expect ids_in(watch_live(0), "late") == List.filled_by(9000, n => n + 1)

@@ -49,12 +49,23 @@ data Peer {
   unsent_size: Size = 0,
   backlog: Size = 0,                     // the part of that which isn't jobs
   behind_since: MonotonicTime? = none,   // set by `check_backlogs`, until it takes some output
-  is_cut_off: Bool = false,              // for falling too far behind, or because it's leaving
+  is_withdrawn: Bool = false,            // It's retiring, or has left, or can't be written to.
   has_hung_up: Bool = false,             // Its connection ends once the outbox is empty.
+  is_cut_off: Bool = false,              // for falling too far behind, or because it's closed
+  is_closed: Bool = false,               // Its connection has ended.
   calls: KeyQueue<CallId> = KeyQueue(),  // those whose answers it's waiting for
   post: Post? = none,
   jobs: KeyQueue<CallId> = KeyQueue(),
 }
+
+fn Peer.has_left(self) -> Bool { @has_hung_up or @is_cut_off }
+
+// The calls of a peer that's only cut off go on until its lines or its connection end.
+fn Peer.abandoned_count(self) -> Size {
+  if @has_hung_up { @calls.size() } else { 0 }
+}
+
+fn Peer.has_nothing_open(self) -> Bool { @calls.is_empty() and @jobs.is_empty() }
 
 // A worker that's retiring keeps its jobs, but its service no longer has its slots.
 data Post { service: Name, slots: Slots, is_retiring: Bool = false }
@@ -181,27 +192,51 @@ pub fn Relay.join(edit self) -> PeerId {
   PeerId(@peer_count)
 }
 
-// Says that the peer's connection has ended. `step_out` then ends what it had open, a little at a
-// time. It's safe to repeat.
-pub fn Relay.leave(edit self, edit tx: Tx, id: PeerId, now: MonotonicTime) {
-  if not @peers.has(id) { return }
-  @peers.at_to_edit(id).cut_off()
-  @withdraw_slots(edit tx, id, now)
-  @departure_count += 1
-  @line_up(edit tx, id)
+// Says that no more commands will come from the peer. It's still sent what's in its outbox.
+pub fn Relay.hang_up(edit self, edit tx: Tx, id: PeerId) {
+  @peers.at_to_edit(id).has_hung_up = true
+  if not @peers.at(id).calls.is_empty() { @departure_count += 1 }
+  @dismiss(edit tx, id)
 }
 
-// Gives a leaving peer its next turn, or forgets it if it has nothing open. Those with jobs go
-// first, since others are waiting to hear of those.
-fn Relay.line_up(edit self, edit tx: Tx, id: PeerId) {
-  peer = @peers.at(id)
-  if peer.calls.is_empty() and peer.jobs.is_empty() {
-    @leavers.remove(id)
-    return @peers.remove(id)
-  }
+fn Relay.cut_off(edit self, edit tx: Tx, id: PeerId) {
+  claim have_same_posts(@peers, old @peers) and @peers.get(id)?.is_cut_off == true
+  claim identical(@history, old @history) and identical(@calls, old @calls)
 
-  if @leavers.is_empty() { tx.wake_all(chore_added) }
-  if peer.jobs.is_empty() { @leavers.push_back(id) } else { @leavers.push_front(id) }
+  @peers.at_to_edit(id).cut_off()
+  @dismiss(edit tx, id)
+}
+
+// Says that the peer's connection has ended. It's safe to repeat.
+pub fn Relay.leave(edit self, edit tx: Tx, id: PeerId) {
+  if not @peers.has(id) { return }
+  @peers.at_to_edit(id).cut_off()
+  @peers.at_to_edit(id).is_closed = true
+  @hang_up(edit tx, id)
+  @forget_if_done(id)
+}
+
+// Takes a peer that has left out of the traffic, however long its connection takes to end.
+// `step_out` then ends what it had open, a little at a time.
+fn Relay.dismiss(edit self, edit tx: Tx, id: PeerId) {
+  @withdraw_slots(id)
+  @line_up(id)
+  if @has_leavers() { tx.wake_all(chore_added) }
+  tx.wake_all(output_for(id))
+}
+
+// Gives a peer that has left its next turn, if it needs one. Those with jobs go first, since others
+// are waiting to hear of those.
+fn Relay.line_up(edit self, id: PeerId) {
+  peer = @peers.at(id)
+  if not peer.jobs.is_empty() { return @leavers.push_front(id) }
+  if peer.abandoned_count() > 0 { @leavers.push_back(id) }
+}
+
+fn Relay.forget_if_done(edit self, id: PeerId) {
+  if not (@peers.at(id).is_closed and @peers.at(id).has_nothing_open()) { return }
+  @leavers.remove(id)
+  @peers.remove(id)
 }
 
 pub fn Relay.has_leavers(self) -> Bool { not @leavers.is_empty() }
@@ -213,29 +248,29 @@ pub fn Relay.step_out(edit self, edit tx: Tx, now: MonotonicTime) {
 
   id = @leavers.pop_front() else return
   peer = @peers.at(id)
-  if peer.jobs.first() is some(job) and not (0 < peer.calls.size() <= max_calls_before_jobs) {
+  if peer.jobs.first() is some(job) and not (0 < peer.abandoned_count() <= max_calls_before_jobs) {
     @remove_job(job)
     @end_call(edit tx, job, :failed(:worker_left), now)
-  } else if peer.calls.first() is some(call) {
+  } else if peer.has_hung_up and peer.calls.first() is some(call) {
     @end_call(edit tx, call, :failed(:caller_left), now)
   }
 
-  @line_up(edit tx, id)
+  @line_up(id)
+  @forget_if_done(id)
 }
 
-// Takes the peer's slots away from its service, if it has any there, so it's given no more jobs.
-fn Relay.withdraw_slots(edit self, edit tx: Tx, id: PeerId, now: MonotonicTime) {
-  claim if (old @peers).get(id)?.post is not none { @peers.get(id)?.post?.is_retiring == true }
+// Takes the peer's slots away from its service for good, so it's given no more jobs.
+pub fn Relay.withdraw_slots(edit self, id: PeerId) {
+  claim have_same_posts(@peers, old @peers)
+  claim @peers.get(id)?.is_cut_off == (old @peers).get(id)?.is_cut_off
 
-  Post { service, slots, is_retiring } = copy (@peers.at(id).post else return)
-  if is_retiring { return }
-  @peers.at_to_edit(id).post = Post { service, slots, is_retiring: true }
+  if replace(edit @peers.at_to_edit(id).is_withdrawn, true) { return }
+  Post { service, slots, .. } = copy (@peers.at(id).post else return)
   @slots.at_to_edit(service) -= slots
   if @slots.at(service) == 0 { @slots.remove(service) }
-  if @services.has(service) {
-    @services.at_to_edit(service).free_workers.remove(id)
-    @dispatch(edit tx, service, now)
-  }
+  edit queues = @services.get_to_edit(service) else return
+  queues.free_workers.remove(id)
+  if queues.free_workers.is_empty() and queues.waiting.is_empty() { @services.remove(service) }
 }
 
 pub fn Relay.slots_of(self, service: Str) -> Size { @slots.get(service) else 0 }
@@ -260,7 +295,7 @@ pub fn Relay.apply(edit self, edit tx: Tx, peer: PeerId, command: Command, now: 
     }
     :reply(job, body) => @reply(edit tx, peer, job, body, now)
     :cancel(job, tag) => @cancel(edit tx, peer, job, tag, now)
-    :retire => @retire(edit tx, peer, now)
+    :retire => @retire(edit tx, peer)
   }
 }
 
@@ -268,14 +303,19 @@ fn Relay.serve(edit self, edit tx: Tx, worker: PeerId, post: Post, now: Monotoni
   edit peer = @peers.at_to_edit(worker)
   if peer.post is not none { fail Misuse.already_serving }
   peer.post = post
-  @slots.get_or_insert(post.service, 0) += post.slots
+  if not peer.is_withdrawn { @slots.get_or_insert(post.service, 0) += post.slots }
   @tell(edit tx, worker, :serving(post.service), proof_only(none))
   @offer_slot(edit tx, worker, now)
 }
 
-fn Relay.retire(edit self, edit tx: Tx, worker: PeerId, now: MonotonicTime) {
+fn Relay.retire(edit self, edit tx: Tx, worker: PeerId) {
   post = @peers.at(worker).post else fail Misuse.not_serving
-  @withdraw_slots(edit tx, worker, now)
+  @peers.at_to_edit(worker).post = Post { ..post, is_retiring: true }
+  prove if honors_retiring(old @history, old @peers, old @peer_count) {
+    honors_retiring(@history, @peers, @peer_count)
+  }
+
+  @withdraw_slots(worker)
   @tell(edit tx, worker, :retiring(post.service), proof_only(none))
 }
 
@@ -284,7 +324,7 @@ pub fn Relay.is_retiring(self, id: PeerId) -> Bool { @peers.at(id).is_retiring()
 // Whether the peer is retiring, has replied to its last job, and has been told each call's outcome.
 pub fn Relay.has_retired(self, id: PeerId) -> Bool {
   peer = @peers.at(id)
-  peer.is_retiring() and peer.jobs.is_empty() and peer.calls.is_empty()
+  peer.is_retiring() and peer.has_nothing_open()
 }
 
 fn Peer.is_retiring(self) -> Bool { @post is some(post) and post.is_retiring }
@@ -450,7 +490,7 @@ pub fn Relay.expire_call(edit self, edit tx: Tx, now: MonotonicTime) {
 
 fn Relay.offer_slot(edit self, edit tx: Tx, worker: PeerId, now: MonotonicTime) {
   post = @peers.at(worker).post else panic("only a worker has slots")
-  if post.is_retiring { return }
+  if @peers.at(worker).is_withdrawn { return }
   @services.get_or_insert(post.service, Service {}).free_workers.push_back(worker)
   @dispatch(edit tx, post.service, now)
 }
@@ -466,7 +506,7 @@ fn Relay.dispatch(edit self, edit tx: Tx, name: Str, now: MonotonicTime) {
   claim have_same_posts(@peers, old @peers)
 
   loop {
-    service = @services.at(name)
+    service = @services.get(name) else return  // Its last worker may have just been cut off.
     match (service.waiting.first(), service.free_workers.first()) {
       (some(call), some(worker)) => if @may_start(call, now) {
         @services.at_to_edit(name).free_workers.remove(worker)
@@ -482,7 +522,7 @@ fn Relay.dispatch(edit self, edit tx: Tx, name: Str, now: MonotonicTime) {
 
 fn Relay.may_start(self, id: CallId, now: MonotonicTime) -> Bool {
   call = @calls.at(id)
-  now < call.deadline and not (call.caller is some(caller) and @is_cut_off(caller.peer))
+  now < call.deadline and not (call.caller is some(caller) and @has_hung_up(caller.peer))
 }
 
 fn Relay.dequeue(edit self, id: CallId) {
@@ -507,7 +547,10 @@ fn Relay.start_job(edit self, edit tx: Tx, id: CallId, worker: PeerId, now: Mono
   edit peer = @peers.at_to_edit(worker)
   peer.jobs.push_back(id)
   post = peer.post else panic("only a worker has slots")
-  if post.is_retiring { panic("a retiring worker isn't among the free ones") }
+  if post.is_retiring or peer.has_left() {
+    panic("a worker that's going isn't among the free ones")
+  }
+
   if peer.jobs.size() < post.slots {
     @services.at_to_edit(post.service).free_workers.push_back(worker)
   }
@@ -558,21 +601,26 @@ fn Relay.end_call(edit self, edit tx: Tx, id: CallId, ending: Ending, now: Monot
 }
 
 fn Relay.tell(edit self, edit tx: Tx, id: PeerId, message: Message, about: ProofOnly<CallId?>) {
-  // What the history has is what goes in the outbox, unless the peer is cut off.
+  // No job is for a worker that has left or is being dropped.
+  proved require if message is :job(_, _, _) and @peers.get(id) is some(worker) {
+    not worker.has_hung_up and not worker.is_cut_off
+  }
+
+  // What the history has is what goes in the outbox, unless the peer has left.
   claim identical(@history, (old @history).with_message(id, message, about))
   claim (old @peers).get(id) is some(was)
     and @peers.get(id) is some(told)
-    and (told.is_cut_off or told.outbox.get(was.outbox.size()) == message)
+    and (told.has_left() or told.outbox.get(was.outbox.size()) == message)
 
   claim have_same_posts(@peers, old @peers)
 
   @history = proof_only(@history.with_message(id, message, about))
   edit peer = @peers.at_to_edit(id)
-  if peer.is_cut_off { return }
+  if peer.has_left() { return }
   peer.unsent_size += message.size()
   peer.backlog += backlog_size(message)
   peer.outbox.push_back(message)
-  if peer.unsent_size > max_outbox_size { peer.cut_off() }
+  if peer.unsent_size > max_outbox_size { @cut_off(edit tx, id) }
   tx.wake_all(output_for(id))
 }
 
@@ -596,15 +644,15 @@ pub fn Relay.next_growth(self) -> Int {
 
 // Frees memory at the cost of the peers that aren't keeping up. Otherwise it's the workers whose
 // replies don't fit that would lose their connections.
-pub fn Relay.drop_backlogs(edit self) {
+pub fn Relay.drop_backlogs(edit self, edit tx: Tx) {
   for id in @peers.keys_where((_, peer) => peer.backlog > max_backlog_when_short) {
-    @peers.at_to_edit(id).cut_off()
+    @cut_off(edit tx, id)
   }
 }
 
 // For when the backlogs together leave too little memory. It cuts off the peer with the largest, if
 // that one has stopped reading. Returns false if there's no backlog to wait for.
-pub fn Relay.check_backlogs(edit self, now: MonotonicTime) -> Bool {
+pub fn Relay.check_backlogs(edit self, edit tx: Tx, now: MonotonicTime) -> Bool {
   behind = @peers.keys_where((_, peer) => peer.is_behind())
   for id in behind {
     if @peers.at(id).behind_since is none { @peers.at_to_edit(id).behind_since = now }
@@ -612,7 +660,7 @@ pub fn Relay.check_backlogs(edit self, now: MonotonicTime) -> Bool {
 
   furthest = behind.max_by(id => @peers.at(id).backlog) else return false
   if @peers.at(furthest).behind_since is some(since) and now - since >= stall_time {
-    @peers.at_to_edit(furthest).cut_off()
+    @cut_off(edit tx, furthest)
   }
 
   true
@@ -623,12 +671,6 @@ fn Peer.is_behind(self) -> Bool {
 }
 
 pub fn Relay.adjust_recorder(edit self, has_room: Bool) -> Bool { @recorder.adjust_to(has_room) }
-
-// Says that no more commands will come from the peer.
-pub fn Relay.hang_up(edit self, edit tx: Tx, peer: PeerId) {
-  @peers.at_to_edit(peer).has_hung_up = true
-  tx.wake_all(output_for(peer))
-}
 
 pub fn Relay.is_cut_off(self, peer: PeerId) -> Bool { @peers.at(peer).is_cut_off }
 

@@ -15,7 +15,7 @@ fn Bench.send(edit self, peer: PeerId, line: Str) {
 // What the peer had open is left for `step_out`.
 fn Bench.begin_to_leave(edit self, peer: PeerId) {
   var tx = Tx.for_test()
-  @relay.leave(edit tx, peer, @now)
+  @relay.leave(edit tx, peer)
 }
 
 fn Bench.step_out(edit self) {
@@ -43,6 +43,16 @@ fn Bench.wait(edit self, time: Duration) {
   var tx = Tx.for_test()
   @now += time
   while @relay.next_deadline() <= @now { @relay.expire_call(edit tx, @now) }
+}
+
+fn Bench.drop_backlogs(edit self) {
+  var tx = Tx.for_test()
+  @relay.drop_backlogs(edit tx)
+}
+
+fn Bench.check_backlogs(edit self) -> Bool {
+  var tx = Tx.for_test()
+  @relay.check_backlogs(edit tx, @now)
 }
 
 fn Bench.take_output(edit self, peer: PeerId) -> Text {
@@ -213,9 +223,9 @@ test "a caller that falls too far behind is cut off" {
   var bench = Bench {}, tx = Tx.for_test()
   (caller, worker) = (bench.relay.join(), bench.relay.join())
   body: Body = "x".repeat(65_536)
-  bench.send(worker, "serve rates 100")
-  for _ in 1..=1100 { bench.send(caller, "call t rates") }
+  bench.send(worker, "serve rates 1")
   for id in 1..=1100 {
+    bench.send(caller, "call t rates")
     bench.relay.apply(edit tx, worker, :reply(CallId(id), body), bench.now)
     expect bench.relay.peers.at(caller).is_cut_off == (id >= 1024)
   }
@@ -238,11 +248,11 @@ test "when memory is short, only the peers with a large backlog are cut off" {
   (caller, worker) = (bench.relay.join(), bench.relay.join())
   bench.send(worker, "serve rates 1")
   bench.answer(caller, worker, 35)
-  bench.relay.drop_backlogs()
+  bench.drop_backlogs()
   expect not bench.relay.is_cut_off(caller)
 
   bench.answer(caller, worker, 1)
-  bench.relay.drop_backlogs()
+  bench.drop_backlogs()
   expect bench.take_output(caller) fails :too_slow
   expect bench.receive(worker).count("job") == 36
 }
@@ -254,16 +264,16 @@ test "when backlogs are in the way, the largest is cut off once its peer has sto
   bench.answer(reader, worker, 10)
   bench.answer(stalled, worker, 3)
   for _ in 0..2 {
-    expect bench.relay.check_backlogs(bench.now)
+    expect bench.check_backlogs()
     bench.wait(499ms)
-    expect bench.relay.check_backlogs(bench.now)
+    expect bench.check_backlogs()
     expect not [reader, stalled, worker].any(peer => bench.relay.is_cut_off(peer))
     expect bench.take_output(reader).count("answer") == 4
   }
 
-  expect bench.relay.check_backlogs(bench.now) and bench.relay.is_cut_off(stalled)
+  expect bench.check_backlogs() and bench.relay.is_cut_off(stalled)
   expect bench.receive(reader).count("answer") == 2 and bench.receive(worker).count("job") == 13
-  expect not bench.relay.check_backlogs(bench.now)
+  expect not bench.check_backlogs()
 }
 
 test "when backlogs are in the way, retiring doesn't get a worker cut off, unless it floods" {
@@ -275,11 +285,37 @@ test "when backlogs are in the way, retiring doesn't get a worker cut off, unles
   count = each(1, 2, 16, 17)
   for _ in 0..count { bench.send(worker, "retire") }
   for _ in 0..2 {
-    expect bench.relay.check_backlogs(bench.now) == (count > 16)
+    expect bench.check_backlogs() == (count > 16)
     bench.wait(500ms)
   }
 
   expect bench.relay.is_cut_off(worker) == (count > 16)
+}
+
+test "a worker that can't be written to is given no more jobs, but its lines still count" {
+  var bench = Bench {}
+  (caller, worker, late) = (bench.relay.join(), bench.relay.join(), bench.relay.join())
+  bench.send(worker, "serve fraud 1")
+  for tag in ["a", "b"] { bench.send(caller, "call {tag} fraud") }
+  for peer in [worker, late] { bench.relay.withdraw_slots(peer) }
+  bench.send(worker, "reply 1")
+  bench.send(late, "serve fraud 1")
+  expect bench.relay.slots_of("fraud") == 0 and not bench.relay.has_retired(worker)
+  for peer in [worker, late] { bench.leave(peer) }
+  bench.send(caller, "serve fraud 1")
+  expect bench.receive(caller) == "answer a 1 :\nserving fraud\njob 2 :\n"
+}
+
+test "a worker that's cut off by a job of its own is given no other" {
+  var bench = Bench {}
+  (caller, worker) = (bench.relay.join(), bench.relay.join())
+  count = each(1, 2)
+  for _ in 0..count { bench.send(caller, "call t fraud") }
+  bench.relay.peers.at_to_edit(worker).unsent_size = max_outbox_size - 100
+  bench.send(worker, "serve fraud 9")
+  bench.finish_departures()
+  expect bench.receive(caller) == "failed t 1 worker_left\n"
+  expect bench.relay.services.size() == count - 1
 }
 
 type Drop = full_outbox | large_backlog | stalled
@@ -297,11 +333,11 @@ test "however a worker comes to be cut off, its slots go and its job fails, befo
     }
     :large_backlog => {
       bench.answer(slow, rates, 36)
-      bench.relay.drop_backlogs()
+      bench.drop_backlogs()
     }
     :stalled => for _ in 0..2 {
       _ = bench.receive(rates)
-      _ = bench.relay.check_backlogs(bench.now)
+      _ = bench.check_backlogs()
       bench.wait(500ms)
     }
   }

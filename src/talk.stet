@@ -13,6 +13,7 @@ const read_timeout = 30s
 const write_timeout = 30s
 const large_line_size = 4 << 10
 const max_burst_size = 16 << 10
+const output_ended = tasks.Notify.new()
 
 pub const options: listener.Options = listener.Options {
   shutdown_timeout: 4s,
@@ -30,7 +31,7 @@ unique type Member { peer: PeerId } cleanup leave(peer)
 
 fn leave(peer: PeerId) {
   make_room()
-  shared_state.change(Shared, (state, tx) => state.leave(edit tx, peer, Clock.monotonic()))
+  shared_state.change(Shared, (state, tx) => state.leave(edit tx, peer))
 }
 
 pub fn handle_connection(edit connection: listener.Connection) {
@@ -39,7 +40,7 @@ pub fn handle_connection(edit connection: listener.Connection) {
 
   member = Member { peer: shared_state.change(Shared, (state, _) => state.join()) }
   converse(edit connection, member.peer) catch Misuse(misuse) {
-    connection.send("bye {misuse.name}\n")
+    say_bye(edit connection, misuse.name)
   }
 }
 
@@ -52,12 +53,37 @@ fn converse(edit connection: listener.Connection, peer: PeerId) {
   socket = connection.socket
   (parting, _) = tasks.all(
     () => listen_to(edit connection, peer),
-    () => as_cleanup(() => send_output(socket, peer)),  // A shutdown lets it finish.
+    () => {
+      as_cleanup(() => send_output(socket, peer))  // A shutdown lets it finish.
+      output_ended.derive(Int(peer)).wake_all()
+    },
   )
   match parting {
-    :retired => connection.send("bye retired\n")
+    :retired => say_bye(edit connection, "retired")
     :misuse(misuse) => fail misuse
+    :ended(:too_long) => say_bye(edit connection, "too_long")
     :ended(reason) => fail reason
+  }
+}
+
+// The listener only waits a moment before it closes the socket. If a slow reader sent anything
+// after that, it would be reset, and lose what hadn't reached it.
+fn say_bye(edit connection: listener.Connection, why: Str) {
+  socket = connection.socket
+  connection.send("bye {why}\n")
+  connection.flush()
+  connection.mark_idle()
+  Net.shutdown(socket)
+  tasks.cancel_when(() => wait_until_delivered(socket), () => discard_input(socket))
+}
+
+// Gives up if the peer stalls.
+fn wait_until_delivered(socket: net.ConnId) {
+  var left = Net.unacked_bytes(socket), last_progress = Clock.monotonic()
+  while left > 0 and Clock.monotonic() - last_progress < write_timeout {
+    if tasks.sleep(50ms) is not :woke { return }
+    before = replace(edit left, Net.unacked_bytes(socket))
+    if left < before { last_progress = Clock.monotonic() }
   }
 }
 
@@ -71,7 +97,16 @@ fn listen_to(edit connection: listener.Connection, peer: PeerId) -> Parting {
   }
 
   shared_state.change(Shared, (state, tx) => state.hang_up(edit tx, peer))
+  tasks.cancel_on_wake(output_ended.derive(Int(peer)), () => discard_input(connection.socket))
   parting
+}
+
+// Or a worker that replies to each job before it reads the next would never get to its `bye`.
+fn discard_input(socket: net.ConnId) {
+  var input = List<u8>()
+  while Net.read(socket, edit input, max_burst_size) is :ok(_) and tasks.yield_now() {
+    input.clear()
+  }
 }
 
 fn apply_lines(edit connection: listener.Connection, peer: PeerId) -> Parting {
@@ -155,11 +190,11 @@ fn send_output(socket: net.ConnId, peer: PeerId) {
       Shared,
       (state, tx) => state.take_output(edit tx, peer, Clock.monotonic()),
     )
-    match tasks.idle_write_timeout(write_timeout, () => Net.write(socket, batch)) {
-      :sent => {}
-      :closed => return  // The lines that it sent before it left still count.
-      else => fail listener.EndReason.aborted
-    }
+    written = tasks.idle_write_timeout(write_timeout, () => Net.write(socket, batch))
+    if written is :sent { continue }
+    shared_state.change(Shared, (state, _) => state.withdraw_slots(peer))
+    if written is :closed { return }  // The lines that it sent before it left still count.
+    fail listener.EndReason.aborted
   }
 }
 
@@ -173,7 +208,7 @@ fn apply_line(peer: PeerId, line: [u8]) fails Misuse {
   shared_state.change(Shared, (state, tx) => {
     if state.is_cut_off(peer) { fail Misuse.too_slow }
     if is_short {
-      state.drop_backlogs()
+      state.drop_backlogs(edit tx)
       if command is :call(order) { return state.refuse(edit tx, peer, order, :out_of_memory) }
     }
 
@@ -195,7 +230,7 @@ fn wait_for_room() -> Bool {
 
 fn waits_for_backlogs() -> Bool {
   memory.is_nearly_out()
-    and shared_state.change(Shared, (state, _) => state.check_backlogs(Clock.monotonic()))
+    and shared_state.change(Shared, (state, tx) => state.check_backlogs(edit tx, Clock.monotonic()))
 }
 
 // What's kept for observers gives way to the traffic. Call this before a change that can end a

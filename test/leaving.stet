@@ -122,7 +122,28 @@ fn play_departure(relay: Relay, departure: Departure) -> Bool {
   took < 100ms and others_go_on(edit ping, edit observer, 5s)
 }
 
+// The worker takes longer over a job than the listener waits before it closes a socket.
+fn drop_slow_worker(port: net.Port, line: Str, why: Str) {
+  var caller = Client(port), worker = new_worker(port, why)
+  caller.send_all("call t {why} :{"x".repeat(60_000)}\n".repeat(5))
+  worker.send(line)
+  for _ in 0..5 {
+    check(caller.receive().ends_with(" worker_left"), "a job didn't fail")
+  }
+
+  _ = tasks.sleep(3s)
+  for _ in 0..5 { worker.send("reply {worker.receive_number("job")}") }
+  check(worker.receive() == "bye {why}", "a worker that kept reading got no bye")
+}
+
 fn main() {
+  with_relay(relay => {
+    _ = tasks.all(
+      () => drop_slow_worker(relay.port, "nonsense", "bad_line"),
+      () => drop_slow_worker(relay.port, "x".repeat(70_000), "too_long"),
+    )
+  })
+
   var rng = random.new(1)
   for exit in Exit.all {
     for is_worker in [false, true] {
