@@ -21,7 +21,7 @@
 8. However many requests are running, looking at them never delays my traffic, gets it refused, or
    changes what's reported once they end.
 9. Once I've been told `retiring`, I'm given no new job.
-10. If I retire and reply to each job that I was given, none of their callers gets `worker_left`.
+10. If I retire and reply to each job that I was sent, none of their callers gets `worker_left`.
 11. No worker is given my call or cast after its timeout.
 12. My call is never given to a worker that the relay knows has left or is dropping.
 
@@ -90,7 +90,8 @@ Connections:
   jobs fail first, their requests show those calls as `unfinished`.
 - Closing the sending side counts as leaving, so keep it open until the answers have come.
 - A peer that has left is sent what was waiting for it by then, unless it's `too_slow`, and nothing
-  new but its `bye`. Whatever else it sends is read and ignored.
+  new but its `bye`. Whatever else it sends is read and ignored, and its connection stays open until
+  that has all reached it, or it stalls for 30 s.
 - A worker that can't be written to gets no new job, but the lines that it had sent still count.
 - A service is dropped if it's silent for 60 s before its first line, stalls for 30 s in a line or
   in reading, or has 64 MB unread, counting each line as 64 bytes and its body. README.md has

@@ -101,7 +101,8 @@ fn listen_to(edit connection: listener.Connection, peer: PeerId) -> Parting {
   parting
 }
 
-// Or a worker that replies to each job before it reads the next would never get to its `bye`.
+// Without this, a dropped worker that replies to each job before it reads the next could block, and
+// never get to its `bye`.
 fn discard_input(socket: net.ConnId) {
   var input = List<u8>()
   while Net.read(socket, edit input, max_burst_size) is :ok(_) and tasks.yield_now() {
@@ -169,12 +170,8 @@ fn wait_for_input(edit connection: listener.Connection, peer: PeerId) -> Bool {
     return true
   }
 
-  timeout = connection.idle_timeout
-  match connection.wait_for_more_input_or(
-    relay.output_for(peer),
-    timeout,
-    () => has_retired(peer),
-  ) {
+  (told, timeout) = (relay.output_for(peer), connection.idle_timeout)
+  match connection.wait_for_more_input_or(told, timeout, () => has_retired(peer)) {
     :input => true
     :condition_met => false
     :timed_out => fail listener.EndReason.idle
