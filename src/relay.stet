@@ -537,6 +537,7 @@ fn Relay.start_job(edit self, edit tx: Tx, id: CallId, worker: PeerId, now: Mono
   claim has_noted((old @calls).get(id)?.request, id, :started, now)
   claim identical(@history.taken, old @history.taken)
   claim every other: CallId { @calls.has(other) == (old @calls).has(other) }
+  claim have_same_posts(@peers, old @peers)
 
   body = @calls.at_to_edit(id).body.take() else panic("a waiting call has its body")
   @services.at_to_edit(@calls.at(id).service).dequeue(id, body.value)
