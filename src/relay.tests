@@ -669,7 +669,7 @@ test "a running request is rebuilt as if it had timed out, and is held up where 
 
     (found, expected) = (hold_up.find(snapshot.events), plain.hold_up(call))
     expect Int(found.call) == expected.number and found.service == expected.order.service
-    expect (found.phase is :work) == (expected.holder is not none)
+    expect (found.phase is :work) == (expected.started is not none)
   }
 }
 
