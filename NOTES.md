@@ -96,6 +96,8 @@ Connections:
 - A service is dropped if it's silent for 60 s before its first line, stalls for 30 s in a line or
   in reading, or has 64 MB unread, counting each line as 64 bytes and its body. README.md has
   the limits for when memory is short.
+- Connections take turns of up to 16 KB of lines. On a busy relay, a peer that sends more than its
+  turns take has lines waiting in its socket, and their timeouts haven't begun.
 - A service may pause in a large line for those 30 s even when memory is short.
 - A service's lines take effect as they arrive, however much it has yet to read. They only wait when
   memory is short, in the two cases that README.md gives.

@@ -119,7 +119,8 @@ fn apply_lines(edit connection: listener.Connection, peer: PeerId) -> Parting {
     // so if each line helps, the chores can't fall behind.
     _ = do_chores()
 
-    // Let the writers catch up, or a burst of replies would pass for their caller's backlog.
+    // Give the others a turn. The writers have to catch up, or a burst of replies would pass for
+    // their caller's backlog.
     burst_size += line.size
     if burst_size >= max_burst_size {
       _ = tasks.sleep(0s)
@@ -156,8 +157,11 @@ fn read_line(edit connection: listener.Connection, peer: PeerId) -> List<u8>? {
     if not wait_for_input(edit connection, peer) { return none }
   }
 
-  if start.is_empty() { return connection.read_line(wire.max_line_size) }
-  start.append(connection.read_until('\n', wire.max_line_size))
+  // `connection.read_line` would end this task's turn after 1 ms. On a busy relay that's too few
+  // lines for a steady caller, and the rest would wait in its socket with no timeout running.
+  size = connection.buffered().find_or_end('\n')
+  start.extend(connection.buffered()[..size])
+  connection.skip(size + 1)
   if start.ends_with("\r") { _ = start.pop() }
   if start.size > wire.max_line_size { fail listener.EndReason.too_long }
   start
