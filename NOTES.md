@@ -1,43 +1,34 @@
 # Notes
 
-## Open question
-- Should a worker that has left still be sent the jobs that it was given before? It is, if it keeps
-  reading and their timeouts haven't passed, though their callers have had `worker_left`. Leaving
-  them out would do fewer jobs twice, but would lose the casts among them.
-
 ## Rules that must always hold
 1. The pieces of a request's critical path add up exactly to its total time, and no moment is
    counted twice. For a running request, that total is its age.
 2. A call that nobody waited for gets no blame, and nor does any call that was made for it.
 3. My service isn't charged for time that it spent waiting for the answer that let it go on.
-4. A slow observer never delays my traffic, or gets it refused.
-5. While I stay connected, each of my calls gets exactly one outcome, and never someone else's
-   answer. While I keep reading, within README.md's limits, that outcome reaches me, even if
-   I'm retiring or the memory is full. No call is given to a worker twice.
-6. An estimate never says that a faster service would have cost time, or would have saved more than
+4. An estimate never says that a faster service would have cost time, or would have saved more than
    that service is blamed for. `with_queue` and `unknown` together are never more than that blame.
-7. While I watch live and keep up, I get one `late` for each request that stays running past my
+5. An observer never delays my traffic or gets it refused, however slow it is and however many
+   requests are running. Looking at a running request doesn't change what's reported once it ends.
+6. While I watch live and keep up, I get one `late` for each request that stays running past my
    threshold, and never after its `slow`.
-8. However many requests are running, looking at them never delays my traffic, gets it refused, or
-   changes what's reported once they end.
-9. Once I've been told `retiring`, I'm given no new job.
-10. If I retire and reply to each job that I was sent, none of their callers gets `worker_left`.
-11. No worker is given my call or cast after its timeout.
-12. My call is never given to a worker that the relay knows has left or is dropping.
+7. While I stay connected, each of my calls gets exactly one outcome, and never someone else's
+   answer. While I keep reading, within the limits on what I leave unread, that outcome reaches me,
+   even if I'm retiring or the memory is full.
+8. My call or cast is given to a worker at most once, and never after its timeout. It's never given
+   to a worker that has been told `retiring`, or that the relay knows has left or is dropping.
+9. If I retire and reply to each job that I was sent, none of their callers gets `worker_left`.
 
 ## Other rules
 Blame:
-- The relay can't see inside a worker, so it goes by the traffic. A call counts as waited for unless
-  it was a `cast`, it was canceled, or its caller replied before the answer came. A worker that will
-  ignore an answer should use `cast` or `cancel`.
-- Of calls that overlap, the one that was answered last is on the critical path. In a tie, it's the
-  one that was sent first.
+- If overlapping calls were answered at the same moment, the one that was sent first is on the
+  critical path.
 - When a call times out or loses its caller or worker, the calls that it still had open count as
   waited for until then, unless its worker is seen to reply without them before the request ends.
-- A canceled call gets no blame, however long its caller had waited, and even if it was answered
-  first. That wait stays the caller's. To give up on a call and have it blamed, use `timeout=`.
+- A canceled call gets no blame even if it was answered first, and however long its caller had
+  waited. That wait stays the caller's. To give up on a call and have it blamed, use `timeout=`.
 - Time on the network to and from a worker counts as that worker's work.
 - A cast that begins a request isn't recorded, and nor is anything after a request has ended.
+- A `tree` is indented by two spaces for each level, up to 40 spaces.
 
 Running requests:
 - One that ends while it's being read is answered as an ended request, or is `not_kept`.
@@ -57,60 +48,56 @@ Estimates:
 - Each request is replayed alone. Its effect on other requests' queues isn't modeled.
 
 Traffic:
-- A service's calls go to its workers in order of arrival, and the workers take turns. A call to a
-  service with no worker waits for one until its timeout.
-- A job is never retried. It holds its slot until the worker replies or leaves, even if its call has
-  failed, and the worker isn't told of that.
+- A service's calls go to its workers in order of arrival, and the workers take turns.
+- A job holds its slot until the worker replies or leaves, even if its call has failed, and the
+  worker isn't told of that.
 - If a job's timeout passes while it's still in the relay, behind output that its worker hasn't
   read, it isn't sent, and its slot is freed when its turn comes. That wait counts as work. Up to
   256 KB or so that the relay has begun to write is on its way, as is what the network holds.
-- A cast outlives its sender's connection. If no worker takes it before its timeout, it's dropped
-  and nobody is told. A sender that needs to know uses `call`.
+- Nobody is told when a cast is dropped at its timeout. A sender that needs to know uses `call`.
 - The limit of 10,000 calls in a request counts its casts, and what's sent for its jobs after it
   has ended. So a service that keeps casting to itself has to leave out `for=`.
 - A cancel for a job or a tag that the connection doesn't have does nothing. If a job has used a tag
   twice, it cancels the later call, or nothing if that was a cast or was refused.
 
 Retiring:
-- It can't be undone, and it has no time limit. A worker that never replies stays connected.
+- It has no time limit, so a worker that never replies stays connected.
 - A retiring worker's call to its own service needs another worker.
-- Once a retiring worker has no job and no open call, its lines are ignored. It's still sent all
-  that it was owed before `bye retired`.
-- A retiring worker can be dropped as any service can, such as for a bad line or for not reading,
-  and its jobs then fail. But being behind with `retiring` itself, and up to 15 other short lines,
-  doesn't get it cut off when memory is short.
+- A worker is sent all that it was owed before `bye retired`. If it's dropped first, its jobs fail.
+- Being behind with `retiring` itself, and up to 15 other short lines, doesn't get a worker cut off
+  when memory is short.
 
-Connections:
+Leaving:
+- A peer that has left is sent what was waiting for it by then, unless it's `too_slow`, and nothing
+  new but its `bye`. That includes a worker's earlier jobs whose timeouts haven't passed, so that it
+  can do the casts among them, though the calls among them have failed with `worker_left`.
+- Whatever else such a peer sends is read and ignored. Its connection stays open until its output
+  has all reached it, or it stalls for 30 s.
 - A departed caller's calls end one at a time, oldest first. Until a call's turn, it holds its
   memory and its wait is blamed as usual, and it may still be recorded as answered or timed out.
-  Its requests are kept like any others, so 10,000 of them push out one that ended meanwhile.
 - A peer that's `too_slow` loses its jobs at once, but its own calls go on until its next line, or
   until its connection ends.
 - Any other worker's own calls end before its jobs, unless it leaves with over 1,000 open. Where the
   jobs fail first, their requests show those calls as `unfinished`.
-- Closing the sending side counts as leaving, so keep it open until the answers have come.
-- A peer that has left is sent what was waiting for it by then, unless it's `too_slow`, and nothing
-  new but its `bye`. Whatever else it sends is read and ignored, and its connection stays open until
-  that has all reached it, or it stalls for 30 s.
 - A worker that can't be written to gets no new job, but the lines that it had sent still count.
+
+Connections:
 - A service is dropped if it's silent for 60 s before its first line, stalls for 30 s in a line or
-  in reading, or has 64 MB unread, counting each line as 64 bytes and its body. README.md has
-  the limits for when memory is short.
+  in reading, or has 64 MB unread, counting each line as 64 bytes and its body. It has those 30 s
+  for a large line even when memory is short.
 - Connections take turns of up to 16 KB of lines. On a busy relay, a peer that sends more than its
   turns take has lines waiting in its socket, and their timeouts haven't begun.
-- A service may pause in a large line for those 30 s even when memory is short.
 - A service's lines take effect as they arrive, however much it has yet to read. They only wait when
   memory is short, in the two cases that README.md gives.
 - There can be 32 observers. One is dropped if it reads nothing of its output for 60 s, or is silent
-  for 10 minutes while it isn't watching.
-- One that's dropped for memory gets no `bye`, and the one that's furthest behind goes first. One
-  with only 64 KB or so left to read isn't dropped for that.
+  for 10 minutes while it isn't watching. A line of over 256 bytes gets it `bye too_long`.
+- An observer that's dropped for memory gets no `bye`, and the one that's furthest behind goes
+  first. One with only 64 KB or so left to read isn't dropped for that.
 - If a report's requests are dropped for memory while it's being worked out, it may start again
   without them. The observer then gets `error not_kept`, `missed` or `requests 0`, as it would have
   a moment later.
 - A shutdown doesn't wait for open calls, or for the rest of a line that has reached 4 KB, but gives
   a service up to 5 s to read what it's owed.
-- Nothing is kept across a restart, and job numbers begin at 1 again. A worker must forget its jobs
-  when its connection ends, or its reply to an old one may answer someone else's call.
-- There's no sign-in: whoever reaches the relay can call or serve any name. Observers have a port of
-  their own, and never see what a call or an answer says.
+- Nothing is kept across a restart, and job numbers begin at 1 again. So a reply to an old job may
+  answer someone else's call.
+- Observers never see what a call or an answer says.
