@@ -89,8 +89,8 @@ Connections:
   turns take has lines waiting in its socket, and their timeouts haven't begun.
 - A service's lines take effect as they arrive, however much it has yet to read. They only wait when
   memory is short, in the two cases that README.md gives.
-- There can be 32 observers. One is dropped if it reads nothing of its output for 60 s, or is silent
-  for 10 minutes while it isn't watching. A line of over 256 bytes gets it `bye too_long`.
+- An observer is dropped if it reads nothing of its output for 60 s, or is silent for 10 minutes
+  while it isn't watching. A line of over 256 bytes gets it `bye too_long`.
 - An observer that's dropped for memory gets no `bye`, and the one that's furthest behind goes
   first. One with only 64 KB or so left to read isn't dropped for that.
 - If a report's requests are dropped for memory while it's being worked out, it may start again
