@@ -5,6 +5,7 @@ import runtime
 import tasks
 import server/listener
 import server/scenarios { checkpoint, close, connect_to, send_sigterm, wait, write_bytes }
+import /test/fields { micros }
 
 with scenarios
 
@@ -251,12 +252,6 @@ test "an observer asks what a faster service would have saved" {
     expect audit.lines()[1] == "whatif audit 100 saves=0.000 with_queue=0.000"
     expect send("observer", "whatif 1 rates 101\n").starts_with("error usage: ")
   })
-}
-
-// The time in a field such as `work=1.250`, in microseconds, or the count in one such as `slots=2`.
-fn micros(line: Str, field: Str) -> Int {
-  (_, rest) = line.cut_text(" {field}=")
-  rest?.cut(' ').0.replace(".", "").to_int() else panic("no such field")
 }
 
 // The service's queueing and work together in request 1, in microseconds.
@@ -663,10 +658,10 @@ test "a request that begins or ends during a count is counted once or not at all
 
     expect lines.has("stuck maps in_queue=1100 at_work=0 oldest=1501 slots=0")
     for line in lines[1..] {
-      expect micros(line, "in_queue") <= if line.contains(" tiles ") { 50 } else { 1500 }
+      expect fields.count(line, "in_queue") <= if line.contains(" tiles ") { 50 } else { 1500 }
     }
 
-    expect lines[0] == "running {lines[1..].sum(line => micros(line, "in_queue"))}"
+    expect lines[0] == "running {lines[1..].sum(line => fields.count(line, "in_queue"))}"
   })
 }
 

@@ -1,5 +1,6 @@
 import ./stories { Turn, events_of, random_events }
 import ./trace { Event }
+import /test/fields { micros }
 
 // Rates and fraud are called together, fraud calls maps, and nobody waits for the audit.
 const quote =
@@ -75,11 +76,6 @@ test "an estimate is added up over the requests, without the queue and with it" 
     == "requests 2 total=21.001\nwhatif maps 50 saves=5.250 with_queue=5.500\n"
 }
 
-// The time in a field such as `blame=1.250`, in microseconds.
-fn micros(line: Str, field: Str) -> Int? {
-  (try line.trim().cut_text(" {field}=").1).cut(' ').0.replace(".", "").to_int()
-}
-
 type Service = Int where 0 <= it < 3
 
 test "an estimate gives as unknown just what the tree blames in and under unanswered calls" (
@@ -96,12 +92,13 @@ test "an estimate gives as unknown just what the tree blames in and under unansw
     is_unknown = outcome != "answered" or unanswered.has(caller)
     if is_unknown { unanswered.add("for={id}") }
     if name != service { continue }
-    own = micros(line, "blame") else panic("no blame")
+    own = micros(line, "blame")
     blamed += own
     if is_unknown { unknown += own }
   }
 
   reply = what_if([subject], service, percent)
-  expect micros(reply, "unknown") == if unknown > 0 { unknown } else { none }
-  expect (micros(reply, "with_queue") else panic("no estimate")) + unknown <= blamed
+  expect reply.contains(" unknown=") == (unknown > 0)
+  if unknown > 0 { expect micros(reply, "unknown") == unknown }
+  expect micros(reply, "with_queue") + unknown <= blamed
 }

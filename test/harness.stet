@@ -136,12 +136,6 @@ pub fn check(is_right: Bool, problem: Str) {
   panic("a check failed")
 }
 
-// The time in a field such as `took=1.250`, in microseconds.
-pub fn micros(line: Str, field: Str) -> Int {
-  (_, rest) = line.cut_text(" {field}=")
-  rest?.cut(' ').0.replace(".", "").to_int() else panic("no such field")
-}
-
 // Casts the largest bodies to 40 services that have no workers, as fast as the relay can take them,
 // until the memory is full. Returns how many were accepted before one was refused.
 pub fn fill_with_casts(port: net.Port) -> Int {

@@ -3,7 +3,8 @@
 import net
 import random { Rng }
 import tasks
-import ./harness { Client, Relay, check, make_call, max_calls, micros, new_worker, with_relay }
+import ./fields { micros }
+import ./harness { Client, Relay, check, make_call, max_calls, new_worker, with_relay }
 
 // A noisy machine can spoil any one try, but a stall spoils them all.
 fn check_some_try<E>(is_prompt: fn(Relay) -> Bool fails E) {

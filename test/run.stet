@@ -1,8 +1,9 @@
 // Runs the built relay on real sockets, with the largest requests and bodies that it allows, while
 // an observer that has asked for everything reads nothing.
 import net
+import ./fields { micros }
 import ./harness {
-  Client, Relay, check, max_body_size, max_calls, max_slots, micros, new_worker, with_relay,
+  Client, Relay, check, max_body_size, max_calls, max_slots, new_worker, with_relay,
 }
 
 // Asks everything about a request with the most calls allowed, and checks that the times add up.
