@@ -1,36 +1,15 @@
 // These tests run the real main on a simulated network and clock, so a wait takes no time and a
 // race can be repeated.
-import net
 import runtime
 import tasks
-import server/listener
 import server/scenarios { checkpoint, close, connect_to, send_sigterm, wait, write_bytes }
 import /test/fields { micros }
+import ./scenes/helpers {
+  Backlog, RawPeer, ask, blame_of, call_fraud, ids_in, is_closed, long_call, receive, send, send_at,
+  send_last, serve, what_if, with_relay,
+}
 
 with scenarios
-
-fn with_relay(keep_from: Str = "0s", scenario: fn()) {
-  settings = ["--listen", "127.0.0.1:8090", "--tap", "127.0.0.1:7001", "--keep-from", keep_from]
-  scenarios.run(main, settings: settings, () => {
-    connect_to("observer", 7001)
-    scenario()
-  })
-}
-
-// Sends text on the named connection, which stays open, and returns what arrives. That takes
-// just over 100 ms.
-fn send(connection: Str, text: Str) -> Text {
-  write_bytes(connection, text, 100ms).bytes().utf8_lossy()
-}
-
-fn receive(connection: Str) -> Text { send(connection, "") }
-
-fn is_closed(connection: Str) -> Bool { write_bytes(connection, "", 100ms).is_closed() }
-
-// Connects a worker, on a connection that's named after its service.
-fn serve(service: Str, slots: Int = 1) {
-  expect send(service, "serve {service} {slots}\n") == "serving {service}\n"
-}
 
 test "a call reaches a worker, and its answer comes back" {
   with_relay(() => {
@@ -174,13 +153,6 @@ test "callers who use the same tag at once each get their own answer" {
   })
 }
 
-// Sends text, and returns when that was by the simulated clock, in milliseconds.
-fn send_at(connection: Str, text: Str) -> Int {
-  at = Clock.now().ms()
-  _ = send(connection, text)
-  at
-}
-
 // When each thing happened, in milliseconds since the request was sent.
 data Timing { called: Int, started: Int, answered: Int, total: Int }
 
@@ -254,15 +226,6 @@ test "an observer asks what a faster service would have saved" {
   })
 }
 
-// The service's queueing and work together in request 1, in microseconds.
-fn blame_of(service: Str) -> Int {
-  reply = send("observer", "blame 1\n")
-  line = reply.lines().first_where(each => each.starts_with("blame {service} ")) else return 0
-  micros(line, "queue") + micros(line, "work")
-}
-
-fn what_if(question: Str) -> Text { copy send("observer", "whatif {question}\n").lines()[1] }
-
 // Plays request 1, in which quote gives up on fraud after 300 ms.
 fn play_timeout() {
   serve("quote")
@@ -319,13 +282,6 @@ test "what's unknown is added up over the requests, and a cast adds nothing to i
     expect fraud.ends_with(" unknown=300.000")
     expect what_if("all audit 100") == "whatif audit 100 saves=0.000 with_queue=0.000"
   })
-}
-
-// The lines of the observer's reply, without its `end`.
-fn ask(question: Str) -> List<Text> {
-  var lines = send("observer", "{question}\n").lines().map(line => Text(line))
-  expect lines.pop() == "end"
-  lines
 }
 
 // Leaves request 1 running. Quote has had policy's answer, and is waiting for fraud (4) and pricing
@@ -388,11 +344,6 @@ test "a running request moves on as its calls are canceled and answered" {
   })
 }
 
-// The numbers of the requests in the lines that begin with this word.
-fn ids_in(lines: [Text], word: Str) -> List<Int> {
-  lines.filter_map(line => line.strip_prefix("{word} ")?.cut(' ').0.to_int())
-}
-
 test "the running requests are counted, and the ten oldest are listed" {
   with_relay(() => {
     _ = send("ann", "call t archive timeout=600000\n".repeat(12))
@@ -450,20 +401,6 @@ test "stuck services tie by name, and have the slots of the workers that are sti
       "stuck rates in_queue=1 at_work=0 oldest=1 slots=0",
     ]
   })
-}
-
-// A line that calls the service, with a timeout that no test reaches.
-fn long_call(tag: Str, service: Str) -> Text { "call {tag} {service} timeout=600000\n" }
-
-fn call_fraud(tags: [Text]) {
-  _ = send("ann", tags.map(tag => long_call(tag, "fraud")).join(""))
-}
-
-// Sends text that has to end the connection, and returns all that arrives before it does.
-fn send_last(connection: Str, text: Str) -> Text {
-  reply = write_bytes(connection, text, 100ms)
-  expect reply.is_closed()
-  reply.bytes().utf8_lossy()
 }
 
 test "a worker that retires finishes its jobs, and the other calls wait for the next worker" {
@@ -968,23 +905,6 @@ test "a worker that stops reading is dropped after 30 s, and its calls fail" {
   })
 }
 
-// A connection that reads only when it's asked to, whereas `send` reads all that arrives.
-type RawPeer { socket: net.Conn, connection: listener.Connection }
-
-fn RawPeer.new() -> RawPeer {
-  socket = net.connect("127.0.0.1", 8090)
-  connection = listener.wrap_outgoing(socket.id(), 60s)
-  RawPeer { socket, connection }
-}
-
-fn RawPeer.send(edit self, text: Str) {
-  @connection.send(text)
-  @connection.flush()
-  wait(10ms)
-}
-
-fn RawPeer.receive_line(edit self) -> Text { @connection.read_line(70_000).utf8_lossy() }
-
 test "a worker's reply goes through while it has other jobs still to read" {
   with_relay(() => {
     var worker = RawPeer()
@@ -1159,7 +1079,6 @@ test "no call is lost when it arrives just as two workers retire" {
   })
 }
 
-type Backlog = Int where 0 <= it <= 5
 type Action = reply | call | cancel
 
 test "a line takes effect when it arrives, however much its sender has yet to read" (
