@@ -2,7 +2,7 @@
 // scenes are in scenes/, with a file for each subject.
 import tasks
 import server/scenarios { checkpoint, connect_to, send_sigterm, wait, write_bytes }
-import ./scenes/helpers { ask, is_closed, receive, send, serve, with_relay }
+import ./scenes/helpers { ask, is_closed, receive, send, send_last, serve, with_relay }
 
 with scenarios
 
@@ -40,6 +40,13 @@ test "an observer's mistake is explained, and it can't make calls" {
     expect send("observer", "call t rates\n").starts_with("error usage: ")
     expect send("observer", "path 1\n") == "error not_kept\nend\n"
     expect receive("rates") == ""
+  })
+}
+
+test "an observer's line can have up to 256 bytes" {
+  with_relay(() => {
+    expect ask("running".pad_end(256)) == ["running 0"]
+    expect send_last("observer", "{"running".pad_end(257)}\n") == "bye too_long\n"
   })
 }
 

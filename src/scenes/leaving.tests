@@ -71,6 +71,22 @@ test "a worker that leaves fails its jobs, and nobody else is given them" {
   })
 }
 
+test "a leaving worker's own calls end before its job, unless it has over 1,000" {
+  with_relay(() => {
+    (count, outcome) = each((1000, "caller_left"), (1001, "unfinished"))
+    serve("quote")
+    _ = send("ann", long_call("q", "quote"))
+    expect send("quote", "call t rates for=1 timeout=600000\n".repeat(count)) == "job 1 :\n"
+    close("quote")
+    expect receive("ann") == "failed q 1 worker_left\n"
+
+    tree = ask("tree 1")
+    expect tree.size == 2 + count and tree[1].starts_with("call 1 quote waited worker_left ")
+    expect tree[2..].all(line => line.contains(" rates waited {outcome} for=1 "))
+    serve("rates")  // It's given none of them.
+  })
+}
+
 test "the replies that a worker sends just before it leaves all count" {
   with_relay(() => {
     _ = send("ann", "call t scan\n".repeat(20))
@@ -94,6 +110,22 @@ test "a worker that leaves with jobs unread fails them at once, and is given no 
     expect_healthy_worker_answers()
     call_fraud(["held"])
     expect ask("stuck 0") == ["running 1", "stuck fraud in_queue=0 at_work=1 oldest=41 slots=256"]
+  })
+}
+
+test "a worker that has left is still sent its earlier jobs, unless they've timed out" {
+  with_relay(() => {
+    var worker = worker_with_backlog(200)
+    expect send("ann", "cast x fraud timeout=200 :old\ncast y fraud timeout=600000 :pay\n")
+      == "accepted x\naccepted y\n"
+    Net.shutdown(worker.socket)
+    expect receive("ann") == List.filled_by(200, n => "failed t {n + 1} worker_left\n").join("")
+    serve("fraud")
+    wait(1s)
+    for job in 1..=200 { expect worker.receive_line().starts_with("job {job} :") }
+    expect worker.receive_line() == "job 202 :pay"
+    expect worker.receive_line() fails :closed
+    expect receive("fraud") == ""
   })
 }
 

@@ -168,6 +168,20 @@ test "a retiring worker waits for a call that isn't for a job, and is given no j
   })
 }
 
+test "a retiring worker's call to its own service waits for another worker" {
+  with_relay(() => {
+    _ = send("a", "serve quote 2\n")
+    _ = send("ann", long_call("q", "quote"))
+    expect send("a", "retire\ncall s quote for=1 timeout=600000\n") == "job 1 :\nretiring quote\n"
+    expect ask("stuck 0") == ["running 1", "stuck quote in_queue=1 at_work=0 oldest=1 slots=0"]
+    expect send("b", "serve quote 1\n") == "serving quote\njob 2 :\n"
+    _ = send("b", "reply 2 :ok\n")
+    expect receive("a") == "answer s 1 :ok\n"
+    expect send_last("a", "reply 1 :done\n") == "bye retired\n"
+    expect receive("ann") == "answer q 1 :done\n"
+  })
+}
+
 test "a worker that retires twice and then leaves fails its job, and only takes its own slots" {
   with_relay(() => {
     _ = send("a", "serve fraud 2\n")

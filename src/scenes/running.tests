@@ -2,7 +2,7 @@
 import tasks
 import server/scenarios { close, wait }
 import /test/fields { micros }
-import ./helpers { ask, blame_of, ids_in, send, serve, what_if, with_relay }
+import ./helpers { ask, blame_of, ids_in, long_call, send, serve, what_if, with_relay }
 
 with scenarios
 
@@ -65,6 +65,23 @@ test "a running request moves on as its calls are canceled and answered" {
     heading = ask("tree 1")[0]
     expect heading.starts_with("request 1 quote answered ") and not heading.contains("now=")
     expect ask("running") == ["running 0"]
+  })
+}
+
+test "a deep tree is indented by no more than 40 spaces" {
+  with_relay(() => {
+    serve("deep", slots: 23)
+    _ = send("ann", long_call("t", "deep"))
+    for job in 1..=22 { _ = send("deep", "call t deep for={job} timeout=600000\n") }
+    tree = ask("tree 1")
+    expect tree.size == 24 and tree[23].contains(" for=22 ")
+    for call in 1..=21 {
+      expect tree[call].starts_with("{"  ".repeat(call - 1)}call {call} deep ")
+    }
+
+    for call in 22..=23 {
+      expect tree[call].starts_with("{" ".repeat(40)}call {call} deep ")
+    }
   })
 }
 

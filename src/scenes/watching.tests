@@ -2,7 +2,7 @@
 import tasks
 import server/scenarios { connect_to, wait, write_bytes }
 import /test/fields { micros }
-import ./helpers { ask, ids_in, receive, send, serve, with_relay }
+import ./helpers { ask, ids_in, long_call, receive, send, serve, with_relay }
 
 with scenarios
 
@@ -129,6 +129,21 @@ test "requests that are late already are told in order, and only again after a f
 
     _ = send("ann", "call t archive\n")
     wait(1s)
+    expect receive("observer") == ""
+  })
+}
+
+test "a watcher that raises its threshold gets no slow for a request that was late" {
+  with_relay(() => {
+    connect_to("other", 7001)
+    serve("quote")
+    for watcher in ["observer", "other"] { _ = send(watcher, "watch 100 live\n") }
+    _ = send("ann", long_call("q", "quote"))
+    wait(250ms)
+    for watcher in ["observer", "other"] { expect receive(watcher).starts_with("late 1 quote ") }
+    expect ask("watch 60000 live") == ["watching 60000.000 live"]
+    _ = send("quote", "reply 1\n")
+    expect receive("other").starts_with("slow 1 quote answered ")
     expect receive("observer") == ""
   })
 }
