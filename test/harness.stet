@@ -14,12 +14,14 @@ const never_woken = tasks.Notify.new()
 
 pub type Relay { process: exec.Child, pub readonly port: net.Port, pub readonly tap_port: net.Port }
 
+pub fn relay_command(options: [Text]) -> exec.Command {
+  exec.any_program(Env.get("PROGRAM") else panic("PROGRAM isn't set"), options)
+}
+
 fn Relay.start(variables: List<exec.EnvVar>) -> Relay {
-  program = Env.get("PROGRAM") else panic("PROGRAM isn't set")
   port = settings.port("PORT") else panic("PORT isn't set")
   tap_port = net.Port.of(Int(port) + 1) else panic("PORT is too high")
-  command =
-    exec.any_program(program, ["--listen", "127.0.0.1:{port}", "--tap", "127.0.0.1:{tap_port}"])
+  command = relay_command(["--listen", "127.0.0.1:{port}", "--tap", "127.0.0.1:{tap_port}"])
   :started(process) = exec.start(command, exec.Start {
     output: :pipe,
     error: :pipe,
