@@ -6,6 +6,7 @@
 import shared_state { KeyQueue, PriorityQueue, Queue, SharedState, Table, Tx, Visitor }
 import tasks
 import ./recorder { Recorder }
+import ./stage { Setback, Stage }
 import ./tally { Tallies }
 import ./trace { Happening, Outcome }
 import ./wire { Body, CallId, Command, Failure, Message, Misuse, Name, Order, Refusal, Slots }
@@ -45,24 +46,22 @@ pub type PeerId = distinct Int
 
 // One connection. Any peer may make calls, and one that has a post is a worker too.
 data Peer {
+  stage: Stage = :connected,
   outbox: Queue<Message> = Queue(),
   unsent_size: Size = 0,
   backlog: Size = 0,                     // the part of that which isn't jobs
   behind_since: MonotonicTime? = none,   // set by `check_backlogs`, until it takes some output
-  is_withdrawn: Bool = false,            // It's retiring, or has left, or can't be written to.
-  has_hung_up: Bool = false,             // Its connection ends once the outbox is empty.
-  is_cut_off: Bool = false,              // for falling too far behind, or because it's closed
-  is_closed: Bool = false,               // Its connection has ended.
   calls: KeyQueue<CallId> = KeyQueue(),  // those whose answers it's waiting for
   post: Post? = none,
   jobs: KeyQueue<CallId> = KeyQueue(),
 }
 
-fn Peer.has_left(self) -> Bool { @has_hung_up or @is_cut_off }
+// Whether its slots count for its service. Once they don't, they never do again.
+fn Peer.may_take_jobs(self) -> Bool { @stage is :connected and not @is_retiring() }
 
-// The calls of a peer that's only cut off go on until its lines or its connection end.
+// The calls of a peer that's only too slow go on until its lines or its connection end.
 fn Peer.abandoned_count(self) -> Size {
-  if @has_hung_up { @calls.size() } else { 0 }
+  if @stage.has_hung_up { @calls.size() } else { 0 }
 }
 
 fn Peer.has_nothing_open(self) -> Bool { @calls.is_empty() and @jobs.is_empty() }
@@ -192,34 +191,45 @@ pub fn Relay.join(edit self) -> PeerId {
   PeerId(@peer_count)
 }
 
+// Says that the peer can't be written to. It gets no new job, but hasn't left until its lines end.
+pub fn Relay.note_failed_write(edit self, id: PeerId) { @advance_stage(id, :failed_write) }
+
 // Says that no more commands will come from the peer. It's still sent what's in its outbox.
 pub fn Relay.hang_up(edit self, edit tx: Tx, id: PeerId) {
-  @peers.at_to_edit(id).has_hung_up = true
+  @advance_stage(id, :hang_up)
   if not @peers.at(id).calls.is_empty() { @departure_count += 1 }
   @dismiss(edit tx, id)
 }
 
+// Drops a peer that has fallen too far behind with its reading.
 fn Relay.cut_off(edit self, edit tx: Tx, id: PeerId) {
-  claim have_same_posts(@peers, old @peers) and @peers.get(id)?.is_cut_off == true
+  claim have_same_posts(@peers, old @peers)
+  claim @peers.get(id)?.stage is some(:too_slow | :too_slow_and_hung_up | :closed)
   claim identical(@history, old @history) and identical(@calls, old @calls)
 
-  @peers.at_to_edit(id).cut_off()
+  @advance_stage(id, :cut_off)
+  @peers.at_to_edit(id).discard_output()
   @dismiss(edit tx, id)
 }
 
 // Says that the peer's connection has ended. It's safe to repeat.
-pub fn Relay.leave(edit self, edit tx: Tx, id: PeerId) {
+pub fn Relay.close(edit self, edit tx: Tx, id: PeerId) {
   if not @peers.has(id) { return }
-  @peers.at_to_edit(id).cut_off()
-  @peers.at_to_edit(id).is_closed = true
   @hang_up(edit tx, id)
+  @advance_stage(id, :close)
+  @peers.at_to_edit(id).discard_output()
   @forget_if_done(id)
+}
+
+fn Relay.advance_stage(edit self, id: PeerId, setback: Setback) {
+  @withdraw_slots(id)
+  edit peer = @peers.at_to_edit(id)
+  peer.stage = peer.stage.after(setback)
 }
 
 // Takes a peer that has left out of the traffic, however long its connection takes to end.
 // `step_out` then ends what it had open, a little at a time.
 fn Relay.dismiss(edit self, edit tx: Tx, id: PeerId) {
-  @withdraw_slots(id)
   @line_up(id)
   if @has_leavers() { tx.wake_all(chore_added) }
   tx.wake_all(output_for(id))
@@ -234,7 +244,7 @@ fn Relay.line_up(edit self, id: PeerId) {
 }
 
 fn Relay.forget_if_done(edit self, id: PeerId) {
-  if not (@peers.at(id).is_closed and @peers.at(id).has_nothing_open()) { return }
+  if not (@peers.at(id).stage is :closed and @peers.at(id).has_nothing_open()) { return }
   @leavers.remove(id)
   @peers.remove(id)
 }
@@ -251,7 +261,7 @@ pub fn Relay.step_out(edit self, edit tx: Tx, now: MonotonicTime) {
   if peer.jobs.first() is some(job) and not (0 < peer.abandoned_count() <= max_calls_before_jobs) {
     @remove_job(job)
     @end_call(edit tx, job, :failed(:worker_left), now)
-  } else if peer.has_hung_up and peer.calls.first() is some(call) {
+  } else if peer.stage.has_hung_up and peer.calls.first() is some(call) {
     @end_call(edit tx, call, :failed(:caller_left), now)
   }
 
@@ -259,12 +269,13 @@ pub fn Relay.step_out(edit self, edit tx: Tx, now: MonotonicTime) {
   @forget_if_done(id)
 }
 
-// Takes the peer's slots away from its service for good, so it's given no more jobs.
-pub fn Relay.withdraw_slots(edit self, id: PeerId) {
+// Takes the peer's slots away from its service, if that still has them. Call it just before the
+// peer begins to retire, or its stage advances.
+fn Relay.withdraw_slots(edit self, id: PeerId) {
   claim have_same_posts(@peers, old @peers)
-  claim @peers.get(id)?.is_cut_off == (old @peers).get(id)?.is_cut_off
+  claim @peers.get(id)?.stage == (old @peers).get(id)?.stage
 
-  if replace(edit @peers.at_to_edit(id).is_withdrawn, true) { return }
+  if not @peers.at(id).may_take_jobs() { return }
   Post { service, slots, .. } = copy (@peers.at(id).post else return)
   @slots.at_to_edit(service) -= slots
   if @slots.at(service) == 0 { @slots.remove(service) }
@@ -303,19 +314,19 @@ fn Relay.serve(edit self, edit tx: Tx, worker: PeerId, post: Post, now: Monotoni
   edit peer = @peers.at_to_edit(worker)
   if peer.post is not none { fail Misuse.already_serving }
   peer.post = post
-  if not peer.is_withdrawn { @slots.get_or_insert(post.service, 0) += post.slots }
+  if peer.may_take_jobs() { @slots.get_or_insert(post.service, 0) += post.slots }
   @tell(edit tx, worker, :serving(post.service), proof_only(none))
   @offer_slot(edit tx, worker, now)
 }
 
 fn Relay.retire(edit self, edit tx: Tx, worker: PeerId) {
   post = @peers.at(worker).post else fail Misuse.not_serving
+  @withdraw_slots(worker)
   @peers.at_to_edit(worker).post = Post { ..post, is_retiring: true }
   prove if honors_retiring(old @history, old @peers, old @peer_count) {
     honors_retiring(@history, @peers, @peer_count)
   }
 
-  @withdraw_slots(worker)
   @tell(edit tx, worker, :retiring(post.service), proof_only(none))
 }
 
@@ -490,7 +501,7 @@ pub fn Relay.expire_call(edit self, edit tx: Tx, now: MonotonicTime) {
 
 fn Relay.offer_slot(edit self, edit tx: Tx, worker: PeerId, now: MonotonicTime) {
   post = @peers.at(worker).post else panic("only a worker has slots")
-  if @peers.at(worker).is_withdrawn { return }
+  if not @peers.at(worker).may_take_jobs() { return }
   @services.get_or_insert(post.service, Service {}).free_workers.push_back(worker)
   @dispatch(edit tx, post.service, now)
 }
@@ -522,7 +533,7 @@ fn Relay.dispatch(edit self, edit tx: Tx, name: Str, now: MonotonicTime) {
 
 fn Relay.may_start(self, id: CallId, now: MonotonicTime) -> Bool {
   call = @calls.at(id)
-  now < call.deadline and not (call.caller is some(caller) and @has_hung_up(caller.peer))
+  now < call.deadline and not (call.caller is some(caller) and @stage_of(caller.peer).has_hung_up)
 }
 
 fn Relay.dequeue(edit self, id: CallId) {
@@ -548,7 +559,7 @@ fn Relay.start_job(edit self, edit tx: Tx, id: CallId, worker: PeerId, now: Mono
   edit peer = @peers.at_to_edit(worker)
   peer.jobs.push_back(id)
   post = peer.post else panic("only a worker has slots")
-  if post.is_retiring or peer.has_left() {
+  if post.is_retiring or peer.stage.has_left {
     panic("a worker that's going isn't among the free ones")
   }
 
@@ -604,20 +615,21 @@ fn Relay.end_call(edit self, edit tx: Tx, id: CallId, ending: Ending, now: Monot
 fn Relay.tell(edit self, edit tx: Tx, id: PeerId, message: Message, about: ProofOnly<CallId?>) {
   // No job is for a worker that has left or is being dropped.
   proved require if message is :job(_, _, _) and @peers.get(id) is some(worker) {
-    not worker.has_hung_up and not worker.is_cut_off
+    worker.stage is :connected | :unwritable
   }
 
   // What the history has is what goes in the outbox, unless the peer has left.
   claim identical(@history, (old @history).with_message(id, message, about))
   claim (old @peers).get(id) is some(was)
     and @peers.get(id) is some(told)
-    and (told.has_left() or told.outbox.get(was.outbox.size()) == message)
+    and (told.stage is not :connected | :unwritable
+      or told.outbox.get(was.outbox.size()) == message)
 
   claim have_same_posts(@peers, old @peers)
 
   @history = proof_only(@history.with_message(id, message, about))
   edit peer = @peers.at_to_edit(id)
-  if peer.has_left() { return }
+  if peer.stage.has_left { return }
   peer.unsent_size += message.size()
   peer.backlog += backlog_size(message)
   peer.outbox.push_back(message)
@@ -625,8 +637,7 @@ fn Relay.tell(edit self, edit tx: Tx, id: PeerId, message: Message, about: Proof
   tx.wake_all(output_for(id))
 }
 
-fn Peer.cut_off(edit self) {
-  @is_cut_off = true
+fn Peer.discard_output(edit self) {
   @outbox = Queue()
   @unsent_size = 0
   @backlog = 0
@@ -673,22 +684,20 @@ fn Peer.is_behind(self) -> Bool {
 
 pub fn Relay.adjust_recorder(edit self, has_room: Bool) -> Bool { @recorder.adjust_to(has_room) }
 
-pub fn Relay.is_cut_off(self, peer: PeerId) -> Bool { @peers.at(peer).is_cut_off }
-
-pub fn Relay.has_hung_up(self, peer: PeerId) -> Bool { @peers.at(peer).has_hung_up }
+pub fn Relay.stage_of(self, peer: PeerId) -> Stage { @peers.at(peer).stage }
 
 // Is woken when there's something new in the peer's outbox, or it hangs up.
 pub fn output_for(peer: PeerId) -> tasks.Notify { output_added.derive(Int(peer)) }
 
 pub fn Relay.has_output(self, peer: PeerId) -> Bool {
-  @peers.at(peer).is_cut_off or not @peers.at(peer).outbox.is_empty()
+  @stage_of(peer).is_too_slow or not @peers.at(peer).outbox.is_empty()
 }
 
 // Removes some whole lines from the front of the peer's outbox, and returns them. It fails for a
 // peer that has lost messages.
 pub fn Relay.take_output(edit self, edit tx: Tx, id: PeerId, now: MonotonicTime) -> Text
     fails Misuse {
-  if @is_cut_off(id) { fail :too_slow }
+  if @stage_of(id).is_too_slow { fail :too_slow }
   @peers.at_to_edit(id).behind_since = none
   var batch = ""
   while batch.size < max_batch_size and @peers.at_to_edit(id).next_message() is some(message) {

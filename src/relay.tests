@@ -15,7 +15,7 @@ fn Bench.send(edit self, peer: PeerId, line: Str) {
 // What the peer had open is left for `step_out`.
 fn Bench.begin_to_leave(edit self, peer: PeerId) {
   var tx = Tx.for_test()
-  @relay.leave(edit tx, peer)
+  @relay.close(edit tx, peer)
 }
 
 fn Bench.step_out(edit self) {
@@ -227,7 +227,7 @@ test "a caller that falls too far behind is cut off" {
   for id in 1..=1100 {
     bench.send(caller, "call t rates")
     bench.relay.apply(edit tx, worker, :reply(CallId(id), body), bench.now)
-    expect bench.relay.peers.at(caller).is_cut_off == (id >= 1024)
+    expect bench.relay.stage_of(caller).is_too_slow == (id >= 1024)
   }
 
   expect bench.relay.peers.at(caller).outbox.is_empty() and bench.relay.has_output(caller)
@@ -249,7 +249,7 @@ test "when memory is short, only the peers with a large backlog are cut off" {
   bench.send(worker, "serve rates 1")
   bench.answer(caller, worker, 35)
   bench.drop_backlogs()
-  expect not bench.relay.is_cut_off(caller)
+  expect not bench.relay.stage_of(caller).is_too_slow
 
   bench.answer(caller, worker, 1)
   bench.drop_backlogs()
@@ -267,11 +267,11 @@ test "when backlogs are in the way, the largest is cut off once its peer has sto
     expect bench.check_backlogs()
     bench.wait(499ms)
     expect bench.check_backlogs()
-    expect not [reader, stalled, worker].any(peer => bench.relay.is_cut_off(peer))
+    expect not [reader, stalled, worker].any(peer => bench.relay.stage_of(peer).is_too_slow)
     expect bench.take_output(reader).count("answer") == 4
   }
 
-  expect bench.check_backlogs() and bench.relay.is_cut_off(stalled)
+  expect bench.check_backlogs() and bench.relay.stage_of(stalled).is_too_slow
   expect bench.receive(reader).count("answer") == 2 and bench.receive(worker).count("job") == 13
   expect not bench.check_backlogs()
 }
@@ -289,7 +289,7 @@ test "when backlogs are in the way, retiring doesn't get a worker cut off, unles
     bench.wait(500ms)
   }
 
-  expect bench.relay.is_cut_off(worker) == (count > 16)
+  expect bench.relay.stage_of(worker).is_too_slow == (count > 16)
 }
 
 test "a worker that can't be written to is given no more jobs, but its lines still count" {
@@ -297,7 +297,7 @@ test "a worker that can't be written to is given no more jobs, but its lines sti
   (caller, worker, late) = (bench.relay.join(), bench.relay.join(), bench.relay.join())
   bench.send(worker, "serve fraud 1")
   for tag in ["a", "b"] { bench.send(caller, "call {tag} fraud") }
-  for peer in [worker, late] { bench.relay.withdraw_slots(peer) }
+  for peer in [worker, late] { bench.relay.note_failed_write(peer) }
   bench.send(worker, "reply 1")
   bench.send(late, "serve fraud 1")
   expect bench.relay.slots_of("fraud") == 0 and not bench.relay.has_retired(worker)
@@ -342,7 +342,7 @@ test "however a worker comes to be cut off, its slots go and its job fails, befo
     }
   }
 
-  expect bench.relay.is_cut_off(slow) and bench.relay.slots_of("fraud") == 0
+  expect bench.relay.stage_of(slow).is_too_slow and bench.relay.slots_of("fraud") == 0
   bench.send(caller, "call b fraud")
   bench.finish_departures()
   expect bench.receive(caller) == "failed a 1 worker_left\n"

@@ -31,7 +31,7 @@ unique type Member { peer: PeerId } cleanup leave(peer)
 
 fn leave(peer: PeerId) {
   make_room()
-  shared_state.change(Shared, (state, tx) => state.leave(edit tx, peer))
+  shared_state.change(Shared, (state, tx) => state.close(edit tx, peer))
 }
 
 pub fn handle_connection(edit connection: listener.Connection) {
@@ -193,13 +193,15 @@ fn send_output(socket: net.ConnId, peer: PeerId) {
     )
     written = tasks.idle_write_timeout(write_timeout, () => Net.write(socket, batch))
     if written is :sent { continue }
-    shared_state.change(Shared, (state, _) => state.withdraw_slots(peer))
+    shared_state.change(Shared, (state, _) => state.note_failed_write(peer))
     if written is :closed { return }  // The lines that it sent before it left still count.
     fail listener.EndReason.aborted
   }
 }
 
-fn has_hung_up(peer: PeerId) -> Bool { shared_state.read(Shared, state => state.has_hung_up(peer)) }
+fn has_hung_up(peer: PeerId) -> Bool {
+  shared_state.read(Shared, state => state.stage_of(peer).has_hung_up)
+}
 
 fn has_output(peer: PeerId) -> Bool { shared_state.read(Shared, state => state.has_output(peer)) }
 
@@ -207,7 +209,7 @@ fn apply_line(peer: PeerId, line: [u8]) fails Misuse {
   is_short = wait_for_room()
   command = wire.parse_command(line) else fail Misuse.bad_line
   shared_state.change(Shared, (state, tx) => {
-    if state.is_cut_off(peer) { fail Misuse.too_slow }
+    if state.stage_of(peer).is_too_slow { fail Misuse.too_slow }
     if is_short {
       state.drop_backlogs(edit tx)
       if command is :call(order) { return state.refuse(edit tx, peer, order, :out_of_memory) }
