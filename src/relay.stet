@@ -198,7 +198,7 @@ pub fn Relay.note_failed_write(edit self, id: PeerId) { @advance_stage(id, :fail
 pub fn Relay.hang_up(edit self, edit tx: Tx, id: PeerId) {
   @advance_stage(id, :hang_up)
   if not @peers.at(id).calls.is_empty() { @departure_count += 1 }
-  @dismiss(edit tx, id)
+  @schedule_departure(edit tx, id)
 }
 
 // Drops a peer that has fallen too far behind with its reading.
@@ -209,7 +209,7 @@ fn Relay.cut_off(edit self, edit tx: Tx, id: PeerId) {
 
   @advance_stage(id, :cut_off)
   @peers.at_to_edit(id).discard_output()
-  @dismiss(edit tx, id)
+  @schedule_departure(edit tx, id)
 }
 
 // Says that the peer's connection has ended. It's safe to repeat.
@@ -227,17 +227,17 @@ fn Relay.advance_stage(edit self, id: PeerId, setback: Setback) {
   peer.stage = peer.stage.after(setback)
 }
 
-// Takes a peer that has left out of the traffic, however long its connection takes to end.
-// `step_out` then ends what it had open, a little at a time.
-fn Relay.dismiss(edit self, edit tx: Tx, id: PeerId) {
-  @line_up(id)
+// Has the chores end what a peer that has left had open, however long its connection takes to end.
+// It also wakes that connection.
+fn Relay.schedule_departure(edit self, edit tx: Tx, id: PeerId) {
+  @enqueue_leaver(id)
   if @has_leavers() { tx.wake_all(chore_added) }
   tx.wake_all(output_for(id))
 }
 
-// Gives a peer that has left its next turn, if it needs one. Those with jobs go first, since others
-// are waiting to hear of those.
-fn Relay.line_up(edit self, id: PeerId) {
+// Queues a peer that has left, if it has a call or a job to be ended. Those with jobs go first,
+// since others are waiting to hear of those.
+fn Relay.enqueue_leaver(edit self, id: PeerId) {
   peer = @peers.at(id)
   if not peer.jobs.is_empty() { return @leavers.push_front(id) }
   if peer.abandoned_count() > 0 { @leavers.push_back(id) }
@@ -253,7 +253,7 @@ pub fn Relay.has_leavers(self) -> Bool { not @leavers.is_empty() }
 
 // Ends one of the calls that a leaving peer was waiting for or working on. A job isn't given to
 // another worker, since this one may have done it.
-pub fn Relay.step_out(edit self, edit tx: Tx, now: MonotonicTime) {
+pub fn Relay.end_one_call_of_leaver(edit self, edit tx: Tx, now: MonotonicTime) {
   claim before Relay.tell(_, _, _, message, _) { message is not :answer(_, _, _) }
 
   id = @leavers.pop_front() else return
@@ -265,7 +265,7 @@ pub fn Relay.step_out(edit self, edit tx: Tx, now: MonotonicTime) {
     @end_call(edit tx, call, :failed(:caller_left), now)
   }
 
-  @line_up(id)
+  @enqueue_leaver(id)
   @forget_if_done(id)
 }
 

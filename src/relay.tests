@@ -12,19 +12,19 @@ fn Bench.send(edit self, peer: PeerId, line: Str) {
   @relay.apply(edit tx, peer, command, @now)
 }
 
-// What the peer had open is left for `step_out`.
+// What the peer had open is left for `end_one_call_of_leaver`.
 fn Bench.begin_to_leave(edit self, peer: PeerId) {
   var tx = Tx.for_test()
   @relay.close(edit tx, peer)
 }
 
-fn Bench.step_out(edit self) {
+fn Bench.end_one_call_of_leaver(edit self) {
   var tx = Tx.for_test()
-  @relay.step_out(edit tx, @now)
+  @relay.end_one_call_of_leaver(edit tx, @now)
 }
 
 fn Bench.finish_departures(edit self) {
-  while @relay.has_leavers() { @step_out() }
+  while @relay.has_leavers() { @end_one_call_of_leaver() }
 }
 
 // Its lines have ended, but its connection stays until it has read what it's owed.
@@ -215,7 +215,7 @@ test "a departed worker's job doesn't wait behind many calls, its own or another
   }
 
   for peer in each([other, worker], [worker, other]) { bench.begin_to_leave(peer) }
-  bench.step_out()
+  bench.end_one_call_of_leaver()
   expect bench.receive(caller) == "failed q 1 worker_left\n"
 }
 
@@ -363,7 +363,7 @@ type Step =
   | cancel(Who, job: Choice, call: Choice)
   | retire(Who)
   | reconnect(Who)
-  | step_out
+  | end_one_call_of_leaver
   | wait(Choice)
 
 // A peer as it sees itself. Each call's body is its tag, and workers echo the bodies.
@@ -396,7 +396,7 @@ fn Client.act(edit self, edit bench: Bench, step: Step, tag: Str, edit spent: Se
     }
     :retire(_) => if @slots > 0 { bench.send(@id, "retire") }
     :reconnect(_) => @reconnect(edit bench, edit spent)
-    :step_out => bench.step_out()
+    :end_one_call_of_leaver => bench.end_one_call_of_leaver()
     :wait(ms) => bench.wait(ms * 1ms)
   }
 }
@@ -442,7 +442,7 @@ test "each call gets one outcome, its own, and nothing is left behind" (steps: L
         | :cancel(actor, _, _)
         | :retire(actor)
         | :reconnect(actor) => actor
-      :step_out | :wait(_) => 0
+      :end_one_call_of_leaver | :wait(_) => 0
     }
 
     clients[who].act(edit bench, step, "t{index}", edit spent)

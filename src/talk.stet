@@ -282,7 +282,10 @@ fn do_chores() -> Bool {
 
   if is_anyone_leaving {
     make_room()
-    shared_state.change(Shared, (state, tx) => state.step_out(edit tx, Clock.monotonic()))
+    shared_state.change(
+      Shared,
+      (state, tx) => state.end_one_call_of_leaver(edit tx, Clock.monotonic()),
+    )
   }
 
   is_overdue or is_anyone_leaving
