@@ -11,7 +11,7 @@ import ./tally { Tallies }
 import ./trace { Happening, Outcome }
 import ./wire { Body, CallId, Command, Failure, Message, Misuse, Name, Order, Refusal, Slots }
 
-part promises
+part departures, promises
 
 // These keep one runaway request, dead service or stalled peer from taking all the memory.
 const max_calls_per_request = 10_000
@@ -28,10 +28,6 @@ const retiring_allowance = 1 << 10
 
 // A peer that takes none of its output for this long has stopped reading.
 pub const stall_time = 500ms
-
-// A leaving worker's own calls end before its jobs, so that its requests show what became of them.
-// With more than this, its callers would wait too long.
-const max_calls_before_jobs = 1000
 
 const growth_per_call = 256       // in bytes, measured with some to spare
 const max_batch_size = 256 << 10  // about how much of an outbox is sent at a time
@@ -55,16 +51,6 @@ data Peer {
   post: Post? = none,
   jobs: KeyQueue<CallId> = KeyQueue(),
 }
-
-// Whether its slots count for its service. Once they don't, they never do again.
-fn Peer.may_take_jobs(self) -> Bool { @stage is :connected and not @is_retiring() }
-
-// The calls of a peer that's only too slow go on until its lines or its connection end.
-fn Peer.abandoned_count(self) -> Size {
-  if @stage.has_hung_up { @calls.size() } else { 0 }
-}
-
-fn Peer.has_nothing_open(self) -> Bool { @calls.is_empty() and @jobs.is_empty() }
 
 // A worker that's retiring keeps its jobs, but its service no longer has its slots.
 data Post { service: Name, slots: Slots, is_retiring: Bool = false }
@@ -191,99 +177,6 @@ pub fn Relay.join(edit self) -> PeerId {
   PeerId(@peer_count)
 }
 
-// Says that the peer can't be written to. It gets no new job, but hasn't left until its lines end.
-pub fn Relay.note_failed_write(edit self, id: PeerId) { @advance_stage(id, :failed_write) }
-
-// Says that no more commands will come from the peer. It's still sent what's in its outbox.
-pub fn Relay.hang_up(edit self, edit tx: Tx, id: PeerId) {
-  @advance_stage(id, :hang_up)
-  if not @peers.at(id).calls.is_empty() { @departure_count += 1 }
-  @schedule_departure(edit tx, id)
-}
-
-// Drops a peer that has fallen too far behind with its reading.
-fn Relay.cut_off(edit self, edit tx: Tx, id: PeerId) {
-  claim have_same_posts(@peers, old @peers)
-  claim @peers.get(id)?.stage is some(:too_slow | :too_slow_and_hung_up | :closed)
-  claim identical(@history, old @history) and identical(@calls, old @calls)
-
-  @advance_stage(id, :cut_off)
-  @peers.at_to_edit(id).discard_output()
-  @schedule_departure(edit tx, id)
-}
-
-// Says that the peer's connection has ended. It's safe to repeat.
-pub fn Relay.close(edit self, edit tx: Tx, id: PeerId) {
-  if not @peers.has(id) { return }
-  @hang_up(edit tx, id)
-  @advance_stage(id, :close)
-  @peers.at_to_edit(id).discard_output()
-  @forget_if_done(id)
-}
-
-fn Relay.advance_stage(edit self, id: PeerId, setback: Setback) {
-  @withdraw_slots(id)
-  edit peer = @peers.at_to_edit(id)
-  peer.stage = peer.stage.after(setback)
-}
-
-// Has the chores end what a peer that has left had open, however long its connection takes to end.
-// It also wakes that connection.
-fn Relay.schedule_departure(edit self, edit tx: Tx, id: PeerId) {
-  @enqueue_leaver(id)
-  if @has_leavers() { tx.wake_all(chore_added) }
-  tx.wake_all(output_for(id))
-}
-
-// Queues a peer that has left, if it has a call or a job to be ended. Those with jobs go first,
-// since others are waiting to hear of those.
-fn Relay.enqueue_leaver(edit self, id: PeerId) {
-  peer = @peers.at(id)
-  if not peer.jobs.is_empty() { return @leavers.push_front(id) }
-  if peer.abandoned_count() > 0 { @leavers.push_back(id) }
-}
-
-fn Relay.forget_if_done(edit self, id: PeerId) {
-  if not (@peers.at(id).stage is :closed and @peers.at(id).has_nothing_open()) { return }
-  @leavers.remove(id)
-  @peers.remove(id)
-}
-
-pub fn Relay.has_leavers(self) -> Bool { not @leavers.is_empty() }
-
-// Ends one of the calls that a leaving peer was waiting for or working on. A job isn't given to
-// another worker, since this one may have done it.
-pub fn Relay.end_one_call_of_leaver(edit self, edit tx: Tx, now: MonotonicTime) {
-  claim before Relay.tell(_, _, _, message, _) { message is not :answer(_, _, _) }
-
-  id = @leavers.pop_front() else return
-  peer = @peers.at(id)
-  if peer.jobs.first() is some(job) and not (0 < peer.abandoned_count() <= max_calls_before_jobs) {
-    @remove_job(job)
-    @end_call(edit tx, job, :failed(:worker_left), now)
-  } else if peer.stage.has_hung_up and peer.calls.first() is some(call) {
-    @end_call(edit tx, call, :failed(:caller_left), now)
-  }
-
-  @enqueue_leaver(id)
-  @forget_if_done(id)
-}
-
-// Takes the peer's slots away from its service, if that still has them. Call it just before the
-// peer begins to retire, or its stage advances.
-fn Relay.withdraw_slots(edit self, id: PeerId) {
-  claim have_same_posts(@peers, old @peers)
-  claim @peers.get(id)?.stage == (old @peers).get(id)?.stage
-
-  if not @peers.at(id).may_take_jobs() { return }
-  Post { service, slots, .. } = copy (@peers.at(id).post else return)
-  @slots.at_to_edit(service) -= slots
-  if @slots.at(service) == 0 { @slots.remove(service) }
-  edit queues = @services.get_to_edit(service) else return
-  queues.free_workers.remove(id)
-  if queues.free_workers.is_empty() and queues.waiting.is_empty() { @services.remove(service) }
-}
-
 pub fn Relay.slots_of(self, service: Str) -> Size { @slots.get(service) else 0 }
 
 pub fn Relay.apply(edit self, edit tx: Tx, peer: PeerId, command: Command, now: MonotonicTime)
@@ -317,40 +210,6 @@ fn Relay.serve(edit self, edit tx: Tx, worker: PeerId, post: Post, now: Monotoni
   if peer.may_take_jobs() { @slots.get_or_insert(post.service, 0) += post.slots }
   @tell(edit tx, worker, :serving(post.service), proof_only(none))
   @offer_slot(edit tx, worker, now)
-}
-
-fn Relay.retire(edit self, edit tx: Tx, worker: PeerId) {
-  post = @peers.at(worker).post else fail Misuse.not_serving
-  @withdraw_slots(worker)
-  @peers.at_to_edit(worker).post = Post { ..post, is_retiring: true }
-  prove if honors_retiring(old @history, old @peers, old @peer_count) {
-    honors_retiring(@history, @peers, @peer_count)
-  }
-
-  @tell(edit tx, worker, :retiring(post.service), proof_only(none))
-}
-
-pub fn Relay.is_retiring(self, id: PeerId) -> Bool { @peers.at(id).is_retiring() }
-
-// Whether the peer is retiring, has replied to its last job, and has been told each call's outcome.
-pub fn Relay.has_retired(self, id: PeerId) -> Bool {
-  peer = @peers.at(id)
-  peer.is_retiring() and peer.has_nothing_open()
-}
-
-fn Peer.is_retiring(self) -> Bool { @post is some(post) and post.is_retiring }
-
-// Keeps the calls of peers that have left from getting this order refused for a full queue.
-fn Relay.weed_queue(edit self, edit tx: Tx, order: Order, now: MonotonicTime) {
-  if @leavers.is_empty() { return }
-  service = @services.get(order.service) else return
-  if service.has_room_for(order.body) or service.weeded_at == @departure_count { return }
-  for id in service.waiting.keys() {
-    if not @may_start(id, now) { @dequeue(id) }
-  }
-
-  @services.at_to_edit(order.service).weeded_at = @departure_count
-  @dispatch(edit tx, order.service, now)
 }
 
 fn Relay.call(edit self, edit tx: Tx, peer: PeerId, order: Order, now: MonotonicTime) {
@@ -683,8 +542,6 @@ fn Peer.is_behind(self) -> Bool {
 }
 
 pub fn Relay.adjust_recorder(edit self, has_room: Bool) -> Bool { @recorder.adjust_to(has_room) }
-
-pub fn Relay.stage_of(self, peer: PeerId) -> Stage { @peers.at(peer).stage }
 
 // Is woken when there's something new in the peer's outbox, or it hangs up.
 pub fn output_for(peer: PeerId) -> tasks.Notify { output_added.derive(Int(peer)) }
