@@ -108,3 +108,13 @@ spec fn have_same_posts(peers: Table<PeerId, Peer>, earlier: Table<PeerId, Peer>
     peers.has(id) == earlier.has(id) and peers.get(id)?.post == earlier.get(id)?.post
   }
 }
+
+spec fn has_noted(request: CallId?, call: CallId, what: Happening, now: MonotonicTime) -> Bool {
+  request is some(id) and Recorder.note(request: id, call: call, what: what, now: now) called
+}
+
+spec fn has_told_answer(call: Call, body: Body) -> Bool {
+  if call.caller is some(Caller { peer, tag }) {
+    Relay.tell(id: peer, message: :answer(tag, call.request, body)) called
+  }
+}
