@@ -70,6 +70,9 @@ pub fn Relay.close(edit self, edit tx: Tx, id: PeerId) {
 }
 
 fn Relay.advance_stage(edit self, id: PeerId, setback: Setback) {
+  claim have_same_posts(@peers, old @peers)
+  claim (old @peers).get(id) is some(was) and @peers.get(id)?.stage == was.stage.after(setback)
+
   @withdraw_slots(id)
   edit peer = @peers.at_to_edit(id)
   peer.stage = peer.stage.after(setback)
