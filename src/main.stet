@@ -8,6 +8,7 @@ import net
 import semaphore { Semaphore }
 import tasks
 import server/listener
+import ./chores
 import ./estimate
 import ./holdings { Held, Holdings }
 import ./path
@@ -49,7 +50,7 @@ fn serve_services(address: net.Address) {
     port => Console.line("listening on {address.line_with_port(port)}"),
     connection => talk.handle_connection(edit connection),
     talk.send_goodbye,
-    background: talk.keep_doing_chores,
+    background: chores.keep_doing_chores,
   )
   if not has_listened { tasks.quit(1) }
 }

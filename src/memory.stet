@@ -1,7 +1,8 @@
-// Says how short of memory the relay is, and drops the unread reports that are in the way.
+// The memory policy: how short of it the relay is, and who gives way or waits when it is.
 import runtime
 import serving
 import shared_state
+import tasks
 import ./holdings { Held, part_size }
 import ./relay { Shared }
 
@@ -10,7 +11,7 @@ const full = 70
 const nearly_out = 74
 const page_size = 4096
 
-pub const memory_to_keep_request = 8 << 20  // for the largest, which is copied twice as it ends
+const memory_to_keep_request = 8 << 20  // for the largest, which is copied twice as it ends
 
 // The percentage of the limit that a turn may use for running requests, however full the memory is.
 const turn_share = 2
@@ -24,13 +25,13 @@ fn fits(bytes: Int, percent: Int) -> Bool {
 pub fn has_room_for(bytes: Int) -> Bool { fits(bytes, full) }
 
 // The same, as if nobody were looking at running requests.
-pub fn has_room_unobserved(bytes: Int) -> Bool {
+fn has_room_unobserved(bytes: Int) -> Bool {
   has_room_for(bytes) or has_room_for(bytes - Held.unread_size(:running))
 }
 
 // Whether a request can be kept when it ends. Looking at running requests mustn't change that, so
 // those reports may go as far as `nearly_out`, and are then dropped.
-pub fn make_room_to_keep() -> Bool {
+fn make_room_to_keep() -> Bool {
   if has_room_for(memory_to_keep_request) { return true }
   while has_room_unobserved(memory_to_keep_request) {
     if fits(memory_to_keep_request, nearly_out) { return true }
@@ -41,11 +42,9 @@ pub fn make_room_to_keep() -> Bool {
 }
 
 // Whether calls have to be refused. Unread reports don't count, since they can be dropped.
-pub fn is_short() -> Bool {
+fn is_short() -> Bool {
   not has_room_for(0) and not has_room_for(-Held.unread_size(:all))
 }
-
-pub fn is_nearly_out() -> Bool { serving.lasts_past(nearly_out, 0) }
 
 // Whether the current turn may use this much while it works. That doesn't count toward refusing a
 // call, but too much of it would get a service's connection stopped. So beyond its share, a turn
@@ -69,4 +68,39 @@ pub fn drop_unread_reports() {
   now = Clock.monotonic()
   while not fits(0, full) and Held.drop_slowest(:all, now - relay.stall_time) {}
   while not fits(0, nearly_out) and Held.drop_slowest(:all, now) {}
+}
+
+// What's kept for observers gives way to the traffic. Call this before a change that can end a
+// call.
+pub fn make_room() {
+  loop {
+    has_room = make_room_to_keep()
+    if has_room and not shared_state.read(Shared, state => state.recorder.is_paused) { return }
+    if not shared_state.change(Shared, (state, _) => state.adjust_recorder(has_room)) { break }
+  }
+
+  // Dropping a request frees nothing while a turn holds it. The turn is told early, so that it has
+  // usually let go before the memory is needed.
+  if not has_room_unobserved(memory_to_keep_request / 2) { Held.recall_requests() }
+  drop_unread_reports()
+}
+
+// Makes room for a line, and returns whether memory is still short. Two things take time to give
+// way: a turn that has been told to let go of its requests, and the backlogs, since only time can
+// tell a caller that's reading from one that has stopped.
+pub fn wait_for_room() -> Bool {
+  loop {
+    make_room()
+    is_still_short = is_short()
+    has_to_wait = is_still_short and (Held.lending() is :recalled or waits_for_backlogs())
+    if not has_to_wait or tasks.sleep(1ms) is not :woke { return is_still_short }
+  }
+}
+
+// Holding up every line, and cutting off a caller, is the last resort before a change panics, which
+// only depends on the memory in use. So unlike `fits`, this doesn't count the growth that's set
+// aside. That's an upper bound, and part of it is for a new call, which would be refused by now.
+fn waits_for_backlogs() -> Bool {
+  serving.lasts_past(nearly_out, 0)
+    and shared_state.change(Shared, (state, tx) => state.check_backlogs(edit tx, Clock.monotonic()))
 }

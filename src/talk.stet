@@ -3,8 +3,8 @@ import net
 import shared_state
 import tasks
 import server/listener
-import ./holdings { Held }
-import ./memory { memory_to_keep_request }
+import ./chores
+import ./memory
 import ./relay { PeerId, Shared }
 import ./tap { Turns }
 import ./wire { Misuse }
@@ -30,7 +30,7 @@ pub const options: listener.Options = listener.Options {
 unique type Member { peer: PeerId } cleanup leave(peer)
 
 fn leave(peer: PeerId) {
-  make_room()
+  memory.make_room()
   shared_state.change(Shared, (state, tx) => state.close(edit tx, peer))
 }
 
@@ -117,7 +117,7 @@ fn apply_lines(edit connection: listener.Connection, peer: PeerId) -> Parting {
 
     // The background task has only one task's share of a busy core. A line adds at most one call,
     // so if each line helps, the chores can't fall behind.
-    _ = do_chores()
+    _ = chores.do_chores()
 
     // Give the others a turn. The writers have to catch up, or a burst of replies would pass for
     // their caller's backlog.
@@ -206,7 +206,7 @@ fn has_hung_up(peer: PeerId) -> Bool {
 fn has_output(peer: PeerId) -> Bool { shared_state.read(Shared, state => state.has_output(peer)) }
 
 fn apply_line(peer: PeerId, line: [u8]) fails Misuse {
-  is_short = wait_for_room()
+  is_short = memory.wait_for_room()
   command = wire.parse_command(line) else fail Misuse.bad_line
   shared_state.change(Shared, (state, tx) => {
     if state.stage_of(peer).is_too_slow { fail Misuse.too_slow }
@@ -218,82 +218,6 @@ fn apply_line(peer: PeerId, line: [u8]) fails Misuse {
     state.apply(edit tx, peer, command, Clock.monotonic())
   })
 }
-
-// Makes room for a line, and returns whether memory is still short. Two things take time to give
-// way: a turn that has been told to let go of its requests, and the backlogs, since only time can
-// tell a caller that's reading from one that has stopped.
-fn wait_for_room() -> Bool {
-  loop {
-    make_room()
-    is_short = memory.is_short()
-    has_to_wait = is_short and (Held.lending() is :recalled or waits_for_backlogs())
-    if not has_to_wait or tasks.sleep(1ms) is not :woke { return is_short }
-  }
-}
-
-fn waits_for_backlogs() -> Bool {
-  memory.is_nearly_out()
-    and shared_state.change(Shared, (state, tx) => state.check_backlogs(edit tx, Clock.monotonic()))
-}
-
-// What's kept for observers gives way to the traffic. Call this before a change that can end a
-// call.
-fn make_room() {
-  loop {
-    has_room = memory.make_room_to_keep()
-    if has_room and not shared_state.read(Shared, state => state.recorder.is_paused) { return }
-    if not shared_state.change(Shared, (state, _) => state.adjust_recorder(has_room)) { break }
-  }
-
-  // Dropping a request frees nothing while a turn holds it. The turn is told early, so that it has
-  // usually let go before the memory is needed.
-  if not memory.has_room_unobserved(memory_to_keep_request / 2) { Held.recall_requests() }
-  memory.drop_unread_reports()
-}
-
-// Ends each call that's still open at its deadline, or whose caller or worker has left. It runs
-// until it's canceled.
-pub fn keep_doing_chores() {
-  while tasks.yield_now() {
-    deadline = next_deadline()
-    _ = relay.chore_added.wait_until(
-      deadline - Clock.monotonic(),
-      () => next_deadline() < deadline or has_leavers(),
-    )
-
-    // A change panics when memory is nearly full, and in this task that would end the relay.
-    tasks.isolated(() => {
-      while tasks.yield_now() and do_chores() {}
-    }) catch why {
-      Log.line("timeouts and departures have to wait: {why}")
-      _ = tasks.sleep(1s)
-    }
-  }
-}
-
-// Does one chore of each kind, so that neither waits for a flood of the other. Returns false if
-// there was none.
-fn do_chores() -> Bool {
-  (is_overdue, is_anyone_leaving) = (next_deadline() <= Clock.monotonic(), has_leavers())
-  if is_overdue {
-    make_room()
-    shared_state.change(Shared, (state, tx) => state.expire_call(edit tx, Clock.monotonic()))
-  }
-
-  if is_anyone_leaving {
-    make_room()
-    shared_state.change(
-      Shared,
-      (state, tx) => state.end_one_call_of_leaver(edit tx, Clock.monotonic()),
-    )
-  }
-
-  is_overdue or is_anyone_leaving
-}
-
-fn has_leavers() -> Bool { shared_state.read(Shared, state => state.has_leavers()) }
-
-fn next_deadline() -> MonotonicTime { shared_state.read(Shared, state => state.next_deadline()) }
 
 // The listener calls this whenever a connection ends, unless its handler returned normally.
 pub fn send_goodbye(socket: net.Conn, reason: listener.EndReason) {
