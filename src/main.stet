@@ -10,6 +10,7 @@ import tasks
 import server/listener
 import ./chores
 import ./estimate
+import ./goodbye
 import ./holdings { Held, Holdings }
 import ./path
 import ./relay { Shared }
@@ -49,7 +50,7 @@ fn serve_services(address: net.Address) {
     talk.options,
     port => Console.line("listening on {address.line_with_port(port)}"),
     connection => talk.handle_connection(edit connection),
-    talk.send_goodbye,
+    goodbye.send,
     background: chores.keep_doing_chores,
   )
   if not has_listened { tasks.quit(1) }
@@ -62,7 +63,7 @@ fn serve_observers(address: net.Address) {
     tap.options,
     port => Console.line("tap on {address.line_with_port(port)}"),
     connection => tap.handle_connection(edit connection),
-    talk.send_goodbye,
+    goodbye.send,
   )
   if not has_listened { tasks.quit(1) }
 }

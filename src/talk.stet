@@ -4,6 +4,7 @@ import shared_state
 import tasks
 import server/listener
 import ./chores
+import ./goodbye { Parting }
 import ./memory
 import ./relay { PeerId, Shared }
 import ./tap { Turns }
@@ -39,17 +40,17 @@ pub fn handle_connection(edit connection: listener.Connection) {
   claim never uses Turns
 
   member = Member { peer: shared_state.change(Shared, (state, _) => state.join()) }
-  converse(edit connection, member.peer) catch Misuse(misuse) {
-    say_bye(edit connection, misuse.name)
-  }
-}
+  parting = converse(edit connection, member.peer)
 
-// Why a peer's lines stopped.
-type Parting = retired | misuse(Misuse) | ended(listener.EndReason)
+  // A peer that retired or made a mistake may still be busy with its jobs, so its `bye` is seen
+  // through here. Any other ending is left to the listener, which calls `goodbye.send`.
+  if parting is :ended(reason) and reason is not :too_long { fail reason }
+  goodbye.deliver(edit connection, parting, write_timeout)
+}
 
 // Reading and writing have a task each. A line that waited for a write would be timed late, and its
 // sender blamed for that.
-fn converse(edit connection: listener.Connection, peer: PeerId) {
+fn converse(edit connection: listener.Connection, peer: PeerId) -> Parting {
   socket = connection.socket
   (parting, _) = tasks.all(
     () => listen_to(edit connection, peer),
@@ -57,34 +58,11 @@ fn converse(edit connection: listener.Connection, peer: PeerId) {
       as_cleanup(() => send_output(socket, peer))  // A shutdown lets it finish.
       output_ended.derive(Int(peer)).wake_all()
     },
-  )
-  match parting {
-    :retired => say_bye(edit connection, "retired")
-    :misuse(misuse) => fail misuse
-    :ended(:too_long) => say_bye(edit connection, "too_long")
-    :ended(reason) => fail reason
+  ) catch Misuse(misuse) {
+    return :misuse(misuse)  // The writer fails with `too_slow`, which stops the reader too.
   }
-}
 
-// The listener only waits a moment before it closes the socket. If a slow reader sent anything
-// after that, it would be reset, and lose what hadn't reached it.
-fn say_bye(edit connection: listener.Connection, why: Str) {
-  socket = connection.socket
-  connection.send("bye {why}\n")
-  connection.flush()
-  connection.mark_idle()
-  Net.shutdown(socket)
-  tasks.cancel_when(() => wait_until_delivered(socket), () => discard_input(socket))
-}
-
-// Gives up if the peer stalls.
-fn wait_until_delivered(socket: net.ConnId) {
-  var left = Net.unacked_bytes(socket), last_progress = Clock.monotonic()
-  while left > 0 and Clock.monotonic() - last_progress < write_timeout {
-    if tasks.sleep(50ms) is not :woke { return }
-    before = replace(edit left, Net.unacked_bytes(socket))
-    if left < before { last_progress = Clock.monotonic() }
-  }
+  parting
 }
 
 // This doesn't fail, since that would cancel the sending of what the peer is still owed.
@@ -97,17 +75,11 @@ fn listen_to(edit connection: listener.Connection, peer: PeerId) -> Parting {
   }
 
   shared_state.change(Shared, (state, tx) => state.hang_up(edit tx, peer))
-  tasks.cancel_on_wake(output_ended.derive(Int(peer)), () => discard_input(connection.socket))
+  tasks.cancel_on_wake(
+    output_ended.derive(Int(peer)),
+    () => goodbye.discard_input(connection.socket),
+  )
   parting
-}
-
-// Without this, a dropped worker that replies to each job before it reads the next could block, and
-// never get to its `bye`.
-fn discard_input(socket: net.ConnId) {
-  var input = List<u8>()
-  while Net.read(socket, edit input, max_burst_size) is :ok(_) and tasks.yield_now() {
-    input.clear()
-  }
 }
 
 fn apply_lines(edit connection: listener.Connection, peer: PeerId) -> Parting {
@@ -217,17 +189,4 @@ fn apply_line(peer: PeerId, line: [u8]) fails Misuse {
 
     state.apply(edit tx, peer, command, Clock.monotonic())
   })
-}
-
-// The listener calls this whenever a connection ends, unless its handler returned normally.
-pub fn send_goodbye(socket: net.Conn, reason: listener.EndReason) {
-  word = match reason {
-    :full => "full"
-    :draining => "stopping"
-    :idle => "idle"
-    :too_long => "too_long"
-    :stopped(_) | :closed | :aborted => return
-  }
-
-  _ = Net.write(socket, "bye {word}\n")
 }
