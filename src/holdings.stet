@@ -89,8 +89,11 @@ fn Holdings.unread_size(self, selection: Selection) -> Int {
   parts.sum() * part_size
 }
 
-// A turn has one of these for as long as it may be holding requests.
+// A turn has one of these for as long as it may be holding requests. Dropping it returns them.
 pub unique type Loan {} cleanup Held.return_requests()
+
+// Whether the traffic wants the requests back. There's only ever one loan, the current turn's.
+pub fn Loan.is_recalled(self) -> Bool { Held.lending() is :recalled }
 
 fn Holdings.lend_requests(edit self) -> Loan {
   @turn = :lent

@@ -115,35 +115,37 @@ fn wake_when_late(watch: Watch) {
   }
 }
 
-// If the traffic needs the memory of the requests that it's reading, it starts again without them.
 // If it's stopped for memory, it tries once more, and copies no large running request.
 fn take_turn(line: List<u8>?, edit watch: Watch?) -> Ticket {
   // A turn never waits for a socket.
   claim never uses Net
 
-  var is_starved = false
+  for is_starved in [false, true] {
+    response = try_to_respond(line, watch, is_starved) else continue
+    watch = response.watch
+    return Held.add_report(response.output.value, response.shows_running, Clock.monotonic())
+  }
+
+  if line is none { fail listener.EndReason.aborted }  // Only a reply can be an error.
+  Held.add_report("{out_of_memory}end\n", false, Clock.monotonic())
+}
+
+// Returns none if the runtime stops it for lack of memory. If the traffic recalls the requests that
+// it's reading, it starts again without them.
+fn try_to_respond(line: List<u8>?, watch: Watch?, is_starved: Bool) -> Response? {
   loop {
     has_requests = not shared_state.read(Shared, state => state.recorder.is_paused)
     loan: Loan? = if has_requests { Held.lend_requests() } else { none }
 
     // Unless it's isolated, the connection keeps some memory for each request that it has held.
-    response = tasks.cancel_on_wake(
+    return tasks.cancel_on_wake(
       holdings.requests_recalled,
       () => tasks.isolated(() => respond(line, watch, is_starved)),
     ) catch why {
-      if Held.lending() is :recalled { continue }
-      is_out_of_memory = why is tasks.StopReport(stop) and stop.reason is :memory
-      if not is_out_of_memory or (is_starved and line is none) { fail listener.EndReason.aborted }
-      if is_starved {
-        return Held.add_report("{out_of_memory}end\n", false, Clock.monotonic())
-      }
-
-      is_starved = true
-      continue
+      if loan is some(held) and held.is_recalled() { continue }
+      if why is tasks.StopReport(stop) and stop.reason is :memory { return none }
+      fail listener.EndReason.aborted
     }
-
-    watch = response.watch
-    return Held.add_report(response.output.value, response.shows_running, Clock.monotonic())
   }
 }
 
