@@ -61,7 +61,7 @@ pub type Recorder {
   kept: Table<CallId, Frozen<Request>> = Table(),
   kept_order: Queue<CallId> = Queue(),  // by when they finished
   kept_calls: Size = 0,
-  dropped_count: Size = 0,
+  unkept_count: Size = 0,  // those that have been dropped, or that ended during a pause
   pub readonly is_paused: Bool = false,  // for lack of memory. Nothing is kept while it is.
 }
 
@@ -117,7 +117,7 @@ pub fn Recorder.finish(edit self, edit tx: Tx, id: CallId, now: MonotonicTime) {
   total = now - recording.began
   if total >= @keep_from {
     if @is_paused {
-      @dropped_count += 1
+      @unkept_count += 1
     } else {
       events = recording.events.part(0, recording.events.size())
       @keep(Request { id, total: total.micros(), call_count: recording.call_count, events })
@@ -142,7 +142,7 @@ fn Recorder.drop_oldest(edit self) {
   oldest = @kept_order.pop_front() else panic("something is kept")
   @kept_calls -= @kept.at(oldest).call_count
   @kept.remove(oldest)
-  @dropped_count += 1
+  @unkept_count += 1
 }
 
 // Without room, this drops the oldest request, or pauses if there's none left. With room, it ends
@@ -158,9 +158,14 @@ pub fn Recorder.find(self, id: CallId) -> Frozen<Request>? { copy (try @kept.get
 
 pub fn Recorder.running_count(self) -> Size { @open.size() }
 
-// The oldest running request after this ID, if it had been running for `age` by `moment`.
-pub fn Recorder.next_running(self, after: CallId, age: Duration, moment: MonotonicTime) -> CallId? {
-  id = try @open_order.first_after(after)
+// The oldest running request, or the oldest after this ID, if it was `age` old by `moment`.
+pub fn Recorder.next_running(
+  self,
+  after: CallId?,
+  age: Duration,
+  moment: MonotonicTime,
+) -> CallId? {
+  id = try @open_order.first_after(after else CallId(0))  // Calls are numbered from 1.
   if moment - @open.at(id).began >= age { id } else { none }
 }
 
@@ -187,19 +192,19 @@ pub fn Recorder.events_of(self, id: CallId, from: Size, to: Size) -> List<Event>
   (try @open.get(id)).events.part(from, to)
 }
 
-// How many requests have ever been kept. Observers number them in that order, and each remembers
-// its own place, so the recorder holds nothing back for one that's slow.
-pub fn Recorder.kept_count(self) -> Size { @dropped_count + @kept_order.size() }
+// Requests that are slow enough to keep are numbered as they end, whether or not there's room for
+// them. Each observer remembers its own place, so the recorder holds nothing back for a slow one.
+pub fn Recorder.next_number(self) -> Size { @unkept_count + @kept_order.size() }
 
-// Some requests, how many were dropped before they could be read, and where to go on from.
+// Some requests, how many weren't kept long enough to be read, and where to go on from.
 pub data Page { requests: List<Frozen<Request>> = [], missed: Size = 0, next: Size }
 
 // Reads the first few of the requests numbered `from..to`, leaving out any faster than `threshold`.
 pub fn Recorder.page(self, from: Size, to: Size, threshold: Duration) -> Page {
-  first = max(from, @dropped_count)
+  first = max(from, @unkept_count)
   var page = Page { missed: first - from, next: max(first, min(first + max_page_size, to)) }
   for number in first..page.next {
-    request = @kept.at(@kept_order.get(number - @dropped_count) else panic("`to` is too large"))
+    request = @kept.at(@kept_order.get(number - @unkept_count) else panic("`to` is too large"))
     if request.total >= threshold.micros() { page.requests.push(request) }
   }
 

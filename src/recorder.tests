@@ -42,7 +42,7 @@ test "a page counts what was dropped before it, and leaves out fast requests" {
   expect page.missed == 2 and page.requests.map(request => Int(request.id)) == [4, 5]
   expect page.next == 6
   expect recorder.page(0, 2, 0s).requests.is_empty() and recorder.page(0, 2, 0s).next == 3
-  expect recorder.page(3, recorder.kept_count(), 0s).next == 3 + max_page_size
+  expect recorder.page(3, recorder.next_number(), 0s).next == 3 + max_page_size
 }
 
 test "without room, requests are dropped oldest first, and then new ones count as missed" {
@@ -55,6 +55,6 @@ test "without room, requests are dropped oldest first, and then new ones count a
   recorder.record(2, 1ms)
   expect not recorder.adjust_to(true)
   recorder.record(3, 1ms)
-  page = recorder.page(0, recorder.kept_count(), 0s)
+  page = recorder.page(0, recorder.next_number(), 0s)
   expect page.missed == 3 and page.requests.map(request => Int(request.id)) == [3]
 }

@@ -677,5 +677,5 @@ test "a running request is rebuilt as if it had timed out, and is held up where 
 test "what observers can read doesn't depend on what calls and answers say" (seed: Int) {
   one = play_traffic(seed, "a secret").real.relay.recorder
   other = play_traffic(seed, "a different one").real.relay.recorder
-  expect one.page(0, one.kept_count(), 0s) == other.page(0, other.kept_count(), 0s)
+  expect one.page(0, one.next_number(), 0s) == other.page(0, other.next_number(), 0s)
 }

@@ -34,7 +34,7 @@ pub type Late = whole(Request) | bare(Glimpse, service: Name)
 pub type Reader {
   is_starved: Bool,  // The runtime has already stopped this turn once, for lack of memory.
   unpaused_count: Size = 0,
-  pub readonly has_read: Bool = false,
+  pub readonly shows_running: Bool = false,  // The report has something that this has read.
 }
 
 pub fn Reader.new(is_starved: Bool) -> Reader { Reader { is_starved } }
@@ -53,12 +53,15 @@ pub fn glimpse(id: CallId) -> Glimpse? {
 
 // Goes through the running requests, oldest first. It leaves out any that are under `min_age` old
 // at `moment`, so it comes to an end however many more begin.
-pub data Cursor { moment: MonotonicTime, min_age: Duration = 0s, after: CallId = CallId(0) }
+pub data Cursor { moment: MonotonicTime, min_age: Duration = 0s, after: CallId? = none }
 
 pub fn Cursor.next(edit self) -> Glimpse? {
-  @after =
-    try shared_state.read(Shared, state => state.recorder.next_running(@after, @min_age, @moment))
-  glimpse(@after)
+  id = try shared_state.read(
+    Shared,
+    state => state.recorder.next_running(@after, @min_age, @moment),
+  )
+  @after = id
+  glimpse(id)
 }
 
 pub fn count() -> Size {
@@ -119,6 +122,7 @@ fn Reader.read_events(edit self, seen: Glimpse, visit: fn(take Event)) -> Bool {
     to = min(from + events_per_pause, seen.event_count)
     page = shared_state.read(Shared, state => state.recorder.events_of(seen.id, from, to))
     for event in take (page else return false) { visit(event) }
+    @shows_running = true
     @pace(to - from)
   }
 
@@ -126,7 +130,6 @@ fn Reader.read_events(edit self, seen: Glimpse, visit: fn(take Event)) -> Bool {
 }
 
 fn Reader.pace(edit self, count: Size) {
-  @has_read = true
   @unpaused_count += count
   if @unpaused_count < events_per_pause { return }
   @unpaused_count = 0

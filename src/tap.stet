@@ -38,12 +38,16 @@ pub const options: listener.Options = listener.Options {
 }
 
 // Which requests an observer wants to hear of, and the number of the first ended one that it hasn't
-// seen. Requests become late in order of ID, so a live watcher only has to remember the last.
-data Watch { threshold: Duration, next: Size, last_late: CallId? }
+// seen.
+data Watch { threshold: Duration, next: Size, live: Live? }
+
+// Requests become late in order of ID, so a live watcher only has to remember the last that it was
+// told of, if there has been one.
+data Live { last_late: CallId? = none }
 
 // Goes through the requests that were late by this moment, and that the watcher hasn't heard of.
 fn Watch.untold(self, moment: MonotonicTime) -> Cursor? {
-  Cursor { moment, min_age: @threshold, after: try @last_late }
+  Cursor { moment, min_age: @threshold, after: (try @live).last_late }
 }
 
 fn Watch.is_owed_late(self, moment: MonotonicTime) -> Bool {
@@ -102,7 +106,7 @@ fn next_line(edit connection: listener.Connection, watch: Watch?) -> List<u8>? {
     () => connection.read_line_or(
       query.max_line_size,
       recorder.news,
-      () => current.next < kept_count() or current.is_owed_late(Clock.monotonic()),
+      () => current.next < next_number() or current.is_owed_late(Clock.monotonic()),
     ),
     () => wake_when_late(current),
   )
@@ -110,7 +114,7 @@ fn next_line(edit connection: listener.Connection, watch: Watch?) -> List<u8>? {
 
 // The traffic does nothing for a request that becomes late, so a live watcher has to keep checking.
 fn wake_when_late(watch: Watch) {
-  while tasks.sleep(if watch.last_late is none { forever } else { late_check_interval }) is :woke {
+  while tasks.sleep(if watch.live is none { forever } else { late_check_interval }) is :woke {
     if watch.is_owed_late(Clock.monotonic()) { recorder.news.wake_all() }
   }
 }
@@ -154,13 +158,13 @@ fn respond(line: List<u8>?, take old_watch: Watch?, is_starved: Bool) -> Respons
   news = if edit watch is some(current) { current.catch_up(edit news_reader) } else { "" }
   var reply = if line is some(text) { reply_to(text, edit watch, edit reader) } else { "" }
   end = if line is none { "" } else { "end\n" }
-  if reader.has_read and not memory.has_room_for_report(news.size + reply.size + end.size) {
+  if reader.shows_running and not memory.has_room_for_report(news.size + reply.size + end.size) {
     reply = out_of_memory
   }
 
   Response {
     output: Frozen.of("{news}{reply}{end}"),
-    shows_running: news_reader.has_read or reader.has_read,
+    shows_running: news_reader.shows_running or reader.shows_running,
     watch,
   }
 }
@@ -174,7 +178,7 @@ fn Watch.catch_up(edit self, edit reader: Reader) -> Text {
   var untold = @untold(Clock.monotonic())
   if edit untold is some(cursor) {
     batch = reader.batch(edit cursor)
-    @last_late = cursor.after
+    @live = Live { last_late: cursor.after }
   }
 
   off_core(() => "{report.news(page)}{report.late(batch)}")
@@ -195,10 +199,10 @@ fn answer(question: Query, edit watch: Watch?, edit reader: Reader) -> Text {
   match question {
     :watch(asked, is_live) => {
       threshold = max(asked, shared_state.read(Shared, state => state.recorder.keep_from))
-      last_late: CallId? = if is_live { watch?.last_late else CallId(0) } else { none }
+      live: Live? = if is_live { watch?.live else Live {} } else { none }
 
       // A watcher keeps its place, since requests have gone on ending during this turn.
-      watch = Watch { threshold, next: watch?.next else kept_count(), last_late }
+      watch = Watch { threshold, next: watch?.next else next_number(), live }
       report.watching(threshold, is_live)
     }
     :unwatch => {
@@ -253,9 +257,9 @@ fn select(scope: Scope, edit reader: Reader) -> List<Subject> {
   }
 }
 
-// Reads the requests from this number to the latest that's been kept so far, a page at a time.
+// Reads the requests from this number to the latest that has ended, a page at a time.
 fn read_from(from: Size, threshold: Duration) -> Page {
-  to = kept_count()
+  to = next_number()
   var whole = Page { next: from }
   while whole.next < to {
     page = shared_state.read(Shared, state => state.recorder.page(whole.next, to, threshold))
@@ -268,8 +272,8 @@ fn read_from(from: Size, threshold: Duration) -> Page {
   whole
 }
 
-fn kept_count() -> Size {
-  shared_state.read(Shared, state => state.recorder.kept_count())
+fn next_number() -> Size {
+  shared_state.read(Shared, state => state.recorder.next_number())
 }
 
 fn find(id: CallId, edit reader: Reader) -> Subject {
