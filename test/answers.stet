@@ -67,8 +67,7 @@ fn answer_at_once(port: net.Port, crowd: Crowd) {
 }
 
 fn check_connected(edit client: Client) {
-  client.send("call t none for=0")
-  check(client.receive().starts_with("refused t "), "a peer that was reading was dropped")
+  check(client.exchange("").is_empty(), "a peer that was reading was dropped")
 }
 
 fn main() {

@@ -86,10 +86,26 @@ pub fn Client.send_part(edit self, text: Str) {
 // Holds the line back while there's more input to read, so that a busy peer writes in batches.
 pub fn Client.send_soon(edit self, line: Str) { @connection.send("{line}\n") }
 
-// Sends lines that get no reply, and waits until the relay has taken them.
-pub fn Client.send_all(edit self, lines: Str) {
+// Follows the lines with a call that's always refused, since there's no job 0, and so shows when
+// they've been carried out. Returns what arrives before that refusal, and its reason.
+fn Client.send_with_marker(edit self, lines: Str) -> (List<Text>, Text) {
   @send("{lines}call last none for=0")
-  check(@receive() == "refused last unknown_job", "a call wasn't taken")
+  var heard = List<Text>()
+  loop {
+    line = @receive()
+    if line.strip_prefix("refused last ") is some(reason) { return (heard, reason) }
+    heard.push(line)
+  }
+}
+
+// Sends lines, and returns all that arrives until the relay has carried them out.
+pub fn Client.exchange(edit self, lines: Str) -> List<Text> { @send_with_marker(lines).0 }
+
+// Sends lines that get no reply and don't fill the memory, and waits until the relay has taken
+// them.
+pub fn Client.send_all(edit self, lines: Str) {
+  (heard, reason) = @send_with_marker(lines)
+  check(heard.is_empty() and reason == "unknown_job", "a call wasn't taken")
 }
 
 pub fn Client.leave(self) { Net.close(@socket) }
@@ -152,6 +168,31 @@ pub fn fill_with_casts(port: net.Port) -> Int {
       check(outcome == "accepted t", "a cast got {outcome}")
       accepted += 1
     }
+  }
+}
+
+// Calls services s0, s1 and so on in turn, which have no workers, until the memory is full. Returns
+// how many calls each took. A call's tag is its service's name.
+pub fn fill_with_calls(
+  edit caller: Client,
+  service_count: Size,
+  body_size: Size = 0,
+  timeout: Duration = 10m,
+) -> List<Int> {
+  var taken = List.filled(service_count, 0), sent = 0
+  rest = "timeout={timeout.ms()} :{"x".repeat(body_size)}"
+  batch_size = if body_size < 1000 { 100 } else { 1 }
+  loop {
+    batch = List.filled_by(batch_size, n => (sent + n) % service_count)
+    sent += batch_size
+    for service in batch { taken[service] += 1 }
+    refusals = caller.exchange(batch.map(service => "call s{service} s{service} {rest}\n").join(""))
+    for line in refusals {
+      ["refused", tag, "out_of_memory"] = line.words().list() else panic("a call got another line")
+      taken[tag[1..].to_int() else panic("no such service")] -= 1
+    }
+
+    if not refusals.is_empty() { return taken }
   }
 }
 

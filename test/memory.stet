@@ -2,8 +2,8 @@
 import net
 import tasks
 import ./harness {
-  Client, Relay, check, fan_out, longest_name, max_body_size, max_calls, max_slots, new_worker,
-  run_requests, with_small_relay,
+  Client, Relay, check, fan_out, fill_with_calls, longest_name, max_body_size, max_calls, max_slots,
+  new_worker, run_requests, with_small_relay,
 }
 
 // This many of the largest bodies are more than the relay's memory.
@@ -62,27 +62,6 @@ fn fill_outbox(port: net.Port) {
   check(line == "bye too_slow", "the stalled caller got {line}")
 }
 
-// Calls services that have no workers until the memory is full. Returns how many calls each took.
-fn fill_with_calls(edit caller: Client, body_size: Size, timeout: Duration) -> List<Int> {
-  var taken = List.filled(service_count, 0), service = 0
-  batch_size = if body_size < 1000 { 100 } else { 1 }
-  loop {
-    call = "call t s{service} timeout={timeout.ms()} :{"x".repeat(body_size)}\n"
-    caller.send("{call.repeat(batch_size)}call last none for=0")
-    taken[service] += batch_size
-    var is_full = false, line = caller.receive()
-    while not line.starts_with("refused last ") {
-      check(line == "refused t out_of_memory", "a call got {line}")
-      taken[service] -= 1
-      is_full = true
-      line = caller.receive()
-    }
-
-    if is_full { return taken }
-    service = (service + 1) % service_count
-  }
-}
-
 // Waits up to 30 s for the relay to take a call.
 fn check_recovery(port: net.Port) {
   var caller = Client(port)
@@ -100,7 +79,7 @@ fn leave_when_full(port: net.Port) {
   var caller = Client(port), worker = new_worker(port, "quote")
   caller.send("call early quote timeout=600000")
   job = worker.receive_number("job")
-  _ = fill_with_calls(edit worker, 300, 10m)
+  _ = fill_with_calls(edit worker, service_count, 300)
   worker.leave()
   check(caller.has_input_within(30s), "a call's worker left, and its caller wasn't told")
   check(caller.receive() == "failed early {job} worker_left", "a call got the wrong outcome")
@@ -110,14 +89,21 @@ fn leave_when_full(port: net.Port) {
 // A worker with many slots comes to empty a queue that has filled the memory.
 fn serve_when_full(port: net.Port) {
   var caller = Client(port)
-  taken = fill_with_calls(edit caller, max_body_size, 10m)
+  taken = fill_with_calls(edit caller, service_count, max_body_size)
   var worker = new_worker(port, "s0")
   for _ in 0..taken[0] { worker.send("reply {worker.receive_number("job")}") }
   for _ in 0..taken[0] { _ = caller.receive_number("answer", at: 2) }
 }
 
 // The worker answers its jobs, up to `burst` in each write, and the caller keeps up.
-fn answer_all(edit caller: Client, edit worker: Client, count: Int, burst: Int, body_size: Size) {
+fn answer_all(
+  edit caller: Client,
+  edit worker: Client,
+  tag: Str,
+  count: Int,
+  burst: Int,
+  body_size: Size,
+) {
   body = "x".repeat(body_size)
   var left = count
   while left > 0 {
@@ -126,7 +112,7 @@ fn answer_all(edit caller: Client, edit worker: Client, count: Int, burst: Int, 
     worker.send(jobs.map(job => "reply {job} :{body}").join("\n"))
     for job in jobs {
       line = caller.receive()
-      check(line == "answer t {job} :{body}", "call {job} got {line.first_bytes(80)}")
+      check(line == "answer {tag} {job} :{body}", "call {job} got {line.first_bytes(80)}")
     }
 
     left -= jobs.size
@@ -143,8 +129,8 @@ fn keep_up_when_full(port: net.Port, job_size: Size) {
 
   caller.send("cast taken none")
   check(caller.receive() == "accepted taken", "the calls weren't all taken")
-  _ = fill_with_calls(edit other, max_body_size, 10m)
-  answer_all(edit caller, edit worker, 200, 8, max_body_size)
+  _ = fill_with_calls(edit other, service_count, max_body_size)
+  answer_all(edit caller, edit worker, "t", 200, 8, max_body_size)
 }
 
 // The ways in which queued calls can end.
@@ -154,7 +140,8 @@ type Relief = caller_leaves | timeouts | single_slots | many_slots
 // nobody is dropped, and the relay takes calls again.
 fn fill_and_relieve(port: net.Port, body_size: Size, relief: Relief) {
   var caller = Client(port)
-  taken = fill_with_calls(edit caller, body_size, if relief is :timeouts { 8s } else { 10m })
+  timeout = if relief is :timeouts { 8s } else { 10m }
+  taken = fill_with_calls(edit caller, service_count, body_size, timeout)
   match relief {
     :caller_leaves => caller.leave()
     :timeouts => for _ in 0..taken.sum() {
@@ -164,7 +151,7 @@ fn fill_and_relieve(port: net.Port, body_size: Size, relief: Relief) {
     :single_slots | :many_slots => for service, count in taken {
       slots = if relief is :single_slots { 1 } else { max_slots }
       var worker = new_worker(port, "s{service}", slots)
-      answer_all(edit caller, edit worker, count, min(slots, 8), body_size)
+      answer_all(edit caller, edit worker, "s{service}", count, min(slots, 8), body_size)
     }
   }
 
@@ -197,7 +184,7 @@ fn end_when_full(relay: Relay, ending: Ending) {
   caller.send("call t hub timeout={if ending is :timed_out { 8000 } else { 600_000 }}")
   job = hub.receive_number("job")
   fan_out(edit hub, job, edit spoke, longest_name, max_calls - 1)
-  _ = fill_with_calls(edit other, max_body_size, 10m)
+  _ = fill_with_calls(edit other, service_count, max_body_size)
   match ending {
     :answered => hub.send("reply {job}")
     :timed_out => {}

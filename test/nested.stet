@@ -148,14 +148,9 @@ fn Holder.take_outcome(edit self, line: Str) {
 
 // Sends lines, and reads until they've been carried out. Returns whether a call was refused.
 fn Holder.exchange(edit self, lines: Str) -> Bool {
-  @client.send("{lines}call last none for=0")
-  var is_full = false
-  loop {
-    line = @client.receive()
-    if line.starts_with("refused last ") { return is_full }
-    @take_outcome(line)
-    is_full = is_full or line.starts_with("refused ")
-  }
+  outcomes = @client.exchange(lines)
+  for line in outcomes { @take_outcome(line) }
+  outcomes.any(line => line.starts_with("refused "))
 }
 
 fn Holder.wait_for_outcomes(edit self) {

@@ -1,8 +1,8 @@
 // Looks at running requests while an outage fills the memory.
 import tasks
 import ./harness {
-  Client, Outage, Relay, check, fill_with_casts, keep_asking, longest_name, max_body_size,
-  max_calls, with_small_relay,
+  Client, Outage, Relay, check, fill_with_calls, fill_with_casts, keep_asking, longest_name,
+  max_body_size, max_calls, with_small_relay,
 }
 
 // README.md's limit with 64 MB, in calls of one request and in services of a `stuck`.
@@ -74,22 +74,9 @@ fn ask_about_large_requests(relay: Relay) {
   check(late[0].words().count() == 5 and late[1].ends_with(" phase=queue"), "a line is wrong")
 }
 
-// Fills the memory with requests, spread over this many services. Returns how many there are.
-fn fill_with_requests(edit caller: Client, service_count: Int) -> Int {
-  var count = 0
-  loop {
-    calls = List.filled_by(100, n => "call t s{(count + n) % service_count} timeout=600000\n")
-    caller.send("{calls.join("")}call last none for=0")
-    var taken = 100
-    while not caller.receive().starts_with("refused last ") { taken -= 1 }
-    count += taken
-    if taken < 100 { return count }
-  }
-}
-
 fn ask_about_many_requests(relay: Relay, service_count: Int) {
   var caller = Client(relay.port), observer = Client(relay.tap_port)
-  count = fill_with_requests(edit caller, service_count)
+  count = fill_with_calls(edit caller, service_count).sum()
   stuck = observer.ask("stuck 0")
   if service_count > 2 * limit_when_full {
     check(is_out_of_memory(stuck), "there was room for {service_count} services")
