@@ -2,7 +2,7 @@
 // no time in a scene, so only the built relay can show that.
 import net
 import tasks
-import ./harness { Client, check, keep_answering, new_worker, with_relay }
+import ./harness { Client, check, check_some_try, keep_answering, new_worker, with_relay }
 
 const busy_call = "call t busy timeout=600000"
 
@@ -63,14 +63,12 @@ fn time_out(port: net.Port, service: Str) -> Duration {
 fn check_timeouts(port: net.Port) {
   _ = tasks.sleep(5s)
 
-  // A noisy machine can spoil any one try, but timeouts that fall behind only get later.
-  for attempt in 0..10 {
+  // Timeouts that fall behind only get later.
+  check_some_try(10, "timeouts were late", attempt => {
     took = time_out(port, "ledger{attempt}")
     Log.line("a timeout of 200ms took {took}")
-    if took <= 700ms { return }
-  }
-
-  check(false, "timeouts were late")
+    took <= 700ms
+  })
 }
 
 fn main() {

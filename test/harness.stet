@@ -52,15 +52,20 @@ fn Relay.stop(self) {
   check(stopped is :exited(0) or Process.system() is :windows, "the relay didn't stop cleanly")
 }
 
-pub fn with_relay<E>(variables: List<exec.EnvVar> = [], run: fn(Relay) fails E) {
+pub fn with_relay<R: Owned, E>(
+  variables: List<exec.EnvVar> = [],
+  run: fn(Relay) -> R fails E,
+) -> R {
   relay = Relay.start(variables)
-  _ = tasks.all(
+  (outcome, _) = tasks.all(
     () => {
-      run(relay)
+      returned = run(relay)
       relay.stop()
+      returned
     },
     () => relay.check_log() catch _ { check(tasks.is_canceled(), "the log couldn't be read") },
   )
+  outcome
 }
 
 pub fn with_small_relay<E>(memory: Setting = "64M", run: fn(Relay) fails E) {
@@ -154,6 +159,16 @@ pub fn check(is_right: Bool, problem: Str) {
   panic("a check failed")
 }
 
+// For a check of timing. A noisy machine can spoil any one try, but a real fault spoils them all.
+// `passes` is given the number of the try.
+pub fn check_some_try<E>(tries: Size, problem: Str, passes: fn(Int) -> Bool fails E) {
+  for attempt in 0..tries {
+    if passes(attempt) { return }
+  }
+
+  check(false, problem)
+}
+
 // Casts the largest bodies to 40 services that have no workers, as fast as the relay can take them,
 // until the memory is full. Returns how many were accepted before one was refused.
 pub fn fill_with_casts(port: net.Port) -> Int {
@@ -203,24 +218,20 @@ pub fn fan_out(edit hub: Client, job: Int, edit spoke: Client, service: Str, cou
   for _ in 0..count { _ = hub.receive_number("answer", at: 2) }
 }
 
-// One job makes all the other calls at once. Returns the request's number.
-pub fn run_widest_request(port: net.Port) -> Int {
-  var caller = Client(port), hub = new_worker(port, "hub"), spoke = new_worker(port, "spoke")
-  caller.send("call t hub")
-  job = hub.receive_number("job")
-  fan_out(edit hub, job, edit spoke, "spoke", max_calls - 1)
-  hub.send("reply {job}")
-  caller.receive_number("answer", at: 2)
-}
-
-// Runs requests that have this many calls each, and returns the number of the last.
-pub fn run_requests(port: net.Port, count: Int, calls_each: Int) -> Int {
+// Runs requests that have this many calls each, and returns the number of the last. In each, one
+// job makes all the other calls at once, to `service`.
+pub fn run_requests(
+  port: net.Port,
+  count: Int,
+  calls_each: Int,
+  service: Str = longest_name,
+) -> Int {
   var caller = Client(port), hub = new_worker(port, "hub")
-  var spoke = new_worker(port, longest_name), job = 0
+  var spoke = new_worker(port, service), job = 0
   for _ in 0..count {
     caller.send("call t hub")
     job = hub.receive_number("job")
-    fan_out(edit hub, job, edit spoke, longest_name, calls_each - 1)
+    fan_out(edit hub, job, edit spoke, service, calls_each - 1)
     hub.send("reply {job}")
     check(caller.receive_number("answer", at: 2) == job, "a call got the wrong answer")
   }

@@ -2,7 +2,9 @@
 // no time in a scene, so only the built relay can show that.
 import net
 import tasks
-import ./harness { Client, Outage, Relay, check, make_call, max_calls, new_worker, with_relay }
+import ./harness {
+  Client, Outage, Relay, check, check_some_try, make_call, max_calls, new_worker, with_relay,
+}
 
 // Whether calls went on being answered while a long report was worked out.
 fn calls_overtake(edit observer: Client, question: Str, edit probe: Client) -> Bool {
@@ -55,18 +57,17 @@ fn newcomers_keep_up(port: net.Port) -> Bool {
   first < 2 * second + 300ms
 }
 
-// A noisy machine can spoil any one try, but a report on the traffic's core spoils them all.
 fn check_overtaking(edit observer: Client, question: Str, edit probe: Client) {
-  for _ in 0..30 {
-    if calls_overtake(edit observer, question, edit probe) { return }
-  }
-
-  check(false, "calls waited for a report")
+  check_some_try(
+    30,
+    "calls waited for a report",
+    _ => calls_overtake(edit observer, question, edit probe),
+  )
 }
 
 fn check_reports(relay: Relay, edit probe: Client) {
   // That's about as many calls as the relay keeps.
-  for _ in 0..19 { _ = harness.run_widest_request(relay.port) }
+  _ = harness.run_requests(relay.port, 19, max_calls, "spoke")
 
   var observer = Client(relay.tap_port)
   check_overtaking(edit observer, "whatif all spoke 50", edit probe)

@@ -4,17 +4,13 @@ import net
 import random { Rng }
 import tasks
 import ./fields { micros }
-import ./harness { Client, Relay, check, make_call, max_calls, new_worker, with_relay }
+import ./harness {
+  Client, Relay, check, check_some_try, make_call, max_calls, new_worker, with_relay,
+}
 
-// A noisy machine can spoil any one try, but a stall spoils them all.
-fn check_some_try<E>(is_prompt: fn(Relay) -> Bool fails E) {
-  var has_passed = false
-  for _ in 0..8 {
-    with_relay(relay => { has_passed = is_prompt(relay) })
-    if has_passed { return }
-  }
-
-  check(false, "other traffic waited for a peer that left")
+// Each try has a relay of its own.
+fn check_prompt<E>(is_prompt: fn(Relay) -> Bool fails E) {
+  check_some_try(8, "other traffic waited for a peer that left", _ => with_relay(is_prompt))
 }
 
 // Whether all the requests end within this time, and no call to ping takes 100 ms meanwhile.
@@ -149,10 +145,10 @@ fn main() {
   for exit in Exit.all {
     for is_worker in [false, true] {
       departure = draw_departure(edit rng, exit, is_worker)
-      check_some_try(relay => play_departure(relay, departure))
+      check_prompt(relay => play_departure(relay, departure))
     }
   }
 
-  check_some_try(relay => ping_while_caller_leaves(relay, 10, 5s))
-  check_some_try(relay => ping_while_caller_leaves(relay, 50, 10s))
+  check_prompt(relay => ping_while_caller_leaves(relay, 10, 5s))
+  check_prompt(relay => ping_while_caller_leaves(relay, 50, 10s))
 }

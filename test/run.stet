@@ -67,7 +67,7 @@ fn run_largest(relay: Relay) {
   var observer = Client(tap_port), stalled = Client(tap_port)
   deepest = run_deepest_request(port)
   check_reports(edit observer, deepest, "link7")
-  check_reports(edit observer, harness.run_widest_request(port), "spoke")
+  check_reports(edit observer, harness.run_requests(port, 1, max_calls, "spoke"), "spoke")
 
   // That's far more output than the system's buffers hold.
   stalled.send("watch 0{"\ntree {deepest}".repeat(100)}")
