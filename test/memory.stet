@@ -62,8 +62,8 @@ fn fill_outbox(port: net.Port) {
   check(line == "bye too_slow", "the stalled caller got {line}")
 }
 
-// Waits up to 30 s for the relay to take a call.
-fn check_recovery(port: net.Port) {
+// Gives up after 30 s.
+fn wait_until_calls_are_taken(port: net.Port) {
   var caller = Client(port)
   for _ in 0..300 {
     caller.send("call t none timeout=1")
@@ -83,7 +83,7 @@ fn leave_when_full(port: net.Port) {
   worker.leave()
   check(caller.has_input_within(30s), "a call's worker left, and its caller wasn't told")
   check(caller.receive() == "failed early {job} worker_left", "a call got the wrong outcome")
-  check_recovery(port)
+  wait_until_calls_are_taken(port)
 }
 
 // A worker with many slots comes to empty a queue that has filled the memory.
@@ -155,7 +155,7 @@ fn fill_and_relieve(port: net.Port, body_size: Size, relief: Relief) {
     }
   }
 
-  check_recovery(port)
+  wait_until_calls_are_taken(port)
 }
 
 // The requests that would be kept for observers are more than the memory holds, and then observers
@@ -195,7 +195,7 @@ fn end_when_full(relay: Relay, ending: Ending) {
   check(caller.has_input_within(30s) and caller.receive() == outcome, "a call lost its outcome")
   check(observer.receive() == "missed 1", "a watcher wasn't told what it missed")
   other.leave()
-  check_recovery(relay.port)
+  wait_until_calls_are_taken(relay.port)
 }
 
 fn main() {

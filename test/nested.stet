@@ -64,7 +64,8 @@ fn retire(edit holders: List<Holder>, edit caller: Client) {
   }
 }
 
-fn check_recovery(relay: Relay) {
+// With no time allowed to recover, nothing is running, and a new call is answered.
+fn check_idle_and_working(relay: Relay) {
   var observer = Client(relay.tap_port)
   check(observer.ask("running") == ["running 0"], "a request is still running")
   var caller = Client(relay.port), worker = new_worker(relay.port, "fresh")
@@ -80,7 +81,7 @@ fn retry_a_dead_service(relay: Relay, holder_count: Size) {
   call = "call a fraud for=JOB timeout=200"
   while not play_round(edit holders, call, line => line.ends_with(" timed_out")) {}
   retire(edit holders, edit caller)
-  check_recovery(relay)
+  check_idle_and_working(relay)
 }
 
 fn call_a_healthy_service(relay: Relay, holder_count: Size) {
@@ -93,7 +94,7 @@ fn call_a_healthy_service(relay: Relay, holder_count: Size) {
     },
     () => keep_answering(relay.port, "fraud", 4),
   )
-  check_recovery(relay)
+  check_idle_and_working(relay)
 }
 
 // What becomes of the calls that fill the memory. Until it's full, `queued` ones have no worker.
@@ -213,7 +214,7 @@ fn play_mix(relay: Relay, mix: Mix) {
       retire(edit holders, edit caller)
     }
 
-    check_recovery(relay)
+    check_idle_and_working(relay)
   })
 }
 
