@@ -88,16 +88,45 @@ Connections:
 - Connections take turns of up to 16 KB of lines. On a busy relay, a peer that sends more than its
   turns take has lines waiting in its socket, and their timeouts haven't begun.
 - A service's lines take effect as they arrive, however much it has yet to read. They only wait when
-  memory is short, in the two cases that README.md gives.
+  memory is short: for callers to catch up, as below, or for a report to stop, as README.md says.
 - An observer is dropped if it reads nothing of its output for 60 s, or is silent for 10 minutes
   while it isn't watching. A line of over 256 bytes gets it `bye too_long`.
-- An observer that's dropped for memory gets no `bye`, and the one that's furthest behind goes
-  first. One with only 64 KB or so left to read isn't dropped for that.
-- If a report's requests are dropped for memory while it's being worked out, it may start again
-  without them. The observer then gets `error not_kept`, `missed` or `requests 0`, as it would have
-  a moment later.
 - A shutdown doesn't wait for open calls, or for the rest of a line that has reached 4 KB, but gives
   a service up to 5 s to read what it's owed.
 - Nothing is kept across a restart, and job numbers begin at 1 again. So a reply to an old job may
   answer someone else's call.
 - Observers never see what a call or an answer says.
+
+Memory, for services:
+- A nested call keeps about 400 bytes until its request ends, even once it has had its outcome.
+- When memory is short, a connection may have 2.25 MB unread besides its jobs, which is room for 32
+  of the largest answers at once. With more than that, it gets `bye too_slow`.
+- All connections together may go 4% of the memory limit past the point where calls are refused.
+  Beyond that, everyone's lines wait while the callers catch up, and the one that's furthest behind
+  is cut off if it doesn't take the next 256 KB or so within half a second. With 64 MB or more, one
+  caller's 32 answers fit without that.
+
+Memory, for observers:
+- When the memory is full, no ended request is kept, so one that was `late` gets `missed` in place
+  of its `slow`.
+- If a report's requests are dropped for memory while it's being worked out, it may start again
+  without them. The observer then gets `error not_kept`, `missed` or `requests 0`, as it would have
+  a moment later.
+- Running requests can be looked at even when the memory is full. That takes 1 KB for each call of
+  the request, or for each service in the answer to `stuck`, and may take 2% of the memory limit.
+  With 64 MB, that's 1,300 calls or services. While there's still room to keep ended requests, it
+  may also take what's free.
+- An answer that needs more is `error out_of_memory`, never a partial one, and a `late` line stops
+  after `total`. `running` needs room for the largest of its ten requests, but `stuck` can count a
+  request of any size.
+- If the traffic itself has taken the memory well past full, that limit may fall as far as 64 calls
+  or services and an answer of 64 KB, and a large request may then be too much for `stuck` as well.
+- When the memory is full, an observer loses its connection, even in mid-line, if it's half a second
+  behind with a large report, at a pace of 640 KB a second. One that keeps up stays connected,
+  unless what's unread takes the memory 4% of its limit further.
+- Unread reports on running requests don't push out kept requests. Once the memory for those is used
+  up, such reports may take 4% of the limit between them. An answer that would take more is
+  `error out_of_memory`, and if the traffic grows meanwhile, an observer that's behind with a large
+  one loses its connection.
+- An observer that's dropped for memory gets no `bye`, and the one that's furthest behind goes
+  first. One with only 64 KB or so left to read isn't dropped for that.

@@ -5,7 +5,7 @@ import ./harness {
   max_body_size, max_calls, with_small_relay,
 }
 
-// README.md's limit with 64 MB, in calls of one request and in services of a `stuck`.
+// NOTES.md's limit with 64 MB, in calls of one request and in services of a `stuck`.
 const limit_when_full = 1300
 
 const questions: List<Text> = ["stuck 0", "running", "path 1", "watch 0 live", "unwatch"]
